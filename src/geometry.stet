@@ -1,0 +1,75 @@
+// Points, directions and polygons, and exact tests on their edges.
+//
+// The tests look along a slide. A point's position *across* the slide says which line it travels
+// on, and grows to the right. An edge's *shadow* is the range of the lines that cross it.
+
+// With this limit, a difference of two coordinates fits in an Int, and a cross product in an i128.
+pub const max_coordinate = (1 << 62) - 1
+
+pub type Coordinate = Int where -max_coordinate <= it <= max_coordinate
+
+pub data Point { x: Coordinate, y: Coordinate }
+
+// The way that a slide goes. Its length doesn't matter.
+pub data Direction { x: Coordinate, y: Coordinate } where x != 0 or y != 0
+
+pub const up = Direction { x: 0, y: 1 }
+pub const down = Direction { x: 0, y: -1 }
+pub const left = Direction { x: -1, y: 0 }
+pub const right = Direction { x: 1, y: 0 }
+
+pub fn Direction.opposite(self) -> Direction { Direction { x: -@x, y: -@y } }
+
+// A flat piece. The outline and each hole are rings of corners, which may run either way round.
+pub data Polygon { outline: List<Point>, holes: List<List<Point>> = [] }
+
+// Makes a polygon without holes from the (x, y) of each corner.
+pub fn Polygon.of(corners: [(Coordinate, Coordinate)]) -> Polygon {
+  Polygon { outline: corners.map(((x, y)) => Point { x, y }) }
+}
+
+pub fn Polygon.with_hole(take self, corners: [(Coordinate, Coordinate)]) -> Polygon {
+  Polygon { outline: @outline, holes: @holes + [Polygon.of(corners).outline] }
+}
+
+// An edge as a slide sees it. Its shadow runs from `low` at its left end to `high` at its right.
+pub data Edge { left: Point, right: Point, low: i128, high: i128 }
+
+// Returns none for an edge that's parallel to the slide, since that can only be slid along.
+pub fn Edge.between(a: Point, b: Point, direction: Direction) -> Edge? {
+  (at_a, at_b) = (across(a, direction), across(b, direction))
+  if at_a == at_b { return none }
+  if at_a < at_b {
+    Edge { left: a, right: b, low: at_a, high: at_b }
+  } else {
+    Edge { left: b, right: a, low: at_b, high: at_a }
+  }
+}
+
+// Whether this edge is strictly ahead of the other on some line that crosses both. The gap between
+// two edges changes linearly, so it's enough to look at each end of the shadow that they share.
+pub fn Edge.is_ahead_of(self, other: Edge) -> Bool {
+  @low < other.high
+    and other.low < @high
+    and (@lead_at_left(other) > 0 or @lead_at_right(other) > 0)
+}
+
+// Positive if this edge is ahead of the other at the left end of their shared shadow, negative if
+// it's behind, and 0 if they meet there.
+pub fn Edge.lead_at_left(self, other: Edge) -> i128 {
+  if @low >= other.low { other.side_of(@left) } else { -@side_of(other.left) }
+}
+
+// The same, at the right end.
+pub fn Edge.lead_at_right(self, other: Edge) -> i128 {
+  if @high <= other.high { other.side_of(@right) } else { -@side_of(other.right) }
+}
+
+// Positive for a point that's ahead of the edge's line, negative behind it, and 0 on it.
+fn Edge.side_of(self, point: Point) -> i128 {
+  i128(@right.x - @left.x) * (point.y - @left.y) - i128(@right.y - @left.y) * (point.x - @left.x)
+}
+
+fn across(point: Point, direction: Direction) -> i128 {
+  i128(point.x) * direction.y - i128(point.y) * direction.x
+}
