@@ -46,6 +46,17 @@ pub fn Edge.between(a: Point, b: Point, direction: Direction) -> Edge? {
   }
 }
 
+// The edges of a ring, apart from those that are parallel to the slide.
+pub fn edges_of(ring: [Point], direction: Direction) -> List<Edge> {
+  var edges = List<Edge>()
+  for at, corner in ring {
+    next = ring[(at + 1) % ring.size]
+    if Edge.between(corner, next, direction) is some(edge) { edges.push(edge) }
+  }
+
+  edges
+}
+
 // Whether this edge is strictly ahead of the other on some line that crosses both. The gap between
 // two edges changes linearly, so it's enough to look at each end of the shadow that they share.
 pub fn Edge.is_ahead_of(self, other: Edge) -> Bool {
@@ -72,4 +83,9 @@ fn Edge.side_of(self, point: Point) -> i128 {
 
 fn across(point: Point, direction: Direction) -> i128 {
   i128(point.x) * direction.y - i128(point.y) * direction.x
+}
+
+// A point's position along a slide, which grows in the direction of travel.
+pub fn along(point: Point, direction: Direction) -> i128 {
+  i128(point.x) * direction.x + i128(point.y) * direction.y
 }
