@@ -1,11 +1,8 @@
 import random
 
 import ../tests/mosaic
+import ../tests/shapes { block }
 import ./geometry { Polygon, down, left, right, up }
-
-fn block(x: Int, y: Int, width: Int = 2, height: Int = 2) -> Polygon {
-  Polygon.of([(x, y), (x + width, y), (x + width, y + height), (x, y + height)])
-}
 
 fn struck(pieces: [Polygon], direction: Direction) -> List<List<Size>> {
   obstacles(pieces.map(piece => piece.outline), direction).map(others => others.sorted())

@@ -33,16 +33,17 @@ pub fn Polygon.with_hole(take self, corners: [(Coordinate, Coordinate)]) -> Poly
 }
 
 // An edge as a slide sees it. Its shadow runs from `low` at its left end to `high` at its right.
-pub data Edge { left: Point, right: Point, low: i128, high: i128 }
+pub data Edge { left: Point, right: Point, low: i128, high: i128, runs_right: Bool }
 
-// Returns none for an edge that's parallel to the slide, since that can only be slid along.
+// The edge that runs from a to b. Returns none for one that's parallel to the slide, since
+// that can only be slid along.
 pub fn Edge.between(a: Point, b: Point, direction: Direction) -> Edge? {
   (at_a, at_b) = (across(a, direction), across(b, direction))
   if at_a == at_b { return none }
   if at_a < at_b {
-    Edge { left: a, right: b, low: at_a, high: at_b }
+    Edge { left: a, right: b, low: at_a, high: at_b, runs_right: true }
   } else {
-    Edge { left: b, right: a, low: at_b, high: at_a }
+    Edge { left: b, right: a, low: at_b, high: at_a, runs_right: false }
   }
 }
 

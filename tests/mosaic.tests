@@ -3,6 +3,7 @@
 // A mosaic is cut from a mesh of triangles, so its pieces touch everywhere and wind around each
 // other. The model only looks at the triangles, and shares no geometry with the package.
 
+import arrays
 import graph
 import random
 
@@ -56,6 +57,24 @@ pub fn direction(edit rng: random.Rng) -> Direction {
 // Whether some triangle of `moving`, on an endless slide, gets inside a triangle of `still`.
 pub fn strikes(moving: Piece, still: Piece, direction: Direction) -> Bool {
   moving.triangles.any(a => still.triangles.any(b => meets(a, b, direction.x, direction.y)))
+}
+
+pub fn overlap(first: Piece, second: Piece) -> Bool {
+  first.triangles.any(a => second.triangles.any(b => meets(a, b, 0, 0)))
+}
+
+pub fn Piece.moved(self, dx: Int, dy: Int) -> Piece {
+  Piece {
+    triangles: @triangles.map(t => arrays.map(t, p => Point { x: p.x + dx, y: p.y + dy })),
+    polygon: Polygon {
+      outline: moved_ring(@polygon.outline, dx, dy),
+      holes: @polygon.holes.map(hole => moved_ring(hole, dx, dy)),
+    },
+  }
+}
+
+fn moved_ring(ring: [Point], dx: Int, dy: Int) -> List<Point> {
+  ring.map(p => Point { x: p.x + dx, y: p.y + dy })
 }
 
 // The area that a triangle sweeps is convex, so it misses another triangle just when a line
