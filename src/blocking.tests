@@ -1,7 +1,7 @@
 import random
 
 import ../tests/mosaic
-import ../tests/shapes { block }
+import ../tests/shapes { block, cup }
 import ./geometry { Polygon, down, left, right, up }
 
 fn struck(pieces: [Polygon], direction: Direction) -> List<List<Size>> {
@@ -21,9 +21,9 @@ test "sliding along an edge or past a corner strikes nothing" {
 }
 
 test "a block leaves a cup that it fits exactly, but only through the opening" {
-  cup = Polygon.of([(0, 0), (6, 0), (6, 4), (4, 4), (4, 2), (2, 2), (2, 4), (0, 4)])
-  expect struck([cup, block(2, 2)], up) == [[1], []]
-  expect struck([cup, block(2, 2)], each(left, right, Direction { x: 1, y: 1000 })) == [[1], [0]]
+  expect struck([cup(0, 0), block(2, 2)], up) == [[1], []]
+  expect struck([cup(0, 0), block(2, 2)], each(left, right, Direction { x: 1, y: 1000 }))
+    == [[1], [0]]
 }
 
 test "it agrees with a model that sweeps triangles" (seed: u32) {

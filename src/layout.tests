@@ -1,7 +1,7 @@
 import random
 
 import ../tests/mosaic
-import ../tests/shapes { block }
+import ../tests/shapes { block, frame }
 
 fn with_hole(polygon: Polygon, hole: Polygon) -> Polygon {
   Polygon { ..polygon, holes: polygon.holes + [hole.outline] }
@@ -10,7 +10,7 @@ fn with_hole(polygon: Polygon, hole: Polygon) -> Polygon {
 test "pieces may touch along edges and at corners, and may lie in a hole" {
   expect check([]) succeeds
   expect check([block(0, 0), block(2, 1), block(0, 2), block(4, 3)]) succeeds
-  expect check([with_hole(block(0, 0, 6, 6), block(2, 2)), block(2, 2)]) succeeds
+  expect check([frame(0, 0), block(2, 2)]) succeeds
 }
 
 test "a ring may repeat a corner, have one on a straight edge, or reach a hole by a slit" {

@@ -1,0 +1,56 @@
+import ./tests/shapes { block, cup, frame }
+
+fn leaves(found: Plan) -> List<List<Size>> { found.leaves().map(group => group.pieces).sorted() }
+
+fn separated(pieces: [Size], direction: Direction, parts: [Size]) -> Group {
+  Group { pieces, outcome: :separated(Separation { direction, parts }) }
+}
+
+fn single(piece: Size) -> Group { Group { pieces: [piece], outcome: :single } }
+
+// A cup, a drawer in it that opens to the right, and a key in the drawer.
+fn drawer_in_cup() -> List<Polygon> {
+  [
+    Polygon.of([(0, 0), (10, 0), (10, 8), (8, 8), (8, 2), (2, 2), (2, 8), (0, 8)]),
+    Polygon.of([(2, 2), (8, 2), (8, 4), (4, 4), (4, 6), (8, 6), (8, 8), (2, 8)]),
+    block(4, 4, 4, 2),
+  ]
+}
+
+test "no pieces make an empty tree, and one makes a leaf" {
+  expect take_apart([], [up]).groups == []
+  expect take_apart([block(0, 0)], []).groups == [single(0)]
+}
+
+test "a stack comes apart from the top" {
+  expect take_apart([block(0, 0), block(0, 4), block(0, 2)], [up]).groups
+    == [separated([0, 1, 2], up, [1, 2, 3]), single(1), single(2), single(0)]
+}
+
+test "two pieces leave together when neither can alone, and are then separated" {
+  expect take_apart(drawer_in_cup(), [right, up]).groups == [
+    separated([0, 1, 2], up, [1, 2]),
+    separated([1, 2], right, [3, 4]),
+    single(0),
+    single(2),
+    single(1),
+  ]
+}
+
+test "the first direction that works is the one that's used" {
+  expect take_apart([cup(0, 0), block(2, 2)], [left, down, up]).groups
+    == [separated([0, 1], down, [1, 2]), single(0), single(1)]
+}
+
+test "a locked group leaves as one, and doesn't hold up the rest" {
+  expect leaves(take_apart([frame(0, 0), block(0, -2), block(2, 2)], [up, right])) == [[0, 2], [1]]
+  expect leaves(take_apart(drawer_in_cup(), [up])) == [[0], [1, 2]]
+}
+
+test "with no directions, nothing can leave" {
+  expect leaves(take_apart([block(0, 0), block(9, 9)], [])) == [[0, 1]]
+}
+
+test "overlapping pieces get no plan" {
+  expect take_apart([block(0, 0), block(1, 1)], [up]) fails :overlap(0, 1)
+}

@@ -1,0 +1,80 @@
+// Holds the plans for random assemblies to the rules in NOTES.md, by brute force.
+
+import random
+
+import ../slideapart { Direction, Plan }
+import ./mosaic { Piece }
+
+data Case { pieces: List<Piece>, directions: List<Direction>, plan: Plan }
+
+fn Case.of(seed: Int) -> Case {
+  var rng = random.new(seed)
+  pieces = mosaic.pieces(edit rng, rng.between(4, 5), rng.between(9, 11))
+  directions = List.filled_by(rng.between(1, 5), _ => mosaic.direction(edit rng))
+  plan = slideapart.take_apart(pieces.map(piece => piece.polygon), directions)
+  Case { pieces, directions, plan }
+}
+
+fn Case.can_slide(self, moving: [Size], still: [Size], direction: Direction) -> Bool {
+  moving.all(a => still.all(b => not mosaic.strikes(@pieces[a], @pieces[b], direction)))
+}
+
+// Tries every way to divide the group in two.
+fn Case.can_divide(self, group: [Size], direction: Direction) -> Bool {
+  hits = group.map(a => group.map(b => not @can_slide([a], [b], direction)))
+  positions = List.filled_by(group.size, at => at)
+  for choice in 1..(1 << group.size) - 1 {
+    moving = positions.filter(at => ((choice >> at) & 1) == 1)
+    if moving.all(a => positions.all(b => moving.has(b) or not hits[a][b])) { return true }
+  }
+
+  false
+}
+
+test "each piece ends in exactly one leaf" (seed: u32) {
+  case = Case.of(seed)
+  expect case.plan.leaves().flat_map(leaf => leaf.pieces).sorted()
+    == List.filled_by(case.pieces.size, piece => Size(piece))
+}
+
+test "the groups form a tree, whose parts are as small as can be and strike nothing" (seed: u32) {
+  case = Case.of(seed)
+  groups = case.plan.groups
+  var children = List<Size>()
+  for at, group in groups {
+    expect group.pieces.is_sorted()
+    :separated(separation) = group.outcome else continue
+    expect separation.parts.size >= 2 and separation.parts.all(part => part > at)
+    expect separation.direction
+      == case.directions.first_where(d => case.can_divide(group.pieces, d))
+    children.extend(separation.parts)
+
+    parts = separation.parts.map(part => groups[part].pieces)
+    expect parts.flat_map(part => part).sorted() == group.pieces
+    for turn, part in parts {
+      expect parts[turn + 1..].all(later => case.can_slide(part, later, separation.direction))
+      expect not case.can_divide(part, separation.direction)
+    }
+  }
+
+  expect children.sorted() == List.filled_by(max(groups.size - 1, 0), at => Size(at + 1))
+}
+
+test "no part of a locked group can leave" (seed: u32) {
+  case = Case.of(seed)
+  for leaf in case.plan.leaves() {
+    expect (leaf.outcome is :single) == (leaf.pieces.size == 1)
+    expect not case.directions.any(direction => case.can_divide(leaf.pieces, direction))
+  }
+}
+
+test "the random assemblies often have locked groups and subassemblies" {
+  var locked = 0, nested = 0
+  for seed in 0..40 {
+    groups = Case.of(seed).plan.groups
+    locked += Int(groups.any(group => group.outcome is :locked))
+    nested += Int(groups.count(group => group.outcome is :separated(_)) > 1)
+  }
+
+  expect locked >= 10 and nested >= 10
+}
