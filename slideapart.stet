@@ -5,6 +5,7 @@
 
 pub module
 
+import ./src/blocking
 import ./src/geometry
 import ./src/layout
 import ./src/plan
@@ -14,6 +15,7 @@ pub type Point = geometry.Point
 pub type Polygon = geometry.Polygon
 pub type Direction = geometry.Direction
 pub type LayoutError = layout.LayoutError
+pub type Strike = blocking.Strike
 pub type Plan = plan.Plan
 pub type Group = plan.Group
 pub type Outcome = plan.Outcome
@@ -32,4 +34,11 @@ pub const right: Direction = geometry.right
 pub fn take_apart(pieces: [Polygon], directions: [Direction]) -> Plan fails LayoutError {
   layout.check(pieces)
   Plan.of(pieces, directions)
+}
+
+// Lists which pieces would strike which others, if each slid alone and endlessly in this direction.
+// The list is ordered by piece, and then by obstacle.
+pub fn strikes(pieces: [Polygon], direction: Direction) -> List<Strike> fails LayoutError {
+  layout.check(pieces)
+  blocking.strikes(pieces, List.filled_by(pieces.size, piece => Size(piece)), direction)
 }

@@ -47,6 +47,23 @@ test "a locked group leaves as one, and doesn't hold up the rest" {
   expect leaves(take_apart(drawer_in_cup(), [up])) == [[0], [1, 2]]
 }
 
+test "a locked group shows what blocks it in each direction, and only within the group" {
+  found = take_apart([block(0, 4), cup(0, 0), block(2, 2)], [left, right])
+  expect found.locked_groups().map(group => group.pieces) == [[1, 2]]
+  expect found.locked_groups()[0].outcome == :locked([
+    Strike { piece: 1, obstacle: 2, direction: left },
+    Strike { piece: 2, obstacle: 1, direction: left },
+    Strike { piece: 1, obstacle: 2, direction: right },
+    Strike { piece: 2, obstacle: 1, direction: right },
+  ])
+}
+
+test "the strikes in one direction can be listed without a plan" {
+  expect strikes(drawer_in_cup(), up).map(strike => (strike.piece, strike.obstacle))
+    == [(0, 1), (0, 2), (1, 2), (2, 1)]
+  expect strikes([block(0, 0), block(1, 1)], up) fails :overlap(0, 1)
+}
+
 test "with no directions, nothing can leave" {
   expect leaves(take_apart([block(0, 0), block(9, 9)], [])) == [[0, 1]]
 }

@@ -4,21 +4,36 @@
 // and, further on, the other's. Holes don't matter, since on any line the first and the last that's
 // seen of a piece is its outline.
 
-import ./geometry { Direction, Edge, Point }
+import ./geometry { Direction, Edge, Point, Polygon }
 
-// For each outline, the positions of the others that it would strike, in no particular order.
-pub fn obstacles(outlines: [List<Point>], direction: Direction) -> List<List<Size>> {
-  profiles = outlines.map(outline => Profile.of(outline, direction))
-  var order = List.filled_by(profiles.size, piece => Size(piece))
-  order.sort_by(piece => profiles[piece].shadow.low)
+// Sliding `piece` in this direction would take it through the inside of `obstacle`.
+pub data Strike { piece: Size, obstacle: Size, direction: Direction }
+
+// Every strike among the pieces of a group, in the group's order.
+pub fn strikes(pieces: [Polygon], group: [Size], direction: Direction) -> List<Strike> {
+  var found = List<Strike>()
+  for member, others in obstacles(pieces, group, direction) {
+    for other in others.sorted() {
+      found.push(Strike { piece: group[member], obstacle: group[other], direction })
+    }
+  }
+
+  found
+}
+
+// For each member of a group, the others that it would strike, by their positions in the group.
+pub fn obstacles(pieces: [Polygon], group: [Size], direction: Direction) -> List<List<Size>> {
+  profiles = group.map(piece => Profile.of(pieces[piece].outline, direction))
+  var order = List.filled_by(profiles.size, member => Size(member))
+  order.sort_by(member => profiles[member].shadow.low)
 
   // Only pieces whose shadows overlap are compared.
   var struck = List.filled(profiles.size, List<Size>())
-  for at, piece in order {
+  for at, member in order {
     for other in order[at + 1..] {
-      if profiles[other].shadow.low >= profiles[piece].shadow.high { break }
-      if profiles[piece].would_strike(profiles[other]) { struck[piece].push(other) }
-      if profiles[other].would_strike(profiles[piece]) { struck[other].push(piece) }
+      if profiles[other].shadow.low >= profiles[member].shadow.high { break }
+      if profiles[member].would_strike(profiles[other]) { struck[member].push(other) }
+      if profiles[other].would_strike(profiles[member]) { struck[other].push(member) }
     }
   }
 

@@ -5,7 +5,8 @@ import ../tests/shapes { block, cup }
 import ./geometry { Polygon, down, left, right, up }
 
 fn struck(pieces: [Polygon], direction: Direction) -> List<List<Size>> {
-  obstacles(pieces.map(piece => piece.outline), direction).map(others => others.sorted())
+  everything = List.filled_by(pieces.size, piece => Size(piece))
+  obstacles(pieces, everything, direction).map(others => others.sorted())
 }
 
 test "a slide is endless, and goes on past the first piece that it strikes" {

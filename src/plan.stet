@@ -1,6 +1,6 @@
 // The tree of separations.
 
-import ./blocking
+import ./blocking { Strike }
 import ./geometry { Direction, Polygon }
 import ./ordering
 
@@ -11,7 +11,8 @@ pub type Plan { pub readonly groups: List<Group> }
 // Some pieces, by their positions in the caller's list, and what becomes of them.
 pub data Group { pieces: List<Size>, outcome: Outcome }
 
-pub type Outcome = single | locked | separated(Separation)
+// A locked group has every strike among its own pieces, in each of the allowed directions.
+pub type Outcome = single | locked(List<Strike>) | separated(Separation)
 
 // The parts slide away in this order, all in one direction, until the last is left by itself. Each
 // is a position in the plan's groups.
@@ -37,7 +38,8 @@ pub fn Plan.of(pieces: [Polygon], directions: [Direction]) -> Plan {
 
       for part in split.parts { waiting.push_back(part) }
     } else {
-      groups.push(Group { pieces: group, outcome: :locked })
+      strikes = directions.flat_map(direction => blocking.strikes(pieces, group, direction))
+      groups.push(Group { pieces: group, outcome: :locked(strikes) })
     }
   }
 
@@ -49,12 +51,15 @@ pub fn Plan.leaves(self) -> List<Group> {
   @groups.filter(group => group.outcome is not :separated(_))
 }
 
+pub fn Plan.locked_groups(self) -> List<Group> {
+  @groups.filter(group => group.outcome is :locked(_))
+}
+
 type Split { direction: Direction, parts: List<List<Size>> }
 
 fn first_split(pieces: [Polygon], group: [Size], directions: [Direction]) -> Split? {
-  outlines = group.map(piece => pieces[piece].outline)
   for direction in directions {
-    parts = ordering.parts(group, blocking.obstacles(outlines, direction))
+    parts = ordering.parts(group, blocking.obstacles(pieces, group, direction))
     if parts.size > 1 { return Split { direction, parts } }
   }
 

@@ -2,7 +2,7 @@
 
 import random
 
-import ../slideapart { Direction, Plan }
+import ../slideapart { Direction, Plan, Strike }
 import ./mosaic { Piece }
 
 data Case { pieces: List<Piece>, directions: List<Direction>, plan: Plan }
@@ -68,11 +68,29 @@ test "no part of a locked group can leave" (seed: u32) {
   }
 }
 
+test "a locked group lists just the strikes among its pieces" (seed: u32) {
+  case = Case.of(seed)
+  for group in case.plan.locked_groups() {
+    var expected = List<Strike>()
+    for direction in case.directions {
+      for piece in group.pieces {
+        for obstacle in group.pieces {
+          if piece != obstacle and not case.can_slide([piece], [obstacle], direction) {
+            expected.push(Strike { piece, obstacle, direction })
+          }
+        }
+      }
+    }
+
+    expect group.outcome == :locked(expected)
+  }
+}
+
 test "the random assemblies often have locked groups and subassemblies" {
   var locked = 0, nested = 0
   for seed in 0..40 {
     groups = Case.of(seed).plan.groups
-    locked += Int(groups.any(group => group.outcome is :locked))
+    locked += Int(groups.any(group => group.outcome is :locked(_)))
     nested += Int(groups.count(group => group.outcome is :separated(_)) > 1)
   }
 
