@@ -20,6 +20,7 @@ pub type Plan = plan.Plan
 pub type Group = plan.Group
 pub type Outcome = plan.Outcome
 pub type Separation = plan.Separation
+pub type Slide = plan.Slide
 
 pub const max_coordinate = geometry.max_coordinate
 

@@ -37,6 +37,14 @@ test "two pieces leave together when neither can alone, and are then separated" 
   ]
 }
 
+test "the slides are listed in order, and backward for assembly" {
+  found = take_apart(drawer_in_cup(), [right, up])
+  expect found.disassembly().map(slide => (slide.pieces, slide.direction, found.standing(slide)))
+    == [([1, 2], up, [0]), ([2], right, [1])]
+  expect found.assembly().map(slide => (slide.pieces, slide.direction, found.standing(slide)))
+    == [([2], left, [1]), ([1, 2], down, [0])]
+}
+
 test "the first direction that works is the one that's used" {
   expect take_apart([cup(0, 0), block(2, 2)], [left, down, up]).groups
     == [separated([0, 1], down, [1, 2]), single(0), single(1)]

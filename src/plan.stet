@@ -55,6 +55,36 @@ pub fn Plan.locked_groups(self) -> List<Group> {
   @groups.filter(group => group.outcome is :locked(_))
 }
 
+// One move of a part. It's part number `turn`, from 0, of the subassembly at `group` in the plan.
+pub data Slide { pieces: List<Size>, direction: Direction, group: Size, turn: Size }
+
+// The slides that take the assembly apart, in order. A part that has left is out of the way.
+pub fn Plan.disassembly(self) -> List<Slide> {
+  var slides = List<Slide>()
+  for group in 0..@groups.size {
+    :separated(separation) = @groups[group].outcome else continue
+    for turn in 0..separation.parts.size - 1 {
+      pieces = @groups[separation.parts[turn]].pieces
+      slides.push(Slide { pieces, direction: separation.direction, group, turn })
+    }
+  }
+
+  slides
+}
+
+// The slides that put the leaves together, in order. Each part comes in from far away, traveling
+// in the slide's direction, and stops at its place.
+pub fn Plan.assembly(self) -> List<Slide> {
+  @disassembly().reversed().map(slide => Slide { ..slide, direction: slide.direction.opposite() })
+}
+
+// The pieces that a slide leaves behind, or in assembly, that it joins. They aren't stored in the
+// slide, since those lists would take quadratic space. The slide has to be from this plan.
+pub fn Plan.standing(self, slide: Slide) -> List<Size> {
+  :separated(separation) = @groups[slide.group].outcome else panic("the slide isn't from this plan")
+  separation.parts[slide.turn + 1..].flat_map(part => @groups[part].pieces).sorted()
+}
+
 type Split { direction: Direction, parts: List<List<Size>> }
 
 fn first_split(pieces: [Polygon], group: [Size], directions: [Direction]) -> Split? {

@@ -2,7 +2,7 @@
 
 import random
 
-import ../slideapart { Direction, Plan, Strike }
+import ../slideapart { Direction, Plan, Point, Polygon, Strike }
 import ./mosaic { Piece }
 
 data Case { pieces: List<Piece>, directions: List<Direction>, plan: Plan }
@@ -58,6 +58,58 @@ test "the groups form a tree, whose parts are as small as can be and strike noth
   }
 
   expect children.sorted() == List.filled_by(max(groups.size - 1, 0), at => Size(at + 1))
+}
+
+test "playing the slides strikes nothing, and leaves just the leaves" (seed: u32) {
+  case = Case.of(seed)
+  var bench = Set<List<Size>>()
+  if not case.pieces.is_empty() { bench.add(case.plan.groups[0].pieces) }
+  for slide in case.plan.disassembly() {
+    standing = case.plan.standing(slide)
+    expect case.directions.has(slide.direction)
+    expect case.can_slide(slide.pieces, standing, slide.direction)
+    expect bench.swap_remove((slide.pieces + standing).sorted())
+    bench.extend([slide.pieces, standing])
+  }
+
+  expect bench == Set.of(case.plan.leaves().map(leaf => leaf.pieces))
+}
+
+test "playing the assembly joins the leaves into the whole, by clear paths" (seed: u32) {
+  case = Case.of(seed)
+  var bench = Set.of(case.plan.leaves().map(leaf => leaf.pieces))
+  for slide in case.plan.assembly() {
+    standing = case.plan.standing(slide)
+    came_from = Direction { x: -slide.direction.x, y: -slide.direction.y }
+    expect case.can_slide(slide.pieces, standing, came_from)
+    expect bench.swap_remove(slide.pieces) and bench.swap_remove(standing)
+    bench.add((slide.pieces + standing).sorted())
+  }
+
+  expect bench.size == min(case.pieces.size, 1)
+  expect bench.all(whole => whole.size == case.pieces.size)
+}
+
+test "stretching an assembly to the largest coordinates doesn't change its plan" (seed: u32) {
+  case = Case.of(seed)
+  stretched = case.pieces.map(piece => Polygon {
+    outline: stretch(piece.polygon.outline),
+    holes: piece.polygon.holes.map(hole => stretch(hole)),
+  })
+
+  scale = slideapart.max_coordinate / 9
+  plan = slideapart.take_apart(stretched, case.directions.map(d => Direction {
+    x: d.x * scale,
+    y: d.y * scale,
+  }))
+
+  expect plan.groups.map(group => group.pieces) == case.plan.groups.map(group => group.pieces)
+}
+
+// A mosaic's coordinates are from -1 to 41.
+fn stretch(ring: [Point]) -> List<Point> {
+  scale = slideapart.max_coordinate / 21
+  ring.map(p => Point { x: (p.x - 20) * scale, y: (p.y - 20) * scale })
 }
 
 test "no part of a locked group can leave" (seed: u32) {
