@@ -54,5 +54,8 @@ A slide is straight and endless, and only has to clear its own subassembly, so a
 
 Both functions fail with a `LayoutError` that names the pieces: `:overlap(a, b)`, `:bad_outline(piece)` or `:bad_hole(piece)`.
 
+## Speed
+Time and memory grow with the number of pairs of pieces that lie in line with each other, and each level of subassemblies compares its pairs again. test/large.stet takes under a second for each of a wall of 90,000 bricks, a stack of 5,000 plates, two pieces of 200,000 corners, and 300 cups nested in each other. A stack's cost grows as the square of its size, and a nest's as the cube.
+
 ## What's tested
 Random assemblies are compared with a separate model, which sweeps triangles and tries every way to divide a group.

@@ -1,0 +1,54 @@
+// Takes apart assemblies that are large in different ways, and prints how long each took.
+
+import slideapart { Coordinate, Direction, Polygon, right, up }
+
+type Corner = (Coordinate, Coordinate)
+
+fn block(x: Int, y: Int, width: Int, height: Int) -> Polygon {
+  Polygon.of([(x, y), (x + width, y), (x + width, y + height), (x, y + height)])
+}
+
+fn wall(side: Size) -> List<Polygon> {
+  List.filled_by(side * side, at => block(4 * (at % side) + 2 * (at / side % 2), at / side, 4, 1))
+}
+
+// Each plate would strike all of those above it.
+fn stack(count: Size) -> List<Polygon> { List.filled_by(count, at => block(at, at, 2 * count, 1)) }
+
+// Two pieces whose teeth mesh.
+fn zipper(teeth: Size) -> List<Polygon> {
+  seam = List.filled_by(2 * teeth + 1, x => corner(x, 9 * (x % 2)))
+  [
+    Polygon.of(seam + [corner(2 * teeth, -5), corner(0, -5)]),
+    Polygon.of(seam + [corner(2 * teeth, 20), corner(0, 20)]),
+  ]
+}
+
+fn corner(x: Coordinate, y: Coordinate) -> Corner { (x, y) }
+
+// Cups within cups, which open upward and to the right in turn, so each is a level of the tree.
+fn nest(depth: Size) -> List<Polygon> {
+  List.filled_by(depth, at => {
+    (r, s) = (at + 2, at + 1)
+    cup: List<Corner> = [(-r, -r), (r, -r), (r, r), (s, r), (s, -s), (-s, -s), (-s, r), (-r, r)]
+    Polygon.of(if at % 2 == 0 { cup } else { cup.map(((x, y)) => corner(y, x)) })
+  })
+}
+
+data WrongPlan { title: Text }
+
+fn run(title: Str, pieces: [Polygon], directions: [Direction], leaves: Size) {
+  start = Clock.monotonic()
+  plan = slideapart.take_apart(pieces, directions)
+  slides = plan.assembly()
+  Console.print("{title}: {(Clock.monotonic() - start).ms()} ms")
+  if plan.leaves().size != leaves or slides.size != leaves - 1 { fail WrongPlan { title } }
+}
+
+fn main() {
+  run("a wall of 90,000 bricks", wall(300), [up, right], 90_000)
+  run("a stack of 5,000 plates", stack(5_000), [up], 5_000)
+  run("two pieces of 200,000 corners, which part", zipper(100_000), [right, up], 2)
+  run("the same two, locked", zipper(100_000), [right, Direction { x: 1, y: 1 }], 1)
+  run("300 nested cups", nest(300), [up, right], 300)
+}
