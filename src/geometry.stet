@@ -3,6 +3,10 @@
 // The tests look along a slide. A point's position *across* the slide says which line it travels
 // on, and grows to the right. An edge's *shadow* is the range of the lines that cross it.
 
+part proofs/geometry
+
+import ./meaning { Line, Side, turned_x, turned_y }
+
 // With this limit, a difference of two coordinates fits in an Int, and a cross product in an i128.
 pub const max_coordinate = (1 << 62) - 1
 
@@ -34,6 +38,13 @@ pub fn Polygon.with_hole(take self, corners: [(Coordinate, Coordinate)]) -> Poly
 
 // An edge as a slide sees it. Its shadow runs from `low` at its left end to `high` at its right.
 pub data Edge { left: Point, right: Point, low: i128, high: i128, runs_right: Bool }
+
+// Whether this is how a slide in the given direction sees the edge.
+pub spec fn Edge.faces(self, direction: Direction) -> Bool {
+  @low == turned_x(@left, direction) and @high == turned_x(@right, direction) and @low < @high
+}
+
+pub spec fn Edge.side(self, direction: Direction) -> Side { meaning.side(@left, @right, direction) }
 
 // The edge that runs from a to b. Returns none for one that's parallel to the slide, since
 // that can only be slid along.

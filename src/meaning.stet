@@ -1,0 +1,77 @@
+// What it means for one piece to strike another. The claims are stated in these terms, which use
+// none of the package's code. They describe the plane turned so that the slide goes straight up.
+
+import ./geometry { Direction, Point }
+
+// A side of a polygon in the turned plane, from its left end to its right.
+pub spec data Side { left_x: Int, left_y: Int, right_x: Int, right_y: Int }
+
+// The upright line at x = numerator / denominator.
+pub spec data Line { numerator: Int, denominator: Int }
+
+// Whether an endless slide takes one outline through the inside of the other. That's so when some
+// line along the slide crosses a side of the first and, strictly further on, a side of the second.
+pub spec fn would_strike(moving: [Point], still: [Point], direction: Direction) -> Bool {
+  opaque
+
+  any ours in 0..moving.size {
+    any theirs in 0..still.size {
+      is_above(side_at(still, theirs, direction), side_at(moving, ours, direction))
+    }
+  }
+}
+
+pub spec fn is_above(upper: Side, lower: Side) -> Bool {
+  opaque
+
+  any line: Line { is_above_on(line, upper, lower) }
+}
+
+pub spec fn is_above_on(line: Line, upper: Side, lower: Side) -> Bool {
+  line.crosses(upper)
+    and line.crosses(lower)
+    and line.height(upper) * lower.width() > line.height(lower) * upper.width()
+}
+
+// A line that only meets a side's end, or lies along it, doesn't cross it.
+pub spec fn Line.crosses(self, side: Side) -> Bool {
+  @denominator > 0 and side.left_x * @denominator < @numerator < side.right_x * @denominator
+}
+
+// The y at which this line crosses a side, times its denominator and the side's width.
+pub spec fn Line.height(self, side: Side) -> Int {
+  side.left_y * (side.right_x * @denominator - @numerator)
+    + side.right_y * (@numerator - side.left_x * @denominator)
+}
+
+pub spec fn Side.width(self) -> Int { @right_x - @left_x }
+
+// The side from a ring's corner to its next one.
+pub spec fn side_at(ring: [Point], at: Int, direction: Direction) -> Side {
+  require 0 <= at < ring.size
+
+  (a, b) = (ring[at], ring[if at + 1 == ring.size { 0 } else { at + 1 }])
+  if turned_x(a, direction) <= turned_x(b, direction) {
+    side(a, b, direction)
+  } else {
+    side(b, a, direction)
+  }
+}
+
+pub spec fn side(left: Point, right: Point, direction: Direction) -> Side {
+  Side {
+    left_x: turned_x(left, direction),
+    left_y: turned_y(left, direction),
+    right_x: turned_x(right, direction),
+    right_y: turned_y(right, direction),
+  }
+}
+
+// Turning also scales the plane by the direction's length, which keeps the numbers whole.
+pub spec fn turned_x(point: Point, direction: Direction) -> Int {
+  point.x * direction.y - point.y * direction.x
+}
+
+pub spec fn turned_y(point: Point, direction: Direction) -> Int {
+  point.x * direction.x + point.y * direction.y
+}

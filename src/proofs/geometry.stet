@@ -1,0 +1,165 @@
+// Why looking at the ends of a shared shadow tells whether one edge is ahead of another.
+
+part of geometry
+
+// How far one side is above another on a line, times a positive number.
+spec fn gap(line: Line, upper: Side, lower: Side) -> Int {
+  line.height(upper) * lower.width() - line.height(lower) * upper.width()
+}
+
+spec fn gap_at(x: Int, upper: Side, lower: Side) -> Int {
+  gap(Line { numerator: x, denominator: 1 }, upper, lower)
+}
+
+// The gap on any line is a weighted sum of the gaps at two positions.
+proof fn gap_is_linear(line: Line, start: Int, end: Int, upper: Side, lower: Side) {
+  claim (end - start) * gap(line, upper, lower)
+    == (end * line.denominator - line.numerator) * gap_at(start, upper, lower)
+      + (line.numerator - start * line.denominator) * gap_at(end, upper, lower)
+}
+
+proof fn product_sign(positive: Int, factor: Int) {
+  require positive > 0
+  claim (positive * factor > 0) == (factor > 0)
+}
+
+spec fn is_above_at_an_end(upper: Side, lower: Side) -> Bool {
+  (start, end) = (max(upper.left_x, lower.left_x), min(upper.right_x, lower.right_x))
+  start < end and (gap_at(start, upper, lower) > 0 or gap_at(end, upper, lower) > 0)
+}
+
+proof fn above_on_a_line_is_above_at_an_end(line: Line, upper: Side, lower: Side) {
+  require meaning.is_above_on(line, upper, lower)
+  claim is_above_at_an_end(upper, lower)
+
+  (start, end) = (max(upper.left_x, lower.left_x), min(upper.right_x, lower.right_x))
+  prove start * line.denominator < line.numerator < end * line.denominator
+  product_sign(line.denominator, end - start)
+  gap_is_linear(line, start, end, upper, lower)
+  product_sign(end - start, gap(line, upper, lower))
+  product_sign(end * line.denominator - line.numerator, gap_at(start, upper, lower))
+  product_sign(line.numerator - start * line.denominator, gap_at(end, upper, lower))
+}
+
+// A line that's near enough to the end with a gap has a gap too.
+proof fn above_at_an_end_is_above(upper: Side, lower: Side) {
+  require is_above_at_an_end(upper, lower)
+  claim meaning.is_above(upper, lower)
+
+  (start, end) = (max(upper.left_x, lower.left_x), min(upper.right_x, lower.right_x))
+  (first, last) = (gap_at(start, upper, lower), gap_at(end, upper, lower))
+  if first > 0 {
+    product_sign(max(-last, 0) + 1, first)
+    mul_monotonic(1, first, max(-last, 0) + 1)
+    above_between(start, max(-last, 0) + 1, end, 1, upper, lower)
+  } else {
+    mul_monotonic(1, last, 1 - first)
+    above_between(start, 1, end, 1 - first, upper, lower)
+  }
+}
+
+proof fn above_between(start: Int, pull: Int, end: Int, push: Int, upper: Side, lower: Side) {
+  require upper.left_x <= start, lower.left_x <= start, start < end
+  require end <= upper.right_x, end <= lower.right_x, pull > 0, push > 0
+  require pull * gap_at(start, upper, lower) + push * gap_at(end, upper, lower) > 0
+  claim meaning.is_above(upper, lower)
+
+  line = Line { numerator: pull * start + push * end, denominator: pull + push }
+  prove gap(line, upper, lower)
+    == pull * gap_at(start, upper, lower) + push * gap_at(end, upper, lower)
+  product_sign(pull, end - start)
+  product_sign(push, end - start)
+  prove start * line.denominator < line.numerator < end * line.denominator
+  mul_monotonic(upper.left_x, start, line.denominator)
+  mul_monotonic(lower.left_x, start, line.denominator)
+  mul_monotonic(end, upper.right_x, line.denominator)
+  mul_monotonic(end, lower.right_x, line.denominator)
+  prove meaning.is_above_on(line, upper, lower)
+}
+
+proof fn ends_decide(upper: Side, lower: Side) {
+  claim meaning.is_above(upper, lower) == is_above_at_an_end(upper, lower)
+
+  prove every line: Line {
+    if meaning.is_above_on(line, upper, lower) { is_above_at_an_end(upper, lower) }
+  } by {
+    above_on_a_line_is_above_at_an_end(line, upper, lower)
+  }
+
+  if is_above_at_an_end(upper, lower) { above_at_an_end_is_above(upper, lower) }
+}
+
+// Positive for a point above the side's line.
+spec fn rise(side: Side, x: Int, y: Int) -> Int {
+  side.width() * (y - side.left_y) - (side.right_y - side.left_y) * (x - side.left_x)
+}
+
+proof fn gaps_at_ends(upper: Side, lower: Side) {
+  require upper.width() > 0, lower.width() > 0
+  claim (gap_at(upper.left_x, upper, lower) > 0) == (rise(lower, upper.left_x, upper.left_y) > 0)
+  claim (gap_at(upper.right_x, upper, lower) > 0) == (rise(lower, upper.right_x, upper.right_y) > 0)
+  claim (gap_at(lower.left_x, upper, lower) > 0) == (rise(upper, lower.left_x, lower.left_y) < 0)
+  claim (gap_at(lower.right_x, upper, lower) > 0) == (rise(upper, lower.right_x, lower.right_y) < 0)
+
+  prove gap_at(upper.left_x, upper, lower)
+    == upper.width() * rise(lower, upper.left_x, upper.left_y)
+  prove gap_at(upper.right_x, upper, lower)
+    == upper.width() * rise(lower, upper.right_x, upper.right_y)
+  prove gap_at(lower.left_x, upper, lower)
+    == lower.width() * -rise(upper, lower.left_x, lower.left_y)
+  prove gap_at(lower.right_x, upper, lower)
+    == lower.width() * -rise(upper, lower.right_x, lower.right_y)
+
+  product_sign(upper.width(), rise(lower, upper.left_x, upper.left_y))
+  product_sign(upper.width(), rise(lower, upper.right_x, upper.right_y))
+  product_sign(lower.width(), -rise(upper, lower.left_x, lower.left_y))
+  product_sign(lower.width(), -rise(upper, lower.right_x, lower.right_y))
+}
+
+// Turning the plane doesn't change which side of an edge a point is on.
+proof fn turning_keeps_sides(edge: Edge, point: Point, direction: Direction) {
+  spec turned = rise(edge.side(direction), turned_x(point, direction), turned_y(point, direction))
+  claim (turned > 0) == (edge.side_of(point) > 0)
+  claim (turned < 0) == (edge.side_of(point) < 0)
+
+  scale = direction.x * direction.x + direction.y * direction.y
+  prove scale > 0
+  prove turned == scale * edge.side_of(point)
+  product_sign(scale, edge.side_of(point))
+  product_sign(scale, -edge.side_of(point))
+}
+
+pub proof fn ahead_means_above(front: Edge, back: Edge, direction: Direction) {
+  require front.faces(direction), back.faces(direction)
+  claim front.is_ahead_of(back) == meaning.is_above(front.side(direction), back.side(direction))
+
+  ends_decide(front.side(direction), back.side(direction))
+  gaps_at_ends(front.side(direction), back.side(direction))
+  turning_keeps_sides(back, front.left, direction)
+  turning_keeps_sides(back, front.right, direction)
+  turning_keeps_sides(front, back.left, direction)
+  turning_keeps_sides(front, back.right, direction)
+}
+
+// A side that's above another has some width, and isn't wholly lower.
+pub proof fn above_reaches_higher(upper: Side, lower: Side) {
+  require meaning.is_above(upper, lower)
+  claim max(upper.left_x, lower.left_x) < min(upper.right_x, lower.right_x)
+  claim min(lower.left_y, lower.right_y) < max(upper.left_y, upper.right_y)
+
+  ends_decide(upper, lower)
+  gaps_at_ends(upper, lower)
+  if upper.left_x >= lower.left_x { rise_is_bounded(lower, upper.left_x, upper.left_y) }
+  if upper.left_x < lower.left_x { rise_is_bounded(upper, lower.left_x, lower.left_y) }
+  if upper.right_x <= lower.right_x { rise_is_bounded(lower, upper.right_x, upper.right_y) }
+  if upper.right_x > lower.right_x { rise_is_bounded(upper, lower.right_x, lower.right_y) }
+}
+
+proof fn rise_is_bounded(side: Side, x: Int, y: Int) {
+  require side.left_x <= x <= side.right_x
+  claim if rise(side, x, y) > 0 { y > min(side.left_y, side.right_y) }
+  claim if rise(side, x, y) < 0 { y < max(side.left_y, side.right_y) }
+
+  prove rise(side, x, y)
+    == (side.right_x - x) * (y - side.left_y) + (x - side.left_x) * (y - side.right_y)
+}
