@@ -4,7 +4,10 @@
 // and, further on, the other's. Holes don't matter, since on any line the first and the last that's
 // seen of a piece is its outline.
 
+part proofs/blocking
+
 import ./geometry { Direction, Edge, Point, Polygon }
+import ./meaning
 
 // Sliding `piece` in this direction would take it through the inside of `obstacle`.
 pub data Strike { piece: Size, obstacle: Size, direction: Direction }
@@ -23,14 +26,51 @@ pub fn strikes(pieces: [Polygon], group: [Size], direction: Direction) -> List<S
 
 // For each member of a group, the others that it would strike, by their positions in the group.
 pub fn obstacles(pieces: [Polygon], group: [Size], direction: Direction) -> List<List<Size>> {
-  profiles = group.map(piece => Profile.of(pieces[piece].outline, direction))
-  var order = List.filled_by(profiles.size, member => Size(member))
-  order.sort_by(member => profiles[member].shadow.low)
+  require every piece in group { piece < pieces.size }
+  claim are_obstacles(result, pieces, group, direction)
 
-  // Only pieces whose shadows overlap are compared.
+  profiles = group.map(piece => Profile.of(pieces[piece].outline, direction))
+  struck = struck_by_each(profiles)
+  prove every a in 0..group.size {
+    every b in 0..group.size {
+      hits(profiles[a], profiles[b]) == meaning.strikes(pieces, group[a], group[b], direction)
+    }
+  } by {
+    profiles_decide(
+      profiles[a],
+      pieces[group[a]].outline,
+      profiles[b],
+      pieces[group[b]].outline,
+      direction,
+    )
+  }
+
+  struck
+}
+
+// Only profiles whose shadows overlap are compared.
+fn struck_by_each(profiles: [Profile]) -> List<List<Size>> {
+  proved require every profile in profiles { runs_left_to_right(profile.edges) }
+  claim result.size == profiles.size
+  claim every others in result {
+    every other in others { other < profiles.size }
+  }
+
+  claim every a in 0..profiles.size {
+    every b in 0..profiles.size {
+      result[a].has(b) == (a != b and hits(profiles[a], profiles[b]))
+    }
+  }
+
+  order = left_to_right(profiles)
   var struck = List.filled(profiles.size, List<Size>())
   for at, member in order {
-    for other in order[at + 1..] {
+    invariant is_filled_to(struck, profiles, order, at, 0)
+
+    for later in at + 1..order.size {
+      invariant is_filled_to(struck, profiles, order, at, later)
+
+      other = order[later]
       if profiles[other].shadow.low >= profiles[member].shadow.high { break }
       if profiles[member].would_strike(profiles[other]) { struck[member].push(other) }
       if profiles[other].would_strike(profiles[member]) { struck[other].push(member) }
@@ -40,13 +80,32 @@ pub fn obstacles(pieces: [Polygon], group: [Size], direction: Direction) -> List
   struck
 }
 
+// The profiles' positions, ordered by where their shadows start.
+fn left_to_right(profiles: [Profile]) -> List<Size> {
+  claim result.size == profiles.size and every member in result { member < profiles.size }
+  claim every member in 0..profiles.size { result.has(member) }
+  claim every j in 0..result.size {
+    every i in 0..j {
+      result[i] != result[j] and profiles[result[i]].shadow.low <= profiles[result[j]].shadow.low
+    }
+  }
+
+  var order = List.filled_by(profiles.size, member => Size(member))
+  order.sort_by(member => profiles[member].shadow.low)
+  order
+}
+
 // An outline as a slide sees it: its edges from left to right, and its extent across and along.
 type Profile { edges: List<Edge>, shadow: Extent, depth: Extent }
 
 fn Profile.of(outline: [Point], direction: Direction) -> Profile {
+  claim result.shows(outline, direction)
+
   var edges = geometry.edges_of(outline, direction), shadow = Extent {}, depth = Extent {}
   edges.sort_by(edge => edge.low)
-  for edge in edges {
+  for at, edge in edges {
+    invariant every done in edges[..at] { is_within(done, shadow, depth, direction) }
+
     shadow.include(edge.low)
     shadow.include(edge.high)
     depth.include(geometry.along(edge.left, direction))
@@ -57,7 +116,12 @@ fn Profile.of(outline: [Point], direction: Direction) -> Profile {
 }
 
 fn Profile.would_strike(self, other: Profile) -> Bool {
-  @depth.low < other.depth.high and is_any_ahead(other.edges, @edges)
+  proved require runs_left_to_right(@edges), runs_left_to_right(other.edges)
+  claim result == hits(self, other)
+
+  @shadow.overlaps(other.shadow)
+    and @depth.low < other.depth.high
+    and is_any_ahead(other.edges, @edges)
 }
 
 // A range of positions, which starts out empty.
@@ -68,11 +132,24 @@ fn Extent.include(edit self, position: i128) {
   @high = max(@high, position)
 }
 
+fn Extent.overlaps(self, other: Extent) -> Bool { @low < other.high and other.low < @high }
+
 // Whether one of `theirs` is ahead of one of `ours`. Both lists run from left to right, so each
 // edge is only compared with those that start within its shadow.
 fn is_any_ahead(theirs: [Edge], ours: [Edge]) -> Bool {
+  proved require runs_left_to_right(theirs), runs_left_to_right(ours)
+  claim result == any front in theirs {
+    any back in ours { front.is_ahead_of(back) }
+  }
+
   var their_next = 0, our_next = 0
   while their_next < theirs.size and our_next < ours.size {
+    invariant every i in 0..theirs.size {
+      every j in 0..ours.size {
+        if i < their_next or j < our_next { not theirs[i].is_ahead_of(ours[j]) }
+      }
+    }
+
     if theirs[their_next].low <= ours[our_next].low {
       for at in our_next..ours.size {
         if ours[at].low >= theirs[their_next].high { break }
@@ -91,4 +168,22 @@ fn is_any_ahead(theirs: [Edge], ours: [Edge]) -> Bool {
   }
 
   false
+}
+
+// Whether these lists have, for each member of the group, just the others that it would strike.
+pub spec fn are_obstacles(
+  struck: [List<Size>],
+  pieces: [Polygon],
+  group: [Size],
+  direction: Direction,
+) -> Bool {
+  struck.size == group.size
+    and (every others in struck {
+      every other in others { other < group.size }
+    })
+    and every a in 0..group.size {
+      every b in 0..group.size {
+        struck[a].has(b) == (a != b and meaning.strikes(pieces, group[a], group[b], direction))
+      }
+    }
 }

@@ -5,7 +5,7 @@
 
 part proofs/geometry
 
-import ./meaning { Line, Side, turned_x, turned_y }
+import ./meaning { Line, Side, side_at, turned_x, turned_y }
 
 // With this limit, a difference of two coordinates fits in an Int, and a cross product in an i128.
 pub const max_coordinate = (1 << 62) - 1
@@ -39,16 +39,15 @@ pub fn Polygon.with_hole(take self, corners: [(Coordinate, Coordinate)]) -> Poly
 // An edge as a slide sees it. Its shadow runs from `low` at its left end to `high` at its right.
 pub data Edge { left: Point, right: Point, low: i128, high: i128, runs_right: Bool }
 
-// Whether this is how a slide in the given direction sees the edge.
-pub spec fn Edge.faces(self, direction: Direction) -> Bool {
-  @low == turned_x(@left, direction) and @high == turned_x(@right, direction) and @low < @high
-}
-
-pub spec fn Edge.side(self, direction: Direction) -> Side { meaning.side(@left, @right, direction) }
-
 // The edge that runs from a to b. Returns none for one that's parallel to the slide, since
 // that can only be slid along.
 pub fn Edge.between(a: Point, b: Point, direction: Direction) -> Edge? {
+  claim (result is none) == (turned_x(a, direction) == turned_x(b, direction))
+  claim if result is some(edge) {
+    edge.faces(direction)
+      and (edge.left, edge.right) == if edge.runs_right { (a, b) } else { (b, a) }
+  }
+
   (at_a, at_b) = (across(a, direction), across(b, direction))
   if at_a == at_b { return none }
   if at_a < at_b {
@@ -60,9 +59,14 @@ pub fn Edge.between(a: Point, b: Point, direction: Direction) -> Edge? {
 
 // The edges of a ring, apart from those that are parallel to the slide.
 pub fn edges_of(ring: [Point], direction: Direction) -> List<Edge> {
+  claim are_sides(result, ring, direction)
+
   var edges = List<Edge>()
   for at, corner in ring {
-    next = ring[(at + 1) % ring.size]
+    invariant every edge in edges { edge.is_side_of(ring, direction) }
+    invariant every done in 0..at { covers(edges, side_at(ring, done, direction), direction) }
+
+    next = ring[if at + 1 == ring.size { 0 } else { at + 1 }]
     if Edge.between(corner, next, direction) is some(edge) { edges.push(edge) }
   }
 
@@ -100,4 +104,27 @@ fn across(point: Point, direction: Direction) -> i128 {
 // A point's position along a slide, which grows in the direction of travel.
 pub fn along(point: Point, direction: Direction) -> i128 {
   i128(point.x) * direction.x + i128(point.y) * direction.y
+}
+
+// The claims are written in these terms.
+
+// Whether this is how a slide in the given direction sees the edge.
+pub spec fn Edge.faces(self, direction: Direction) -> Bool {
+  @low == turned_x(@left, direction) and @high == turned_x(@right, direction) and @low < @high
+}
+
+pub spec fn Edge.side(self, direction: Direction) -> Side { meaning.side(@left, @right, direction) }
+
+// Whether these edges are all of the ring's sides that a slide could cross, and no others.
+pub spec fn are_sides(edges: [Edge], ring: [Point], direction: Direction) -> Bool {
+  (every edge in edges { edge.is_side_of(ring, direction) })
+    and every at in 0..ring.size { covers(edges, side_at(ring, at, direction), direction) }
+}
+
+pub spec fn Edge.is_side_of(self, ring: [Point], direction: Direction) -> Bool {
+  @faces(direction) and any at in 0..ring.size { @side(direction) == side_at(ring, at, direction) }
+}
+
+pub spec fn covers(edges: [Edge], side: Side, direction: Direction) -> Bool {
+  side.width() == 0 or any edge in edges { edge.side(direction) == side }
 }

@@ -1,13 +1,20 @@
 // What it means for one piece to strike another. The claims are stated in these terms, which use
 // none of the package's code. They describe the plane turned so that the slide goes straight up.
 
-import ./geometry { Direction, Point }
+import ./geometry { Direction, Point, Polygon }
 
 // A side of a polygon in the turned plane, from its left end to its right.
 pub spec data Side { left_x: Int, left_y: Int, right_x: Int, right_y: Int }
 
 // The upright line at x = numerator / denominator.
 pub spec data Line { numerator: Int, denominator: Int }
+
+// The same as `would_strike`, for two positions in a list of pieces.
+pub spec fn strikes(pieces: [Polygon], moving: Int, still: Int, direction: Direction) -> Bool {
+  0 <= moving < pieces.size
+    and 0 <= still < pieces.size
+    and would_strike(pieces[moving].outline, pieces[still].outline, direction)
+}
 
 // Whether an endless slide takes one outline through the inside of the other. That's so when some
 // line along the slide crosses a side of the first and, strictly further on, a side of the second.
