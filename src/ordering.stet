@@ -1,7 +1,8 @@
 // Divides a group into the smallest parts that can leave, one after another, in one direction.
 //
 // Pieces that block each other, directly or through others, can only move together. So the parts
-// are the strongly connected components of the graph of what strikes what.
+// are the strongly connected components of the graph of what strikes what. The library that finds
+// those makes no claims about them, so its answer is checked here.
 
 import graph
 
@@ -9,12 +10,168 @@ import graph
 // The parts are returned in an order in which each strikes none of the later ones.
 pub fn parts(group: [Size], obstacles: [List<Size>]) -> List<List<Size>> {
   require obstacles.size == group.size
+  proved require is_graph(obstacles)
+  claim every part in result {
+    not part.is_empty() and every piece in part { group.has(piece) }
+  }
+
+  claim every piece: Size {
+    result.sum(part => part.count_of(piece)) == group.count_of(piece)
+  }
+
+  claim result.sum(part => part.size) == group.size
+  claim every j in 0..result.size {
+    every i in 0..j {
+      every first in result[i] {
+        every second in result[j] { passes(first, second, group, obstacles) }
+      }
+    }
+  }
+
+  claim if result.size < 2 { is_tangled(obstacles) }
 
   components = graph.Graph
     .of(obstacles, (edit edges, struck) => for other in struck { edges.add(other) })
     .strongly_connected_components()
+  turns = components.labels
+  if not is_clear(turns, obstacles) { panic("a component comes after all that it leads to") }
+  if components.count < 2 and not is_strongly_connected(obstacles) {
+    panic("a graph with one component is strongly connected")
+  }
 
   var found = List.filled(components.count, List<Size>())
-  for at, piece in group { found[components.labels[at]].push(piece) }
+  for at, piece in group {
+    invariant found.size == components.count
+    invariant found.sum(part => part.size) == at
+    invariant every any_piece: Size {
+      found.sum(part => part.count_of(any_piece)) == group[..at].count_of(any_piece)
+    }
+
+    invariant every turn, part in found {
+      every placed in part {
+        any from in 0..at { group[from] == placed and turns[from] == turn }
+      }
+    }
+
+    found[turns[at]].push(piece)
+  }
+
+  if found.any(part => part.is_empty()) { panic("a component has a member") }
   found
+}
+
+// Whether each member's turn is no earlier than those of its obstacles.
+fn is_clear(turns: [u32], obstacles: [List<Size>]) -> Bool {
+  every member in 0..obstacles.size {
+    obstacles[member].all(other => turns[other] <= turns[member])
+  }
+}
+
+fn is_strongly_connected(edges: [List<Size>]) -> Bool {
+  proved require is_graph(edges)
+  claim if result { is_tangled(edges) }
+
+  if edges.is_empty() { return true }
+  backward = reversed(edges)
+  first_reaches_all(edges) and first_reaches_all(backward)
+}
+
+fn reversed(edges: [List<Size>]) -> List<List<Size>> {
+  proved require is_graph(edges)
+  claim result.size == edges.size and is_graph(result)
+  claim every to, sources in result {
+    every from in sources { edges[from].has(to) }
+  }
+
+  var backward = List.filled(edges.size, List<Size>())
+  for from, targets in edges {
+    for to in targets { backward[to].push(from) }
+  }
+
+  backward
+}
+
+fn first_reaches_all(edges: [List<Size>]) -> Bool {
+  proved require is_graph(edges), edges.size > 0
+  claim if result {
+    every sides: List<Bool> {
+      if keeps_first_side(sides, edges) {
+        every side in sides { side == sides[0] }
+      }
+    }
+  }
+
+  var is_reached = List.filled(edges.size, false), waiting: List<Size> = [0]
+  is_reached[0] = true
+  while waiting.pop() is some(from) {
+    decreases waiting.size + is_reached.count(reached => not reached)
+    invariant is_reached.size == edges.size
+    invariant every node in waiting { node < edges.size and is_reached[node] }
+    invariant are_on_first_side(is_reached, edges)
+
+    for to in edges[from] {
+      invariant is_reached.size == edges.size and is_reached[from]
+      invariant every node in waiting { node < edges.size and is_reached[node] }
+      invariant are_on_first_side(is_reached, edges)
+
+      if not is_reached[to] {
+        is_reached[to] = true
+        waiting.push(to)
+      }
+    }
+  }
+
+  not is_reached.has(false)
+}
+
+// The claims are written in these terms.
+
+pub spec fn is_graph(edges: [List<Size>]) -> Bool {
+  every targets in edges {
+    every to in targets { to < edges.size }
+  }
+}
+
+// Whether these are two members of the group, and the first wouldn't strike the second.
+pub spec fn passes(first: Size, second: Size, group: [Size], obstacles: [List<Size>]) -> Bool {
+  obstacles.size == group.size and any a in 0..group.size {
+    any b in 0..group.size {
+      a != b and group[a] == first and group[b] == second and not obstacles[a].has(b)
+    }
+  }
+}
+
+// Whether any choice of members to move, other than all or none, has one that's blocked by one
+// that stays.
+pub spec fn is_tangled(obstacles: [List<Size>]) -> Bool {
+  every moves: List<Bool> {
+    if moves.size == obstacles.size and moves.has(true) and moves.has(false) {
+      is_blocked(moves, obstacles)
+    }
+  }
+}
+
+pub spec fn is_blocked(moves: [Bool], obstacles: [List<Size>]) -> Bool {
+  moves.size == obstacles.size and any a in 0..moves.size {
+    any b in 0..moves.size { moves[a] and not moves[b] and obstacles[a].has(b) }
+  }
+}
+
+// Whether the nodes are put on two sides so that no edge leads away from the first node's side.
+spec fn keeps_first_side(sides: [Bool], edges: [List<Size>]) -> Bool {
+  sides.size == edges.size and every a in 0..sides.size {
+    every b in 0..sides.size {
+      if sides[a] == sides[0] and edges[a].has(b) { sides[b] == sides[0] }
+    }
+  }
+}
+
+spec fn are_on_first_side(is_reached: [Bool], edges: [List<Size>]) -> Bool {
+  is_reached.size == edges.size and every sides: List<Bool> {
+    if keeps_first_side(sides, edges) {
+      every node in 0..sides.size {
+        if is_reached[node] { sides[node] == sides[0] }
+      }
+    }
+  }
 }
