@@ -9,6 +9,43 @@ pub spec data Side { left_x: Int, left_y: Int, right_x: Int, right_y: Int }
 // The upright line at x = numerator / denominator.
 pub spec data Line { numerator: Int, denominator: Int }
 
+// Whether some pieces can slide away without striking any of some others.
+pub spec fn can_slide(
+  pieces: [Polygon],
+  moving: [Size],
+  still: [Size],
+  direction: Direction,
+) -> Bool {
+  opaque
+
+  every a in moving {
+    every b in still { not strikes(pieces, a, b, direction) }
+  }
+}
+
+// Whether no part of the group can leave the rest of it.
+pub spec fn is_locked(pieces: [Polygon], group: [Size], direction: Direction) -> Bool {
+  opaque
+
+  every leaving: Set<Size> { not can_leave(pieces, leaving, group, direction) }
+}
+
+// Whether this is some of the group but not all of it, and strikes none of the rest.
+pub spec fn can_leave(
+  pieces: [Polygon],
+  leaving: Set<Size>,
+  group: [Size],
+  direction: Direction,
+) -> Bool {
+  (any piece in group { leaving.has(piece) })
+    and (any piece in group { not leaving.has(piece) })
+    and every a in group {
+      every b in group {
+        if leaving.has(a) and not leaving.has(b) { not strikes(pieces, a, b, direction) }
+      }
+    }
+}
+
 // The same as `would_strike`, for two positions in a list of pieces.
 pub spec fn strikes(pieces: [Polygon], moving: Int, still: Int, direction: Direction) -> Bool {
   0 <= moving < pieces.size

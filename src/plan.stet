@@ -1,7 +1,10 @@
 // The tree of separations.
 
+part proofs/plan
+
 import ./blocking { Strike }
 import ./geometry { Direction, Polygon }
+import ./meaning
 import ./ordering
 
 // The tree is kept in a list, so that its depth costs no stack. The first group is the whole
@@ -21,29 +24,110 @@ pub data Separation { direction: Direction, parts: List<Size> }
 // Separates each group in the first of the directions that lets any part of it go. Removing pieces
 // never blocks others, so that choice doesn't affect which groups end up locked.
 pub fn Plan.of(pieces: [Polygon], directions: [Direction]) -> Plan {
+  claim result.is_tree_of(pieces.size)
+  claim every piece in 0..pieces.size { result.times_in_leaves(piece) == 1 }
+  claim result.is_clear(pieces, directions)
+  claim result.is_stuck(pieces, directions)
+
   if pieces.is_empty() { return Plan { groups: [] } }
 
-  var groups = List<Group>(), waiting = Deque<List<Size>>()
-  waiting.push_back(List.filled_by(pieces.size, piece => Size(piece)))
-  while waiting.pop_front() is some(group) {
-    if group.size == 1 {
-      groups.push(Group { pieces: group, outcome: :single })
-    } else if first_split(pieces, group, directions) is some(split) {
-      first = groups.size + 1 + waiting.size
-      parts = List.filled_by(split.parts.size, at => Size(first + at))
-      groups.push(Group {
-        pieces: group,
-        outcome: :separated(Separation { direction: split.direction, parts }),
-      })
-
-      for part in split.parts { waiting.push_back(part) }
-    } else {
-      strikes = directions.flat_map(direction => blocking.strikes(pieces, group, direction))
-      groups.push(Group { pieces: group, outcome: :locked(strikes) })
+  // This has the pieces of each group that's been found. Those beyond `groups` are still to do.
+  var found: List<List<Size>> = [List.filled_by(pieces.size, piece => Size(piece))]
+  var groups = List<Group>()
+  while groups.size < found.size {
+    invariant groups.size <= found.size
+      and found.size > 0
+      and found[0] == range_list(0, pieces.size)
+    invariant every at, group in groups { group.pieces == found[at] }
+    invariant every members in found { is_group(members, pieces.size) }
+    invariant every at, group in groups { group.divides(at, found) }
+    invariant every group in groups { group.is_clear(found, pieces, directions) }
+    invariant every group in groups { group.is_stuck(pieces, directions) }
+    invariant every child: Size {
+      groups.count(group => group.has_part(child)) == Int(1 <= child < found.size)
     }
+
+    invariant every piece in 0..pieces.size {
+      groups.sum(group => group.times_in_leaf(piece))
+          + found[groups.size..].sum(members => members.count_of(piece))
+        == 1
+    }
+
+    spec before = found
+    members = copy found[groups.size]
+    outcome = settle(pieces, members, directions, edit found)
+    prove every piece: Size {
+      found[groups.size + 1..].sum(part => part.count_of(piece)) + members.count_of(piece)
+        == before[groups.size..].sum(part => part.count_of(piece))
+          + found[before.size..].sum(part => part.count_of(piece))
+    } by {
+      queue_moves_on(before, found, groups.size, piece)
+    }
+
+    groups.push(Group { pieces: members, outcome })
   }
 
   Plan { groups }
+}
+
+// Decides what becomes of a group, and adds any parts that it has to `found`.
+fn settle(
+  pieces: [Polygon],
+  group: [Size],
+  directions: [Direction],
+  edit found: List<List<Size>>,
+) -> Outcome {
+  proved require is_group(group, pieces.size)
+  spec settled = Group { pieces: group, outcome: result }
+  claim (old found).is_prefix_of(found)
+  claim every members in found[old found.size..] { is_group(members, pieces.size) }
+  claim settled.divides(old found.size - 1, found)
+  claim every child: Size {
+    settled.has_part(child) == (old found.size <= child < found.size)
+  }
+
+  claim settled.is_clear(found, pieces, directions) and settled.is_stuck(pieces, directions)
+  claim every piece: Size {
+    settled.times_in_leaf(piece) + found[old found.size..].sum(members => members.count_of(piece))
+      == group.count_of(piece)
+  }
+
+  if group.size == 1 { return :single }
+  for direction in directions {
+    parts = parts_along(pieces, group, direction)
+    if parts.size > 1 {
+      positions = List.filled_by(parts.size, turn => Size(found.size + turn))
+      prove every child in found.size..found.size + parts.size {
+        positions[child - found.size] == child
+      }
+
+      found.append(parts)
+      return :separated(Separation { direction, parts: positions })
+    }
+  }
+
+  :locked(directions.flat_map(direction => blocking.strikes(pieces, group, direction)))
+}
+
+// The group's parts in the order that they can leave. It's all one part if none can.
+fn parts_along(pieces: [Polygon], group: [Size], direction: Direction) -> List<List<Size>> {
+  proved require is_group(group, pieces.size)
+  claim every part in result { is_group(part, pieces.size) }
+  claim every piece: Size {
+    result.sum(part => part.count_of(piece)) == group.count_of(piece)
+  }
+
+  claim every later in 0..result.size {
+    every turn in 0..later {
+      meaning.can_slide(pieces, result[turn], result[later], direction)
+    }
+  }
+
+  claim if result.size < 2 { meaning.is_locked(pieces, group, direction) }
+
+  obstacles = blocking.obstacles(pieces, group, direction)
+  proof tangled_is_locked(obstacles, pieces, group, direction)
+  ordering.parts(group, obstacles)
 }
 
 // The groups that come apart no further, which are the single pieces and the locked groups.
@@ -85,13 +169,83 @@ pub fn Plan.standing(self, slide: Slide) -> List<Size> {
   separation.parts[slide.turn + 1..].flat_map(part => @groups[part].pieces).sorted()
 }
 
-type Split { direction: Direction, parts: List<List<Size>> }
+// The claims are written in these terms.
 
-fn first_split(pieces: [Polygon], group: [Size], directions: [Direction]) -> Split? {
-  for direction in directions {
-    parts = ordering.parts(group, blocking.obstacles(pieces, group, direction))
-    if parts.size > 1 { return Split { direction, parts } }
+// The first group is the whole assembly, and each other is a part of exactly one earlier group. A
+// separation shares out its group's pieces among two or more parts.
+pub spec fn Plan.is_tree_of(self, count: Int) -> Bool {
+  @groups.is_empty() == (count == 0)
+    and (count == 0 or @groups[0].pieces == range_list(0, count))
+    and (every group in @groups { is_group(group.pieces, count) })
+    and (every at, group in @groups { group.divides(at, @members()) })
+    and every child: Size {
+      @groups.count(group => group.has_part(child)) == Int(1 <= child < @groups.size)
+    }
+}
+
+pub spec fn Plan.times_in_leaves(self, piece: Size) -> Int {
+  @groups.sum(group => group.times_in_leaf(piece))
+}
+
+// Each separation is in an allowed direction, and no part strikes one that leaves after it.
+pub spec fn Plan.is_clear(self, pieces: [Polygon], directions: [Direction]) -> Bool {
+  every group in @groups { group.is_clear(@members(), pieces, directions) }
+}
+
+// No part of a locked group can leave in any allowed direction.
+pub spec fn Plan.is_stuck(self, pieces: [Polygon], directions: [Direction]) -> Bool {
+  every group in @groups { group.is_stuck(pieces, directions) }
+}
+
+spec fn Plan.members(self) -> [List<Size>] { @groups.map(group => group.pieces) }
+
+spec fn is_group(members: [Size], count: Int) -> Bool {
+  members.size > 0 and every piece in members { piece < count }
+}
+
+spec fn Group.times_in_leaf(self, piece: Size) -> Int {
+  if @outcome is :separated(_) { 0 } else { @pieces.count_of(piece) }
+}
+
+spec fn Group.has_part(self, child: Size) -> Bool {
+  @outcome is :separated(separation) and separation.parts.has(child)
+}
+
+spec fn Group.divides(self, at: Int, members: [List<Size>]) -> Bool {
+  match @outcome {
+    :single => @pieces.size == 1
+    :locked(_) => @pieces.size > 1
+    :separated(separation) => {
+      parts = separation.parts
+      parts.size > 1
+        and at < parts[0]
+        and parts[0] + parts.size <= members.size
+        and (every turn, part in parts { part == parts[0] + turn })
+        and every piece: Size {
+          members[parts[0]..parts[0] + parts.size].sum(part => part.count_of(piece))
+            == @pieces.count_of(piece)
+        }
+    }
   }
+}
 
-  none
+spec fn Group.is_clear(
+  self,
+  members: [List<Size>],
+  pieces: [Polygon],
+  directions: [Direction],
+) -> Bool {
+  :separated(Separation { direction, parts }) = @outcome else return true
+  directions.has(direction)
+    and (every part in parts { part < members.size })
+    and every later in 0..parts.size {
+      every turn in 0..later {
+        meaning.can_slide(pieces, members[parts[turn]], members[parts[later]], direction)
+      }
+    }
+}
+
+spec fn Group.is_stuck(self, pieces: [Polygon], directions: [Direction]) -> Bool {
+  @outcome is not :locked(_)
+    or every direction in directions { meaning.is_locked(pieces, @pieces, direction) }
 }

@@ -1,0 +1,31 @@
+// Lemmas for building the tree.
+
+part of plan
+
+proof fn tangled_is_locked(
+  obstacles: [List<Size>],
+  pieces: [Polygon],
+  group: [Size],
+  direction: Direction,
+) {
+  require blocking.are_obstacles(obstacles, pieces, group, direction), group.size <= 1 << 48
+  claim if ordering.is_tangled(obstacles) { meaning.is_locked(pieces, group, direction) }
+
+  if ordering.is_tangled(obstacles) {
+    prove every leaving: Set<Size> { not meaning.can_leave(pieces, leaving, group, direction) } by {
+      moves = group.map(piece => leaving.has(piece))
+      prove if moves.has(true) and moves.has(false) { ordering.is_blocked(moves, obstacles) }
+    }
+  }
+}
+
+// The groups that are still to do lose their first, and gain its parts.
+proof fn queue_moves_on(before: [List<Size>], after: [List<Size>], at: Int, piece: Size) {
+  require 0 <= at < before.size, before.is_prefix_of(after)
+  claim after[at + 1..].sum(part => part.count_of(piece)) + before[at].count_of(piece)
+    == before[at..].sum(part => part.count_of(piece))
+      + after[before.size..].sum(part => part.count_of(piece))
+
+  prove after[at + 1..] == before[at + 1..] + after[before.size..]
+  prove before[at..] == [before[at]] + before[at + 1..]
+}
