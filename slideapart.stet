@@ -8,6 +8,7 @@ pub module
 import ./src/blocking
 import ./src/geometry
 import ./src/layout
+import ./src/meaning
 import ./src/plan
 
 pub type Coordinate = geometry.Coordinate
@@ -33,6 +34,18 @@ pub const right: Direction = geometry.right
 // Takes the assembly apart as far as the directions allow. Each group is separated in the first of
 // them that lets any part of it go, so list them in the order that you prefer.
 pub fn take_apart(pieces: [Polygon], directions: [Direction]) -> Plan fails LayoutError {
+  // The groups form a tree, and each piece ends in exactly one of its leaves.
+  claim if succeeds { result.is_tree_of(pieces.size) }
+  claim if succeeds {
+    every piece in 0..pieces.size { result.times_in_leaves(piece) == 1 }
+  }
+
+  // No part slides through a piece of its subassembly, or in a direction that isn't allowed.
+  claim if succeeds { result.is_clear(pieces, directions) }
+
+  // No part of a locked group can leave, and it lists just the strikes among its pieces.
+  claim if succeeds { result.is_stuck(pieces, directions) }
+
   layout.check(pieces)
   Plan.of(pieces, directions)
 }
@@ -40,6 +53,23 @@ pub fn take_apart(pieces: [Polygon], directions: [Direction]) -> Plan fails Layo
 // Lists which pieces would strike which others, if each slid alone and endlessly in this direction.
 // The list is ordered by piece, and then by obstacle.
 pub fn strikes(pieces: [Polygon], direction: Direction) -> List<Strike> fails LayoutError {
+  claim if succeeds {
+    every strike: Strike {
+      result.has(strike)
+        == (strike.direction == direction
+          and strike.piece != strike.obstacle
+          and meaning.strikes(pieces, strike.piece, strike.obstacle, direction))
+    }
+  }
+
   layout.check(pieces)
-  blocking.strikes(pieces, List.filled_by(pieces.size, piece => Size(piece)), direction)
+  everything = List.filled_by(pieces.size, piece => Size(piece))
+  prove every piece in 0..pieces.size { everything[piece] == piece }
+  prove every strike: Strike {
+    if strike.piece < pieces.size and strike.obstacle < pieces.size {
+      everything[strike.piece] == strike.piece and everything[strike.obstacle] == strike.obstacle
+    }
+  }
+
+  blocking.strikes(pieces, everything, direction)
 }

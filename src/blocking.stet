@@ -14,8 +14,24 @@ pub data Strike { piece: Size, obstacle: Size, direction: Direction }
 
 // Every strike among the pieces of a group, in the group's order.
 pub fn strikes(pieces: [Polygon], group: [Size], direction: Direction) -> List<Strike> {
+  require every piece in group { piece < pieces.size }
+  claim every strike: Strike {
+    result.has(strike) == (strike.direction == direction and strike.is_among(pieces, group))
+  }
+
+  struck = obstacles(pieces, group, direction)
   var found = List<Strike>()
-  for member, others in obstacles(pieces, group, direction) {
+  for member, others in struck {
+    invariant every strike in found {
+      strike.direction == direction and strike.is_among(pieces, group)
+    }
+
+    invariant every a in 0..member {
+      every b in struck[a] {
+        found.has(Strike { piece: group[a], obstacle: group[b], direction })
+      }
+    }
+
     for other in others.sorted() {
       found.push(Strike { piece: group[member], obstacle: group[other], direction })
     }
@@ -168,6 +184,15 @@ fn is_any_ahead(theirs: [Edge], ours: [Edge]) -> Bool {
   }
 
   false
+}
+
+// The claims are written in these terms.
+
+// Whether this strike really happens, between two members of the group.
+pub spec fn Strike.is_among(self, pieces: [Polygon], group: [Size]) -> Bool {
+  meaning.strikes(pieces, @piece, @obstacle, @direction) and any a in 0..group.size {
+    any b in 0..group.size { a != b and group[a] == @piece and group[b] == @obstacle }
+  }
 }
 
 // Whether these lists have, for each member of the group, just the others that it would strike.

@@ -97,10 +97,6 @@ fn settle(
     parts = parts_along(pieces, group, direction)
     if parts.size > 1 {
       positions = List.filled_by(parts.size, turn => Size(found.size + turn))
-      prove every child in found.size..found.size + parts.size {
-        positions[child - found.size] == child
-      }
-
       found.append(parts)
       return :separated(Separation { direction, parts: positions })
     }
@@ -192,7 +188,8 @@ pub spec fn Plan.is_clear(self, pieces: [Polygon], directions: [Direction]) -> B
   every group in @groups { group.is_clear(@members(), pieces, directions) }
 }
 
-// No part of a locked group can leave in any allowed direction.
+// No part of a locked group can leave in any allowed direction, and it lists just the strikes among
+// its pieces in those directions.
 pub spec fn Plan.is_stuck(self, pieces: [Polygon], directions: [Direction]) -> Bool {
   every group in @groups { group.is_stuck(pieces, directions) }
 }
@@ -207,8 +204,11 @@ spec fn Group.times_in_leaf(self, piece: Size) -> Int {
   if @outcome is :separated(_) { 0 } else { @pieces.count_of(piece) }
 }
 
+// A separation's parts are next to each other in the plan, as `divides` says.
 spec fn Group.has_part(self, child: Size) -> Bool {
-  @outcome is :separated(separation) and separation.parts.has(child)
+  @outcome is :separated(Separation { parts, .. })
+    and parts.size > 0
+    and parts[0] <= child < parts[0] + parts.size
 }
 
 spec fn Group.divides(self, at: Int, members: [List<Size>]) -> Bool {
@@ -246,6 +246,9 @@ spec fn Group.is_clear(
 }
 
 spec fn Group.is_stuck(self, pieces: [Polygon], directions: [Direction]) -> Bool {
-  @outcome is not :locked(_)
-    or every direction in directions { meaning.is_locked(pieces, @pieces, direction) }
+  :locked(strikes) = @outcome else return true
+  (every direction in directions { meaning.is_locked(pieces, @pieces, direction) })
+    and every strike: Strike {
+      strikes.has(strike) == (directions.has(strike.direction) and strike.is_among(pieces, @pieces))
+    }
 }
