@@ -128,6 +128,10 @@ fn parts_along(pieces: [Polygon], group: [Size], direction: Direction) -> List<L
 
 // The groups that come apart no further, which are the single pieces and the locked groups.
 pub fn Plan.leaves(self) -> List<Group> {
+  claim every piece: Size {
+    result.sum(leaf => leaf.pieces.count_of(piece)) == @times_in_leaves(piece)
+  }
+
   @groups.filter(group => group.outcome is not :separated(_))
 }
 
@@ -138,8 +142,12 @@ pub fn Plan.locked_groups(self) -> List<Group> {
 // One move of a part. It's part number `turn`, from 0, of the subassembly at `group` in the plan.
 pub data Slide { pieces: List<Size>, direction: Direction, group: Size, turn: Size }
 
+pub fn Slide.reversed(self) -> Slide { Slide { ..self, direction: @direction.opposite() } }
+
 // The slides that take the assembly apart, in order. A part that has left is out of the way.
 pub fn Plan.disassembly(self) -> List<Slide> {
+  claim every slide in result { @has_slide(slide) }
+
   var slides = List<Slide>()
   for group in 0..@groups.size {
     :separated(separation) = @groups[group].outcome else continue
@@ -155,12 +163,16 @@ pub fn Plan.disassembly(self) -> List<Slide> {
 // The slides that put the leaves together, in order. Each part comes in from far away, traveling
 // in the slide's direction, and stops at its place.
 pub fn Plan.assembly(self) -> List<Slide> {
-  @disassembly().reversed().map(slide => Slide { ..slide, direction: slide.direction.opposite() })
+  claim every slide in result { @has_slide(slide.reversed()) }
+
+  @disassembly().reversed().map(slide => slide.reversed())
 }
 
 // The pieces that a slide leaves behind, or in assembly, that it joins. They aren't stored in the
 // slide, since those lists would take quadratic space. The slide has to be from this plan.
 pub fn Plan.standing(self, slide: Slide) -> List<Size> {
+  claim every piece: Size { result.has(piece) == @is_left_by(slide, piece) }
+
   :separated(separation) = @groups[slide.group].outcome else panic("the slide isn't from this plan")
   separation.parts[slide.turn + 1..].flat_map(part => @groups[part].pieces).sorted()
 }
@@ -192,6 +204,22 @@ pub spec fn Plan.is_clear(self, pieces: [Polygon], directions: [Direction]) -> B
 // its pieces in those directions.
 pub spec fn Plan.is_stuck(self, pieces: [Polygon], directions: [Direction]) -> Bool {
   every group in @groups { group.is_stuck(pieces, directions) }
+}
+
+// Whether this slide is that of one of a separation's parts, other than the last.
+pub spec fn Plan.has_slide(self, slide: Slide) -> Bool {
+  @groups.get(slide.group)?.outcome is some(:separated(Separation { direction, parts }))
+    and slide.direction == direction
+    and slide.turn + 1 < parts.size
+    and @groups.get(parts[slide.turn])?.pieces == slide.pieces
+}
+
+// Whether a piece is in one of the parts that come after the slide's.
+pub spec fn Plan.is_left_by(self, slide: Slide, piece: Size) -> Bool {
+  @groups.get(slide.group)?.outcome is some(:separated(Separation { parts, .. }))
+    and any later in slide.turn + 1..parts.size {
+      parts[later] < @groups.size and @groups[parts[later]].pieces.has(piece)
+    }
 }
 
 spec fn Plan.members(self) -> [List<Size>] { @groups.map(group => group.pieces) }

@@ -1,4 +1,4 @@
-// Lemmas for building the tree.
+// Lemmas about the tree and its slides.
 
 part of plan
 
@@ -28,4 +28,33 @@ proof fn queue_moves_on(before: [List<Size>], after: [List<Size>], at: Int, piec
 
   prove after[at + 1..] == before[at + 1..] + after[before.size..]
   prove before[at..] == [before[at]] + before[at + 1..]
+}
+
+// The slide's part is clear of each later part, and so of all the pieces in them.
+pub proof fn slide_is_clear(
+  plan: Plan,
+  slide: Slide,
+  standing: [Size],
+  pieces: [Polygon],
+  directions: [Direction],
+) {
+  require plan.is_clear(pieces, directions), plan.has_slide(slide)
+  require every piece in standing { plan.is_left_by(slide, piece) }
+  claim directions.has(slide.direction)
+  claim meaning.can_slide(pieces, slide.pieces, standing, slide.direction)
+
+  if plan.groups[slide.group].outcome is :separated(Separation { parts, .. }) {
+    prove plan.groups[slide.group].is_clear(plan.members(), pieces, directions)
+    prove plan.members()[parts[slide.turn]] == slide.pieces
+    prove every later in slide.turn + 1..parts.size {
+      meaning.can_slide(pieces, slide.pieces, plan.groups[parts[later]].pieces, slide.direction)
+    } by {
+      prove meaning.can_slide(
+        pieces,
+        plan.members()[parts[slide.turn]],
+        plan.members()[parts[later]],
+        slide.direction,
+      )
+    }
+  }
 }

@@ -1,0 +1,67 @@
+// Laws that take several calls to state. This file is only here for its proofs.
+
+import ./slideapart { Direction, Point, Polygon, Slide }
+import ./src/geometry
+import ./src/meaning { can_slide, side_at, turned_x }
+import ./src/plan as tree { slide_is_clear }
+
+// No slide that's listed strikes a piece that it leaves behind.
+pub proof fn disassembly_is_clear(pieces: [Polygon], directions: [Direction], slide: Slide) {
+  claim if slideapart.take_apart(pieces, directions) returns plan
+      and plan.disassembly() returns slides
+      and slides.has(slide)
+      and plan.standing(slide) returns standing {
+    directions.has(slide.direction) and can_slide(pieces, slide.pieces, standing, slide.direction)
+  }
+
+  if slideapart.take_apart(pieces, directions) returns plan
+      and plan.disassembly() returns slides
+      and slides.has(slide)
+      and plan.standing(slide) returns standing {
+    slide_is_clear(plan, slide, standing, pieces, directions)
+  }
+}
+
+// Each part comes in by a path that's clear of the pieces that it joins.
+pub proof fn assembly_is_clear(pieces: [Polygon], directions: [Direction], slide: Slide) {
+  claim if slideapart.take_apart(pieces, directions) returns plan
+      and plan.assembly() returns slides
+      and slides.has(slide)
+      and plan.standing(slide) returns standing {
+    can_slide(pieces, slide.pieces, standing, slide.direction.opposite())
+  }
+
+  if slideapart.take_apart(pieces, directions) returns plan
+      and plan.assembly() returns slides
+      and slides.has(slide)
+      and plan.standing(slide) returns standing {
+    slide_is_clear(plan, slide.reversed(), standing, pieces, directions)
+  }
+}
+
+// Each piece is in exactly one of the leaves that are listed.
+pub proof fn each_piece_is_in_one_leaf(pieces: [Polygon], directions: [Direction], piece: Size) {
+  require piece < pieces.size
+  claim if slideapart.take_apart(pieces, directions) returns plan and plan.leaves() returns leaves {
+    leaves.sum(leaf => leaf.pieces.count_of(piece)) == 1
+  }
+}
+
+// Pieces on the two sides of a line along the slide don't block each other, even if both touch it.
+pub proof fn touching_is_allowed(left: [Point], right: [Point], line: Point, direction: Direction) {
+  require every corner in left { turned_x(corner, direction) <= turned_x(line, direction) }
+  require every corner in right { turned_x(corner, direction) >= turned_x(line, direction) }
+  claim not meaning.would_strike(left, right, direction)
+  claim not meaning.would_strike(right, left, direction)
+
+  prove every a in 0..left.size {
+    every b in 0..right.size {
+      not meaning.is_above(side_at(left, a, direction), side_at(right, b, direction))
+        and not meaning.is_above(side_at(right, b, direction), side_at(left, a, direction))
+    }
+  } by {
+    (ours, theirs) = (side_at(left, a, direction), side_at(right, b, direction))
+    if meaning.is_above(ours, theirs) { geometry.above_reaches_higher(ours, theirs) }
+    if meaning.is_above(theirs, ours) { geometry.above_reaches_higher(theirs, ours) }
+  }
+}
