@@ -47,7 +47,7 @@ pub fn take_apart(pieces: [Polygon], directions: [Direction]) -> Plan fails Layo
   claim if succeeds { result.is_stuck(pieces, directions) }
 
   layout.check(pieces)
-  Plan.of(pieces, directions)
+  plan.build(pieces, directions)
 }
 
 // Lists which pieces would strike which others, if each slid alone and endlessly in this direction.

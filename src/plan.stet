@@ -23,7 +23,7 @@ pub data Separation { direction: Direction, parts: List<Size> }
 
 // Separates each group in the first of the directions that lets any part of it go. Removing pieces
 // never blocks others, so that choice doesn't affect which groups end up locked.
-pub fn Plan.of(pieces: [Polygon], directions: [Direction]) -> Plan {
+pub fn build(pieces: [Polygon], directions: [Direction]) -> Plan {
   claim result.is_tree_of(pieces.size)
   claim every piece in 0..pieces.size { result.times_in_leaves(piece) == 1 }
   claim result.is_clear(pieces, directions)
