@@ -3,7 +3,6 @@
 // A mosaic is cut from a mesh of triangles, so its pieces touch everywhere and wind around each
 // other. The model only looks at the triangles, and shares no geometry with the package.
 
-import arrays
 import graph
 import random
 
@@ -65,17 +64,19 @@ pub fn overlap(first: Piece, second: Piece) -> Bool {
 
 pub fn Piece.moved(self, dx: Int, dy: Int) -> Piece {
   Piece {
-    triangles: @triangles.map(t => arrays.map(t, p => Point { x: p.x + dx, y: p.y + dy })),
+    triangles: @triangles.map(([a, b, c]) => [
+      moved(a, dx, dy),
+      moved(b, dx, dy),
+      moved(c, dx, dy),
+    ]),
     polygon: Polygon {
-      outline: moved_ring(@polygon.outline, dx, dy),
-      holes: @polygon.holes.map(hole => moved_ring(hole, dx, dy)),
+      outline: @polygon.outline.map(p => moved(p, dx, dy)),
+      holes: @polygon.holes.map(hole => hole.map(p => moved(p, dx, dy))),
     },
   }
 }
 
-fn moved_ring(ring: [Point], dx: Int, dy: Int) -> List<Point> {
-  ring.map(p => Point { x: p.x + dx, y: p.y + dy })
-}
+fn moved(point: Point, dx: Int, dy: Int) -> Point { Point { x: point.x + dx, y: point.y + dy } }
 
 // The area that a triangle sweeps is convex, so it misses another triangle just when a line
 // separates them. If one does, so does one that's parallel to a side or to the slide.
