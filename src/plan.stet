@@ -146,12 +146,25 @@ pub fn Slide.reversed(self) -> Slide { Slide { ..self, direction: @direction.opp
 
 // The slides that take the assembly apart, in order. A part that has left is out of the way.
 pub fn Plan.disassembly(self) -> List<Slide> {
-  claim every slide in result { @has_slide(slide) }
+  claim every slide: Slide { result.has(slide) == @has_slide(slide) }
+  claim every j in 0..result.size {
+    every i in 0..j {
+      (result[i].group, result[i].turn) < (result[j].group, result[j].turn)
+    }
+  }
 
   var slides = List<Slide>()
   for group in 0..@groups.size {
+    invariant every slide: Slide {
+      slides.has(slide) == (slide.group < group and @has_slide(slide))
+    }
+
     :separated(separation) = @groups[group].outcome else continue
     for turn in 0..separation.parts.size - 1 {
+      invariant every slide: Slide {
+        slides.has(slide) == ((slide.group, slide.turn) < (group, turn) and @has_slide(slide))
+      }
+
       pieces = @groups[separation.parts[turn]].pieces
       slides.push(Slide { pieces, direction: separation.direction, group, turn })
     }
@@ -164,6 +177,8 @@ pub fn Plan.disassembly(self) -> List<Slide> {
 // in the slide's direction, and stops at its place.
 pub fn Plan.assembly(self) -> List<Slide> {
   claim every slide in result { @has_slide(slide.reversed()) }
+  claim result.size == @disassembly().size
+  claim every at, slide in result { slide.reversed() == @disassembly()[result.size - 1 - at] }
 
   @disassembly().reversed().map(slide => slide.reversed())
 }
