@@ -24,6 +24,7 @@ pub data Separation { direction: Direction, parts: List<Size> }
 // Separates each group in the first of the directions that lets any part of it go. Removing pieces
 // never blocks others, so that choice doesn't affect which groups end up locked.
 pub fn build(pieces: [Polygon], directions: [Direction]) -> Plan {
+  claim terminates
   claim result.is_tree_of(pieces.size)
   claim every piece in 0..pieces.size { result.times_in_leaves(piece) == 1 }
   claim result.is_clear(pieces, directions)
@@ -35,6 +36,7 @@ pub fn build(pieces: [Polygon], directions: [Direction]) -> Plan {
   var found: List<List<Size>> = [List.filled_by(pieces.size, piece => Size(piece))]
   var groups = List<Group>()
   while groups.size < found.size {
+    decreases most_groups(found[groups.size..])
     invariant groups.size <= found.size
       and found.size > 0
       and found[0] == range_list(0, pieces.size)
@@ -64,6 +66,7 @@ pub fn build(pieces: [Polygon], directions: [Direction]) -> Plan {
       queue_moves_on(before, found, groups.size, piece)
     }
 
+    proof queue_moves_on(before, found, groups.size, 0)
     groups.push(Group { pieces: members, outcome })
   }
 
@@ -81,6 +84,7 @@ fn settle(
   spec settled = Group { pieces: group, outcome: result }
   claim (old found).is_prefix_of(found)
   claim every members in found[old found.size..] { is_group(members, pieces.size) }
+  claim most_groups(found[old found.size..]) < 2 * group.size - 1
   claim settled.divides(old found.size - 1, found)
   claim every child: Size {
     settled.has_part(child) == (old found.size <= child < found.size)
@@ -109,6 +113,7 @@ fn settle(
 fn parts_along(pieces: [Polygon], group: [Size], direction: Direction) -> List<List<Size>> {
   proved require is_group(group, pieces.size)
   claim every part in result { is_group(part, pieces.size) }
+  claim most_groups(result) == 2 * group.size - result.size
   claim every piece: Size {
     result.sum(part => part.count_of(piece)) == group.count_of(piece)
   }

@@ -19,12 +19,19 @@ proof fn tangled_is_locked(
   }
 }
 
+// The most groups that the trees of these ones could have between them.
+spec fn most_groups(roots: [List<Size>]) -> Int {
+  2 * roots.sum(members => members.size) - roots.size
+}
+
 // The groups that are still to do lose their first, and gain its parts.
 proof fn queue_moves_on(before: [List<Size>], after: [List<Size>], at: Int, piece: Size) {
   require 0 <= at < before.size, before.is_prefix_of(after)
   claim after[at + 1..].sum(part => part.count_of(piece)) + before[at].count_of(piece)
     == before[at..].sum(part => part.count_of(piece))
       + after[before.size..].sum(part => part.count_of(piece))
+  claim most_groups(after[at + 1..]) + 2 * before[at].size - 1
+    == most_groups(before[at..]) + most_groups(after[before.size..])
 
   prove after[at + 1..] == before[at + 1..] + after[before.size..]
   prove before[at..] == [before[at]] + before[at + 1..]
