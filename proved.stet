@@ -54,6 +54,7 @@ pub proof fn touching_is_allowed(left: [Point], right: [Point], line: Point, dir
   claim not meaning.would_strike(left, right, direction)
   claim not meaning.would_strike(right, left, direction)
 
+  // A side can only be above another if their shadows overlap, whichever is moving.
   prove every a in 0..left.size {
     every b in 0..right.size {
       not meaning.is_above(side_at(left, a, direction), side_at(right, b, direction))

@@ -64,7 +64,6 @@ pub fn strikes(pieces: [Polygon], direction: Direction) -> List<Strike> fails La
 
   layout.check(pieces)
   everything = List.filled_by(pieces.size, piece => Size(piece))
-  prove every piece in 0..pieces.size { everything[piece] == piece }
   prove every strike: Strike {
     if strike.piece < pieces.size and strike.obstacle < pieces.size {
       everything[strike.piece] == strike.piece and everything[strike.obstacle] == strike.obstacle

@@ -105,14 +105,11 @@ fn first_reaches_all(edges: [List<Size>]) -> Bool {
   is_reached[0] = true
   while waiting.pop() is some(from) {
     decreases waiting.size + is_reached.count(reached => not reached)
-    invariant is_reached.size == edges.size
-    invariant every node in waiting { node < edges.size and is_reached[node] }
     invariant are_on_first_side(is_reached, edges)
 
     for to in edges[from] {
       invariant is_reached.size == edges.size and is_reached[from]
       invariant every node in waiting { node < edges.size and is_reached[node] }
-      invariant are_on_first_side(is_reached, edges)
 
       if not is_reached[to] {
         is_reached[to] = true

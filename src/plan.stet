@@ -160,10 +160,6 @@ pub fn Plan.disassembly(self) -> List<Slide> {
 
   var slides = List<Slide>()
   for group in 0..@groups.size {
-    invariant every slide: Slide {
-      slides.has(slide) == (slide.group < group and @has_slide(slide))
-    }
-
     :separated(separation) = @groups[group].outcome else continue
     for turn in 0..separation.parts.size - 1 {
       invariant every slide: Slide {

@@ -33,12 +33,8 @@ proof fn above_on_a_line_is_above_at_an_end(line: Line, upper: Side, lower: Side
   claim is_above_at_an_end(upper, lower)
 
   (start, end) = (max(upper.left_x, lower.left_x), min(upper.right_x, lower.right_x))
-  prove start * line.denominator < line.numerator < end * line.denominator
-  product_sign(line.denominator, end - start)
   gap_is_linear(line, start, end, upper, lower)
   product_sign(end - start, gap(line, upper, lower))
-  product_sign(end * line.denominator - line.numerator, gap_at(start, upper, lower))
-  product_sign(line.numerator - start * line.denominator, gap_at(end, upper, lower))
 }
 
 // A line that's near enough to the end with a gap has a gap too.
@@ -49,11 +45,8 @@ proof fn above_at_an_end_is_above(upper: Side, lower: Side) {
   (start, end) = (max(upper.left_x, lower.left_x), min(upper.right_x, lower.right_x))
   (first, last) = (gap_at(start, upper, lower), gap_at(end, upper, lower))
   if first > 0 {
-    product_sign(max(-last, 0) + 1, first)
-    mul_monotonic(1, first, max(-last, 0) + 1)
     above_between(start, max(-last, 0) + 1, end, 1, upper, lower)
   } else {
-    mul_monotonic(1, last, 1 - first)
     above_between(start, 1, end, 1 - first, upper, lower)
   }
 }
@@ -67,14 +60,7 @@ proof fn above_between(start: Int, pull: Int, end: Int, push: Int, upper: Side, 
   line = Line { numerator: pull * start + push * end, denominator: pull + push }
   prove gap(line, upper, lower)
     == pull * gap_at(start, upper, lower) + push * gap_at(end, upper, lower)
-  product_sign(pull, end - start)
-  product_sign(push, end - start)
   prove start * line.denominator < line.numerator < end * line.denominator
-  mul_monotonic(upper.left_x, start, line.denominator)
-  mul_monotonic(lower.left_x, start, line.denominator)
-  mul_monotonic(end, upper.right_x, line.denominator)
-  mul_monotonic(end, lower.right_x, line.denominator)
-  prove meaning.is_above_on(line, upper, lower)
 }
 
 proof fn ends_decide(upper: Side, lower: Side) {
@@ -109,11 +95,6 @@ proof fn gaps_at_ends(upper: Side, lower: Side) {
     == lower.width() * -rise(upper, lower.left_x, lower.left_y)
   prove gap_at(lower.right_x, upper, lower)
     == lower.width() * -rise(upper, lower.right_x, lower.right_y)
-
-  product_sign(upper.width(), rise(lower, upper.left_x, upper.left_y))
-  product_sign(upper.width(), rise(lower, upper.right_x, upper.right_y))
-  product_sign(lower.width(), -rise(upper, lower.left_x, lower.left_y))
-  product_sign(lower.width(), -rise(upper, lower.right_x, lower.right_y))
 }
 
 // Turning the plane doesn't change which side of an edge a point is on.
@@ -123,10 +104,7 @@ proof fn turning_keeps_sides(edge: Edge, point: Point, direction: Direction) {
   claim (turned < 0) == (edge.side_of(point) < 0)
 
   scale = direction.x * direction.x + direction.y * direction.y
-  prove scale > 0
   prove turned == scale * edge.side_of(point)
-  product_sign(scale, edge.side_of(point))
-  product_sign(scale, -edge.side_of(point))
 }
 
 pub proof fn ahead_means_above(front: Edge, back: Edge, direction: Direction) {
@@ -160,6 +138,7 @@ proof fn rise_is_bounded(side: Side, x: Int, y: Int) {
   claim if rise(side, x, y) > 0 { y > min(side.left_y, side.right_y) }
   claim if rise(side, x, y) < 0 { y < max(side.left_y, side.right_y) }
 
+  // The rise is a weighted sum of the point's heights above the side's two ends.
   prove rise(side, x, y)
     == (side.right_x - x) * (y - side.left_y) + (x - side.left_x) * (y - side.right_y)
 }

@@ -32,9 +32,6 @@ proof fn queue_moves_on(before: [List<Size>], after: [List<Size>], at: Int, piec
       + after[before.size..].sum(part => part.count_of(piece))
   claim most_groups(after[at + 1..]) + 2 * before[at].size - 1
     == most_groups(before[at..]) + most_groups(after[before.size..])
-
-  prove after[at + 1..] == before[at + 1..] + after[before.size..]
-  prove before[at..] == [before[at]] + before[at + 1..]
 }
 
 // The slide's part is clear of each later part, and so of all the pieces in them.
@@ -51,17 +48,8 @@ pub proof fn slide_is_clear(
   claim meaning.can_slide(pieces, slide.pieces, standing, slide.direction)
 
   if plan.groups[slide.group].outcome is :separated(Separation { parts, .. }) {
-    prove plan.groups[slide.group].is_clear(plan.members(), pieces, directions)
-    prove plan.members()[parts[slide.turn]] == slide.pieces
     prove every later in slide.turn + 1..parts.size {
       meaning.can_slide(pieces, slide.pieces, plan.groups[parts[later]].pieces, slide.direction)
-    } by {
-      prove meaning.can_slide(
-        pieces,
-        plan.members()[parts[slide.turn]],
-        plan.members()[parts[later]],
-        slide.direction,
-      )
     }
   }
 }
