@@ -37,9 +37,9 @@ fn has_sound_holes(polygon: Polygon) -> Bool {
     or (polygon.holes.all(hole => is_sound(Polygon { outline: hole })) and is_sound(polygon))
 }
 
-// A sweep can't see a spike that's parallel to its line, so a polygon is swept two ways.
+// A sweep can't see an edge that's parallel to its line. Of three sweeps, one sees any two edges.
 fn is_sound(polygon: Polygon) -> Bool {
-  for direction in [geometry.up, geometry.right] {
+  for direction in [geometry.up, geometry.right, Direction { x: 1, y: 1 }] {
     walls = walls_of(polygon, 0, direction)
     if walls.is_empty() { return false }
     sweep(walls) catch _ { return false }

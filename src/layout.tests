@@ -45,6 +45,11 @@ test "an outline needs an area, and can't cross itself" {
   expect check([block(20, 20), outline]) fails :bad_outline(1)
 }
 
+test "a level and an upright side can't cross, even where the outline winds only once" {
+  pinwheel = Polygon.of([(2, 3), (1, 2), (2, 1), (3, 0), (3, 1), (1, 1), (2, 0)])
+  expect check([pinwheel]) fails :bad_outline(0)
+}
+
 test "a hole has to be a polygon with the piece all around it" {
   hole = each(
     Polygon.of([]),
