@@ -31,6 +31,11 @@ test "overlapping pieces are named" {
   expect check([block(0, 0, 6, 6), block(6, 0), other]) fails :overlap(0, 2)
 }
 
+test "an overlap is found beyond the end of a piece that kept the two apart" {
+  spear = Polygon.of([(0, 0), (20, 10), (0, 1)])
+  expect check([block(0, 4), spear, block(0, 8, 30, 10)]) fails :overlap(1, 2)
+}
+
 test "an outline needs an area, and can't cross itself" {
   outline = each(
     Polygon.of([]),
