@@ -52,10 +52,23 @@ A group's `outcome` is one of these:
 
 A slide is straight and endless, and only has to clear its own subassembly, so a part that has left counts as out of the way. Sliding along an edge or past a corner is allowed. Nothing turns, and nothing changes direction partway, so a puzzle that needs such a move is locked.
 
-Both functions fail with a `LayoutError` that names the pieces: `:overlap(a, b)`, `:bad_outline(piece)` or `:bad_hole(piece)`.
+For bad pieces, `take_apart` and `strikes` fail with a `LayoutError` that names them: `:overlap(a, b)`, `:bad_outline(piece)` or `:bad_hole(piece)`.
 
 ## Speed
-Time and memory grow with the number of pairs of pieces that lie in line with each other, and each level of subassemblies compares its pairs again. test/large.stet takes under a second for each of a wall of 90,000 bricks, a stack of 5,000 plates, two pieces of 200,000 corners, and 300 cups nested in each other. A stack's cost grows as the square of its size, and a nest's as the cube.
+Time and memory grow with the number of pairs of pieces that lie in line with each other, and each level of subassemblies compares its pairs again. test/large.stet takes about a second or less for each of a wall of 90,000 bricks, a stack of 5,000 plates, two pieces of 200,000 corners, and 300 cups nested in each other. A stack's cost grows as the square of its size, and a nest's as the cube.
 
-## What's tested
-Random assemblies are compared with a separate model, which sweeps triangles and tries every way to divide a group.
+## What's proved
+One piece *strikes* another when some line along the slide crosses a side of its outline and, strictly further on, a side of the other's. src/meaning.stet has that definition. In its terms, for every plan that's returned:
+- No listed slide strikes a piece that it leaves behind, and each is in an allowed direction. In assembly, no part strikes a piece that it joins.
+- Pieces on the two sides of a line along the slide don't strike each other, even if both touch it.
+- The groups form a tree, and each piece is in exactly one leaf.
+- No part of a locked group can leave in any allowed direction.
+- A locked group lists just the strikes among its pieces, and `strikes` lists just those of the assembly.
+- Each part but the last of each separation has one slide, and the assembly is those slides reversed.
+
+The parts and their order come from the `graph` library. That the order is clear, and that a locked group can't be divided, is checked on every call by proved code, which would panic rather than return a wrong plan.
+
+## What's only tested
+- That a strike, as defined above, is the same as passing through a piece's inside. Random assemblies are compared with a separate model, which sweeps triangles and tries every way to divide a group.
+- That overlaps and bad polygons are refused, and that all other assemblies get a plan, with no panic.
+- That the first direction that works is used, that the parts are as small as it allows, and that lists of pieces and strikes are in order.
