@@ -1,6 +1,6 @@
 // Laws that take several calls to state. This file is only here for its proofs.
 
-import ./slideapart { Direction, Point, Polygon, Slide }
+import ./slideapart { Direction, Group, Point, Polygon, Slide, Strike }
 import ./src/geometry
 import ./src/meaning { can_slide, side_at, turned_x }
 import ./src/plan as tree { slide_is_clear }
@@ -44,6 +44,35 @@ pub proof fn each_piece_is_in_one_leaf(pieces: [Polygon], directions: [Direction
   require piece < pieces.size
   claim if slideapart.take_apart(pieces, directions) returns plan and plan.leaves() returns leaves {
     leaves.sum(leaf => leaf.pieces.count_of(piece)) == 1
+  }
+}
+
+// The locked groups are just the leaves with several pieces. So if none is listed, every piece has
+// come free.
+pub proof fn locked_groups_are_what_is_left(
+  pieces: [Polygon],
+  directions: [Direction],
+  group: Group,
+) {
+  claim if slideapart.take_apart(pieces, directions) returns plan
+      and plan.leaves() returns leaves
+      and plan.locked_groups() returns locked {
+    locked.count_of(group) == if group.pieces.size > 1 { leaves.count_of(group) } else { 0 }
+  }
+}
+
+// No part of a group that's listed as locked can leave, and it shows just the strikes among its
+// pieces.
+pub proof fn locked_groups_are_stuck(pieces: [Polygon], directions: [Direction], group: Group) {
+  claim if slideapart.take_apart(pieces, directions) returns plan
+      and plan.locked_groups() returns locked
+      and locked.has(group) {
+    (every direction in directions { meaning.is_locked(pieces, group.pieces, direction) })
+      and group.outcome is :locked(strikes)
+      and every strike: Strike {
+        strikes.has(strike)
+          == (directions.has(strike.direction) and strike.is_among(pieces, group.pieces))
+      }
   }
 }
 

@@ -66,6 +66,14 @@ test "a locked group shows what blocks it in each direction, and only within the
   ])
 }
 
+test "locked groups are listed from every level of the tree" {
+  rings = [frame(0, 0), block(2, 2), frame(20, 0), block(22, 2)]
+  tray = Polygon.of([(19, -1), (27, -1), (27, 6), (26, 6), (26, 0), (20, 0), (20, 6), (19, 6)])
+  found = take_apart(rings + [tray], [right, up])
+  expect found.locked_groups().map(group => group.pieces) == [[0, 1], [2, 3]]
+  expect take_apart(drawer_in_cup(), [right, up]).locked_groups() == []
+}
+
 test "the strikes in one direction can be listed without a plan" {
   expect strikes(drawer_in_cup(), up).map(strike => (strike.piece, strike.obstacle))
     == [(0, 1), (0, 2), (1, 2), (2, 1)]

@@ -137,10 +137,20 @@ pub fn Plan.leaves(self) -> List<Group> {
     result.sum(leaf => leaf.pieces.count_of(piece)) == @times_in_leaves(piece)
   }
 
+  claim every group: Group {
+    result.count_of(group)
+      == if group.outcome is :separated(_) { 0 } else { @groups.count_of(group) }
+  }
+
   @groups.filter(group => group.outcome is not :separated(_))
 }
 
+// The leaves that have more than one piece, in the plan's order.
 pub fn Plan.locked_groups(self) -> List<Group> {
+  claim every group: Group {
+    result.count_of(group) == if group.outcome is :locked(_) { @groups.count_of(group) } else { 0 }
+  }
+
   @groups.filter(group => group.outcome is :locked(_))
 }
 

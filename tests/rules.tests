@@ -120,6 +120,11 @@ test "no part of a locked group can leave" (seed: u32) {
   }
 }
 
+test "the locked groups are the leaves with several pieces, in order" (seed: u32) {
+  plan = Case.of(seed).plan
+  expect plan.locked_groups() == plan.leaves().filter(leaf => leaf.pieces.size > 1)
+}
+
 test "a locked group lists just the strikes among its pieces" (seed: u32) {
   case = Case.of(seed)
   for group in case.plan.locked_groups() {
