@@ -22,17 +22,27 @@ pub const down = Direction { x: 0, y: -1 }
 pub const left = Direction { x: -1, y: 0 }
 pub const right = Direction { x: 1, y: 0 }
 
-pub fn Direction.opposite(self) -> Direction { Direction { x: -@x, y: -@y } }
+pub fn Direction.opposite(self) -> Direction {
+  claim result.x + @x == 0 and result.y + @y == 0
+
+  Direction { x: -@x, y: -@y }
+}
 
 // A flat piece. The outline and each hole are rings of corners, which may run either way round.
 pub data Polygon { outline: List<Point>, holes: List<List<Point>> = [] }
 
 // Makes a polygon without holes from the (x, y) of each corner.
 pub fn Polygon.of(corners: [(Coordinate, Coordinate)]) -> Polygon {
+  claim has_corners(result.outline, corners) and result.holes.is_empty()
+
   Polygon { outline: corners.map(((x, y)) => Point { x, y }) }
 }
 
 pub fn Polygon.with_hole(take self, corners: [(Coordinate, Coordinate)]) -> Polygon {
+  claim result.outline == old @outline and result.holes.size == old @holes.size + 1
+  claim (old @holes).is_prefix_of(result.holes)
+  claim has_corners(result.holes[old @holes.size], corners)
+
   Polygon { outline: @outline, holes: @holes + [Polygon.of(corners).outline] }
 }
 
@@ -107,6 +117,10 @@ pub fn along(point: Point, direction: Direction) -> i128 {
 }
 
 // The claims are written in these terms.
+
+pub spec fn has_corners(ring: [Point], corners: [(Coordinate, Coordinate)]) -> Bool {
+  ring.size == corners.size and every at, point in ring { (point.x, point.y) == corners[at] }
+}
 
 // Whether this is how a slide in the given direction sees the edge.
 pub spec fn Edge.faces(self, direction: Direction) -> Bool {

@@ -157,7 +157,12 @@ pub fn Plan.locked_groups(self) -> List<Group> {
 // One move of a part. It's part number `turn`, from 0, of the subassembly at `group` in the plan.
 pub data Slide { pieces: List<Size>, direction: Direction, group: Size, turn: Size }
 
-pub fn Slide.reversed(self) -> Slide { Slide { ..self, direction: @direction.opposite() } }
+pub fn Slide.reversed(self) -> Slide {
+  claim result.direction.x + @direction.x == 0 and result.direction.y + @direction.y == 0
+  claim result.pieces == @pieces and result.group == @group and result.turn == @turn
+
+  Slide { ..self, direction: @direction.opposite() }
+}
 
 // The slides that take the assembly apart, in order. A part that has left is out of the way.
 pub fn Plan.disassembly(self) -> List<Slide> {
@@ -198,6 +203,7 @@ pub fn Plan.assembly(self) -> List<Slide> {
 // slide, since those lists would take quadratic space. The slide has to be from this plan.
 pub fn Plan.standing(self, slide: Slide) -> List<Size> {
   claim every piece: Size { result.has(piece) == @is_left_by(slide, piece) }
+  claim result.is_sorted()
 
   :separated(separation) = @groups[slide.group].outcome else panic("the slide isn't from this plan")
   separation.parts[slide.turn + 1..].flat_map(part => @groups[part].pieces).sorted()
