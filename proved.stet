@@ -2,7 +2,7 @@
 
 import ./slideapart { Direction, Group, Point, Polygon, Slide, Strike }
 import ./src/geometry
-import ./src/meaning { can_slide, side_at, turned_x }
+import ./src/meaning { can_slide, side_at, turned_x, turned_y }
 import ./src/plan as tree { slide_is_clear }
 
 // No slide that's listed strikes a piece that it leaves behind.
@@ -92,6 +92,39 @@ pub proof fn touching_is_allowed(left: [Point], right: [Point], line: Point, dir
   } by {
     (ours, theirs) = (side_at(left, a, direction), side_at(right, b, direction))
     if meaning.is_above(ours, theirs) { geometry.above_reaches_higher(ours, theirs) }
+    if meaning.is_above(theirs, ours) { geometry.above_reaches_higher(theirs, ours) }
+  }
+}
+
+// The space between two walls that run along the slide, ahead of a floor, in the turned plane.
+pub spec data Slot { left: Int, right: Int, floor: Int }
+
+pub spec fn Slot.holds(self, corner: Point, direction: Direction) -> Bool {
+  @left <= turned_x(corner, direction) <= @right and turned_y(corner, direction) >= @floor
+}
+
+// Whether a side is wholly behind a wall or the floor. It may lie along one.
+pub spec fn Slot.is_clear_of(self, side: meaning.Side) -> Bool {
+  side.right_x <= @left or side.left_x >= @right or max(side.left_y, side.right_y) <= @floor
+}
+
+// A piece leaves a slot without striking its holder, even if it touches both walls and the floor.
+pub proof fn a_tight_slot_is_allowed(
+  peg: [Point],
+  holder: [Point],
+  slot: Slot,
+  direction: Direction,
+) {
+  require every corner in peg { slot.holds(corner, direction) }
+  require every at in 0..holder.size { slot.is_clear_of(side_at(holder, at, direction)) }
+  claim not meaning.would_strike(peg, holder, direction)
+
+  prove every a in 0..peg.size {
+    every b in 0..holder.size {
+      not meaning.is_above(side_at(holder, b, direction), side_at(peg, a, direction))
+    }
+  } by {
+    (ours, theirs) = (side_at(peg, a, direction), side_at(holder, b, direction))
     if meaning.is_above(theirs, ours) { geometry.above_reaches_higher(theirs, ours) }
   }
 }

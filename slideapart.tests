@@ -50,6 +50,17 @@ test "the first direction that works is the one that's used" {
     == [separated([0, 1], down, [1, 2]), single(0), single(1)]
 }
 
+test "a peg leaves a slanted slot that it fits exactly, and only straight along it" {
+  holder = Polygon.of([(-9, -9), (20, -9), (10, 5), (4, -3), (0, 0), (6, 8), (-9, 8)])
+  peg = Polygon.of([(0, 0), (4, -3), (13, 9), (9, 12)])
+  along = Direction { x: 3, y: 4 }
+  expect take_apart([holder, peg], [along]).disassembly().map(slide => slide.pieces) == [[1]]
+
+  long = max_coordinate / 5
+  askew = Direction { x: 3 * long + each(-1, 1), y: 4 * long }
+  expect leaves(take_apart([holder, peg], [askew])) == [[0, 1]]
+}
+
 test "a locked group leaves as one, and doesn't hold up the rest" {
   expect leaves(take_apart([frame(0, 0), block(0, -2), block(2, 2)], [up, right])) == [[0, 2], [1]]
   expect leaves(take_apart(drawer_in_cup(), [up])) == [[0], [1, 2]]
