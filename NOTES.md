@@ -19,8 +19,8 @@
 - A separation's parts are as small as its direction allows, so pieces only move together when they have to. A locked group can be one of the parts.
 - A piece that's far from the others still gets a slide, and with no directions, any two or more pieces are locked.
 - An assembly with no pieces has a plan with no groups.
-- A ring may repeat a corner, touch itself at a point, or reach a hole by a slit of no width. One with sides that cross, a spike of no width or no area is refused.
-- A hole may touch its outline or another hole at points, but not along an edge.
+- A ring may repeat a corner, touch itself at a point, or have a slit of no width, which may lead to a hole or nowhere. One with sides that cross, a spike of no width or no area is refused.
+- A hole may touch its outline or another hole at points, but not along an edge, and has neither slits nor spikes.
 - Of several faults, one is reported, and a bad polygon comes before an overlap.
 - A direction that's listed twice has its strikes listed twice in a locked group.
 - `standing` takes only a slide from the same plan. With any other, it may panic or give a meaningless answer.

@@ -55,6 +55,15 @@ test "a level and an upright side can't cross, even where the outline winds only
   expect check([pinwheel]) fails :bad_outline(0)
 }
 
+test "nor can sides cross in any two of the directions that are swept" {
+  pinwheel = [(2, 3), (1, 2), (2, 1), (3, 0), (3, 1), (1, 1), (2, 0)]
+  outline = each(
+    pinwheel.map(((x, y)) => Point { x: x + y, y }),
+    pinwheel.map(((x, y)) => Point { x, y: x + y }),
+  )
+  expect check([Polygon { outline }]) fails :bad_outline(0)
+}
+
 test "a hole has to be a polygon with the piece all around it" {
   hole = each(
     Polygon.of([]),
@@ -66,6 +75,15 @@ test "a hole has to be a polygon with the piece all around it" {
     block(2, 2, 3, 3),  // Over the other hole
   )
   expect check([with_hole(with_hole(block(0, 0, 9, 9), block(1, 1)), hole)]) fails :bad_hole(0)
+}
+
+test "a slit may lead nowhere, but only in an outline" {
+  cracked = Polygon.of([(1, 1), (8, 1), (8, 8), (1, 8), (1, 1), (4, 4)])
+  expect check([cracked]) succeeds
+
+  // In a hole, the same ring leaves a spike of the piece, and a spike leaves a crack in the piece.
+  spiked = Polygon.of([(2, 2), (8, 2), (2, 8), (2, 2), (1, 1)])
+  expect check([with_hole(block(0, 0, 9, 9), each(cracked, spiked))]) fails :bad_hole(0)
 }
 
 test "an error says which pieces are at fault" {
@@ -98,7 +116,7 @@ test "a scribble is accepted just when it winds once around all that it encloses
       .filled_by(ring.size, at => (ring[at], ring[(at + 1) % ring.size]))
       .filter(((a, b)) => a != b)
 
-    // A ring that doubles back has a slit or a spike, and those have their own tests above.
+    // A ring that doubles back has a slit or a spike, and tests/layouts.tests tries those.
     if any_pair(sides, lie_along) { continue }
     is_polygon = not any_pair(sides, cross) and windings(sides) is [-1, 0] | [0, 1]
     expect is_sound(Polygon { outline: ring }) == is_polygon

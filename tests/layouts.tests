@@ -1,0 +1,184 @@
+// Holds the layout check to the model in survey.tests, on slits, spikes, holes and pieces that
+// touch.
+
+import random
+
+import ../slideapart { LayoutError, Point, Polygon }
+import ./survey
+
+// Checks that the pieces are refused just when the model finds a fault, and for one that it finds.
+fn checked_refusal(pieces: [Polygon]) -> LayoutError? {
+  (found, refusal) = (faults(pieces), refusal_of(pieces))
+  expect if refusal is some(fault) { found.has(fault) } else { found.is_empty() }
+  refusal
+}
+
+fn refusal_of(pieces: [Polygon]) -> LayoutError? {
+  _ = slideapart.take_apart(pieces, [slideapart.up]) catch fault { return fault }
+  none
+}
+
+// A bad polygon comes before an overlap.
+fn faults(pieces: [Polygon]) -> List<LayoutError> {
+  var found = List<LayoutError>()
+  for piece, polygon in pieces {
+    if not survey.is_sound_ring(polygon.outline) {
+      found.push(:bad_outline(piece))
+    } else if not polygon.holes.is_empty() and not survey.has_sound_holes(polygon) {
+      found.push(:bad_hole(piece))
+    }
+  }
+
+  if not found.is_empty() { return found }
+  for b in 0..pieces.size {
+    for a in 0..b {
+      if survey.overlap(pieces[a], pieces[b]) { found.push(:overlap(a, b)) }
+    }
+  }
+
+  found
+}
+
+// The rings with this many corners on a grid of 3 by 3 are numbered from 0.
+fn numbered_ring(number: Int, corners: Size) -> List<Point> {
+  List.filled_by(corners, at => Point { x: number / 9.pow(at) % 3, y: number / 9.pow(at) / 3 % 3 })
+}
+
+test "every outline of up to six corners on a small grid is judged as the model judges it" {
+  set_time_limit(120s)
+  for corners in 0..=6 {
+    for number in 0..9.pow(corners) {
+      _ = checked_refusal([Polygon { outline: numbered_ring(number, corners) }])
+    }
+  }
+}
+
+test "every triangle, as a second hole or as a neighbor, is judged as the model judges it" {
+  set_time_limit(120s)
+  square = Polygon.of([(0, 0), (4, 0), (4, 4), (0, 4)])
+  host = each(
+    square.with_hole([(1, 1), (3, 1), (1, 3)]),
+    square.with_hole([(0, 2), (2, 1), (2, 4)]),
+    Polygon.of([(0, 0), (4, 0), (4, 4), (0, 4), (0, 0), (2, 2), (2, 3), (3, 2), (2, 2)]),
+  )
+
+  grid = List.filled_by(25, at => Point { x: at % 5, y: at / 5 })
+  for at, first in grid {
+    for second in grid[at..] {
+      for third in grid[at..] {
+        _ = checked_refusal([Polygon { ..host, holes: host.holes + [[first, second, third]] }])
+        _ = checked_refusal([host, Polygon { outline: [first, second, third] }])
+      }
+    }
+  }
+}
+
+// Makes one random change after another, and keeps those that leave the layout sound. So the
+// layouts grow intricate, and each that's refused is one change away from a sound one.
+fn wander(seed: Int, look: fn([Polygon], LayoutError?)) {
+  var rng = random.new(seed)
+  side = rng.between(3, 7)
+  var pieces: List<Polygon> = [Polygon.of([(0, 0), (side, 0), (side, side), (0, side)])]
+  for _ in 0..60 {
+    next = changed(edit rng, pieces, side)
+    refusal = checked_refusal(next)
+    look(next, refusal)
+    if refusal is none { pieces = next }
+  }
+}
+
+fn changed(edit rng: random.Rng, take pieces: List<Polygon>, side: Int) -> List<Polygon> {
+  piece = rng.below(pieces.size)
+  var rings = survey.rings(pieces[piece])
+  at = rng.below(rings.size)
+  match rng.below(8) {
+    0 | 1 => rings.push(triangle(edit rng, side))
+    2 => pieces.push(Polygon { outline: triangle(edit rng, side) })
+    3 => pieces.push(Polygon { outline: reshaped(edit rng, rings[at], side) })
+    else => rings[at] = reshaped(edit rng, rings[at], side)
+  }
+
+  pieces[piece] = Polygon { outline: rings[0], holes: rings[1..] }
+  rng.shuffle(edit pieces)
+  pieces
+}
+
+fn reshaped(edit rng: random.Rng, ring: [Point], side: Int) -> List<Point> {
+  start = rng.below(ring.size)
+  var turned = ring[start..] + ring[..start]
+  if rng.chance(0.5) { turned.reverse() }
+
+  (here, other, inner) = (turned[0], point(edit rng, side), triangle(edit rng, side))
+  lead: List<Point> = match rng.below(7) {
+    0 => [here]
+    1 => []
+    2 => [other]
+    3 => [here, other]
+    4 => [here, other, here]                   // A slit or a spike
+    5 => [here, inner[0], inner[1], here]      // A loop that touches at a point
+    else => [here] + inner + [inner[0], here]  // A loop at the end of a slit or a spike
+  }
+
+  lead + turned[1..]
+}
+
+// It's small, so that it often fits, and may have no area.
+fn triangle(edit rng: random.Rng, side: Int) -> List<Point> {
+  Point { x, y } = point(edit rng, side - 1)
+  reach = rng.between(1, 2)
+  List.filled_by(3, _ => Point { x: x + rng.between(0, reach), y: y + rng.between(0, reach) })
+}
+
+fn point(edit rng: random.Rng, side: Int) -> Point {
+  Point { x: rng.between(0, side), y: rng.between(0, side) }
+}
+
+test "a layout that's changed at random is judged as the model judges it" (seed: u32) {
+  wander(seed, (_, _) => {})
+}
+
+test "the random layouts often have sides along each other, both allowed and refused" {
+  var seen = Map<Text, Int>()
+  for seed in 0..60 {
+    wander(seed, (pieces, refusal) => {
+      for kind in kinds(pieces, refusal) { seen.increment(kind) }
+    })
+  }
+
+  expect seen.size == 8 and seen.all((_, times) => times >= 20)
+}
+
+fn kinds(pieces: [Polygon], refusal: LayoutError?) -> List<Text> {
+  var found = List<Text>()
+  match refusal {
+    some(:bad_outline(piece)) => if survey.doubles_back([pieces[piece].outline]) {
+      found.push("a spike")
+    }
+    some(:bad_hole(piece)) => if pieces[piece].holes.all(hole => survey.is_sound_ring(hole)) {
+      is_along = survey.doubles_back(survey.rings(pieces[piece]))
+      found.push(if is_along { "a hole along an edge" } else { "a hole out of place" })
+    }
+    some(:overlap(_, _)) => found.push("an overlap")
+    none => for at, piece in pieces {
+      if survey.doubles_back([piece.outline]) { found.push("a slit") }
+      if piece.holes.any(hole => hole.any(corner => piece.outline.has(corner))) {
+        found.push("a hole that touches its outline")
+      }
+
+      if share_a_corner(piece.holes) { found.push("holes that touch") }
+      if pieces[..at].any(other => survey.doubles_back([other.outline, piece.outline])) {
+        found.push("pieces that touch")
+      }
+    }
+  }
+
+  found
+}
+
+fn share_a_corner(rings: [List<Point>]) -> Bool {
+  for at, ring in rings {
+    if rings[..at].any(other => other.any(corner => ring.has(corner))) { return true }
+  }
+
+  false
+}
