@@ -21,6 +21,7 @@
 - An assembly with no pieces has a plan with no groups.
 - A ring may repeat a corner, touch itself at a point, or have a slit of no width, which may lead to a hole or nowhere. One with sides that cross, a spike of no width or no area is refused.
 - A hole may touch its outline or another hole at points, but not along an edge, and has neither slits nor spikes.
+- Pieces overlap only if they share some area. So two may cross at a point where each touches itself.
 - Of several faults, one is reported, and a bad polygon comes before an overlap.
 - A direction that's listed twice has its strikes listed twice in a locked group.
 - `standing` takes only a slide from the same plan. With any other, it may panic or give a meaningless answer.

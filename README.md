@@ -55,7 +55,7 @@ A slide is straight and endless, and only has to clear its own subassembly, so a
 For bad pieces, `take_apart` and `strikes` fail with a `LayoutError` that names them: `:overlap(a, b)`, `:bad_outline(piece)` or `:bad_hole(piece)`.
 
 ## Speed
-Time and memory grow with the number of pairs of pieces that lie in line with each other, and each level of subassemblies compares its pairs again. test/large.stet takes about a second or less for each of a wall of 90,000 bricks, a stack of 5,000 plates, two pieces of 200,000 corners, and 300 cups nested in each other. A stack's cost grows as the square of its size, and a nest's as the cube.
+Time and memory grow with the number of pairs of pieces that lie in line with each other, and each level of subassemblies compares its pairs again. test/large.stet takes about a second or less for each of a wall of 90,000 bricks, a stack of 5,000 plates, two pieces of 200,000 corners, and 300 cups nested in each other. A stack's cost grows as the square of its size, and a nest's as the cube. The check for overlaps starts again for each point where two pinched pieces cross.
 
 ## What's proved
 One piece *strikes* another when some line along the slide crosses a side of its outline and, strictly further on, a side of the other's. src/meaning.stet has that definition. In its terms, for every plan that's returned:

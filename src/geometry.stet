@@ -102,6 +102,17 @@ pub fn Edge.lead_at_right(self, other: Edge) -> i128 {
   if @high <= other.high { other.side_of(@right) } else { -@side_of(other.right) }
 }
 
+// Whether a point is on this edge, and isn't one of its ends.
+pub fn Edge.runs_through(self, point: Point, direction: Direction) -> Bool {
+  @low < across(point, direction) < @high and @side_of(point) == 0
+}
+
+// The edge's two parts, to the left and the right of a point that it runs through.
+pub fn Edge.cut(self, point: Point, direction: Direction) -> (Edge, Edge) {
+  at = across(point, direction)
+  (Edge { ..self, right: point, high: at }, Edge { ..self, left: point, low: at })
+}
+
 // Positive for a point that's ahead of the edge's line, negative behind it, and 0 on it.
 fn Edge.side_of(self, point: Point) -> i128 {
   i128(@right.x - @left.x) * (point.y - @left.y) - i128(@right.y - @left.y) * (point.x - @left.x)

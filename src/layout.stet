@@ -27,9 +27,41 @@ pub fn check(pieces: [Polygon]) fails LayoutError {
     walls.append(walls_of(polygon, piece, geometry.up))
   }
 
-  sweep(walls) catch Clash(clash) {
-    fail :overlap(min(clash.first, clash.second), max(clash.first, clash.second))
+  check_overlaps(walls)
+}
+
+// Two pieces can cross without overlapping, at a point where both are pinched. The sweep can only
+// follow that if one of the two walls ends there. So it's cut, and the sweep starts again.
+fn check_overlaps(take walls: List<Wall>) fails LayoutError {
+  while find_clash(edit walls) is some(clash) {
+    (first, second) = (walls[clash.first], walls[clash.second])
+    pinch = find_pinch(walls, first, second)
+      else fail :overlap(min(first.piece, second.piece), max(first.piece, second.piece))
+    cut(edit walls, clash.first, pinch)
   }
+}
+
+// The corner of the first wall's piece at which the two walls cross, if there is one.
+fn find_pinch(walls: [Wall], first: Wall, second: Wall) -> Point? {
+  if not do_cross(first, second) { return none }
+  for wall in walls {
+    if wall.piece != first.piece { continue }
+    for corner in [wall.edge.left, wall.edge.right] {
+      if first.edge.runs_through(corner, geometry.up)
+          and second.edge.runs_through(corner, geometry.up) {
+        return corner
+      }
+    }
+  }
+
+  none
+}
+
+fn cut(edit walls: List<Wall>, at: Size, point: Point) {
+  wall = walls[at]
+  (start, rest) = wall.edge.cut(point, geometry.up)
+  walls[at] = Wall { ..wall, edge: start }
+  walls.push(Wall { ..wall, edge: rest })
 }
 
 fn has_sound_holes(polygon: Polygon) -> Bool {
@@ -40,9 +72,8 @@ fn has_sound_holes(polygon: Polygon) -> Bool {
 // A sweep can't see an edge that's parallel to its line. Of three sweeps, one sees any two edges.
 fn is_sound(polygon: Polygon) -> Bool {
   for direction in [geometry.up, geometry.right, Direction { x: 1, y: 1 }] {
-    walls = walls_of(polygon, 0, direction)
-    if walls.is_empty() { return false }
-    sweep(walls) catch _ { return false }
+    var walls = walls_of(polygon, 0, direction)
+    if walls.is_empty() or find_clash(edit walls) is not none { return false }
   }
 
   true
@@ -74,11 +105,17 @@ fn ring_walls(ring: [Point], piece: Size, direction: Direction) -> List<Wall> {
   edges.map(edge => Wall { edge, piece, is_entry: edge.runs_right == first.runs_right })
 }
 
-// The pieces whose walls cross or are out of turn. They're the same if a piece is at fault alone.
+// The positions of two walls that cross or are out of turn.
 type Clash { first: Size, second: Size }
 
-fn sweep(take walls: List<Wall>) fails Clash {
+// Sorts the walls, and sweeps them.
+fn find_clash(edit walls: List<Wall>) -> Clash? {
   walls.sort_by(wall => wall.edge.low)
+  sweep(walls) catch clash { return clash }
+  none
+}
+
+fn sweep(walls: [Wall]) fails Clash {
   var stops = walls.flat_map(wall => [wall.edge.low, wall.edge.high])
   stops.sort()
   stops.dedup()
@@ -103,7 +140,7 @@ fn drop_ended(walls: [Wall], edit crossed: List<Size>, stop: i128) fails Clash {
     wall = crossed[at]
     has_ended = walls[wall].edge.high == stop
     if not has_ended {
-      if follows_gap and kept > 0 { check_apart(walls[crossed[kept - 1]], walls[wall]) }
+      if follows_gap and kept > 0 { check_apart(walls, crossed[kept - 1], wall) }
       crossed[kept] = wall
       kept += 1
     }
@@ -116,23 +153,23 @@ fn drop_ended(walls: [Wall], edit crossed: List<Size>, stop: i128) fails Clash {
 
 fn add_started(walls: [Wall], edit crossed: List<Size>, wall: Size) fails Clash {
   at = crossed.partition_point(other => comes_before(walls[other], walls[wall]))
-  if at > 0 { check_apart(walls[crossed[at - 1]], walls[wall]) }
-  if at < crossed.size { check_apart(walls[wall], walls[crossed[at]]) }
+  if at > 0 { check_apart(walls, crossed[at - 1], wall) }
+  if at < crossed.size { check_apart(walls, wall, crossed[at]) }
   crossed.insert(at, wall)
 }
 
-fn check_apart(a: Wall, b: Wall) fails Clash {
-  if a.edge.is_ahead_of(b.edge) and b.edge.is_ahead_of(a.edge) {
-    fail Clash { first: a.piece, second: b.piece }
-  }
+fn check_apart(walls: [Wall], first: Size, second: Size) fails Clash {
+  if do_cross(walls[first], walls[second]) { fail Clash { first, second } }
 }
+
+fn do_cross(a: Wall, b: Wall) -> Bool { a.edge.is_ahead_of(b.edge) and b.edge.is_ahead_of(a.edge) }
 
 // A line crosses each ring an even number of times, so the walls come in pairs.
 fn check_turns(walls: [Wall], crossed: [Size]) fails Clash {
   for at in 0..crossed.size by 2 {
     (entry, exit) = (walls[crossed[at]], walls[crossed[at + 1]])
     if not entry.is_entry or exit.is_entry or entry.piece != exit.piece {
-      fail Clash { first: entry.piece, second: exit.piece }
+      fail Clash { first: crossed[at], second: crossed[at + 1] }
     }
   }
 }

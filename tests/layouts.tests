@@ -73,18 +73,57 @@ test "every triangle, as a second hole or as a neighbor, is judged as the model 
   }
 }
 
+// Two pieces that don't overlap, though their sides cross at (3, 1). Each is pinched to a point
+// there, and the first passes from the second's hole to its outside.
+fn threaded() -> List<Polygon> {
+  [
+    Polygon.of([(3, 4), (2, 3), (3, 1), (1, 2), (2, 1), (3, 0)]),
+    Polygon.of([(4, 0), (0, 4), (0, 0)]).with_hole([(1, 2), (2, 1), (3, 0), (3, 1)]),
+  ]
+}
+
+fn mapped(pieces: [Polygon], image: fn(Point) -> Point) -> List<Polygon> {
+  pieces.map(piece => Polygon {
+    outline: piece.outline.map(corner => image(corner)),
+    holes: piece.holes.map(hole => hole.map(corner => image(corner))),
+  })
+}
+
+test "pieces whose sides cross where both are pinched don't overlap, however they're turned" {
+  (a, b, c, d) = (each(-1..=1), each(-1..=1), each(-1..=1), each(-1..=1))
+  if a * d == b * c { return }
+
+  pieces = mapped(threaded(), p => Point { x: a * p.x + b * p.y, y: c * p.x + d * p.y })
+  expect checked_refusal(pieces) is none
+}
+
+test "an overlap is still found beyond several such crossings" {
+  pairs =
+    [0, 10, 20].flat_map(shift => mapped(threaded(), p => Point { x: p.x + p.y + shift, y: p.y }))
+  expect refusal_of(pairs) is none
+  expect refusal_of(pairs + [Polygon.of([(25, 3), (29, 3), (29, 4)])]) == :overlap(4, 6)
+}
+
 // Makes one random change after another, and keeps those that leave the layout sound. So the
 // layouts grow intricate, and each that's refused is one change away from a sound one.
-fn wander(seed: Int, look: fn([Polygon], LayoutError?)) {
-  var rng = random.new(seed)
-  side = rng.between(3, 7)
-  var pieces: List<Polygon> = [Polygon.of([(0, 0), (side, 0), (side, side), (0, side)])]
+fn wander(
+  edit rng: random.Rng,
+  take pieces: List<Polygon>,
+  side: Int,
+  look: fn([Polygon], LayoutError?),
+) {
   for _ in 0..60 {
     next = changed(edit rng, pieces, side)
     refusal = checked_refusal(next)
     look(next, refusal)
     if refusal is none { pieces = next }
   }
+}
+
+fn wander_from_square(seed: Int, look: fn([Polygon], LayoutError?)) {
+  var rng = random.new(seed)
+  side = rng.between(3, 7)
+  wander(edit rng, [Polygon.of([(0, 0), (side, 0), (side, side), (0, side)])], side, look)
 }
 
 fn changed(edit rng: random.Rng, take pieces: List<Polygon>, side: Int) -> List<Polygon> {
@@ -134,13 +173,21 @@ fn point(edit rng: random.Rng, side: Int) -> Point {
 }
 
 test "a layout that's changed at random is judged as the model judges it" (seed: u32) {
-  wander(seed, (_, _) => {})
+  wander_from_square(seed, (_, _) => {})
+}
+
+test "so is one that starts as two pieces that cross at a pinch" (seed: u32) {
+  var rng = random.new(seed)
+  var pieces = mapped(threaded(), p => Point { x: p.x + p.y, y: p.y })
+  if rng.chance(0.5) { pieces = mapped(pieces, p => Point { x: 7 - p.x, y: p.y }) }
+  if rng.chance(0.5) { pieces = mapped(pieces, p => Point { x: p.x, y: 4 - p.y }) }
+  wander(edit rng, pieces, 7, (_, _) => {})
 }
 
 test "the random layouts often have sides along each other, both allowed and refused" {
   var seen = Map<Text, Int>()
   for seed in 0..60 {
-    wander(seed, (pieces, refusal) => {
+    wander_from_square(seed, (pieces, refusal) => {
       for kind in kinds(pieces, refusal) { seen.increment(kind) }
     })
   }
