@@ -3,7 +3,7 @@
 part of geometry
 
 // How far one side is above another on a line, times a positive number.
-spec fn gap(line: Line, upper: Side, lower: Side) -> Int {
+pub spec fn gap(line: Line, upper: Side, lower: Side) -> Int {
   line.height(upper) * lower.width() - line.height(lower) * upper.width()
 }
 
@@ -141,4 +141,65 @@ proof fn rise_is_bounded(side: Side, x: Int, y: Int) {
   // The rise is a weighted sum of the point's heights above the side's two ends.
   prove rise(side, x, y)
     == (side.right_x - x) * (y - side.left_y) + (x - side.left_x) * (y - side.right_y)
+}
+
+// If two edges don't cross, the gap on any line that crosses both shows which is ahead.
+pub proof fn gap_shows_lead(line: Line, front: Edge, back: Edge, direction: Direction) {
+  require front.faces(direction), line.crosses(front.side(direction))
+  require back.faces(direction), line.crosses(back.side(direction))
+  require not (front.is_ahead_of(back) and back.is_ahead_of(front))
+  claim front.is_ahead_of(back) == (gap(line, front.side(direction), back.side(direction)) > 0)
+  claim back.is_ahead_of(front) == (gap(line, front.side(direction), back.side(direction)) < 0)
+
+  (upper, lower) = (front.side(direction), back.side(direction))
+  ahead_means_above(front, back, direction)
+  ahead_means_above(back, front, direction)
+  if not meaning.is_above(lower, upper) { above_throughout(line, upper, lower) }
+  if not meaning.is_above(upper, lower) { above_throughout(line, lower, upper) }
+}
+
+proof fn above_throughout(line: Line, upper: Side, lower: Side) {
+  require line.crosses(upper), line.crosses(lower), not meaning.is_above(lower, upper)
+  claim gap(line, upper, lower) >= 0
+  claim meaning.is_above(upper, lower) == (gap(line, upper, lower) > 0)
+
+  (start, end) = (max(upper.left_x, lower.left_x), min(upper.right_x, lower.right_x))
+  prove start * line.denominator < line.numerator < end * line.denominator
+  prove start < end
+  prove not meaning.is_above_on(line, lower, upper)
+  ends_decide(upper, lower)
+  ends_decide(lower, upper)
+  prove gap_at(start, upper, lower) >= 0 and gap_at(end, upper, lower) >= 0
+  gap_is_linear(line, start, end, upper, lower)
+  product_sign(end - start, gap(line, upper, lower))
+  product_sign(end * line.denominator - line.numerator, gap_at(start, upper, lower))
+  product_sign(line.numerator - start * line.denominator, gap_at(end, upper, lower))
+}
+
+pub proof fn gaps_add_up(line: Line, top: Side, middle: Side, bottom: Side) {
+  require top.width() > 0, middle.width() > 0, bottom.width() > 0
+  require gap(line, top, middle) >= 0, gap(line, middle, bottom) >= 0
+  claim gap(line, top, bottom) >= 0
+  claim (gap(line, top, bottom) > 0)
+    == (gap(line, top, middle) > 0 or gap(line, middle, bottom) > 0)
+
+  prove middle.width() * gap(line, top, bottom)
+    == bottom.width() * gap(line, top, middle) + top.width() * gap(line, middle, bottom)
+}
+
+// Whether two edges agree about which of them leads at each end.
+pub spec fn are_opposed(a: Edge, b: Edge) -> Bool {
+  (a.lead_at_left(b) < 0) == (b.lead_at_left(a) > 0)
+    and (a.lead_at_right(b) < 0) == (b.lead_at_right(a) > 0)
+}
+
+pub proof fn leads_are_opposed(a: Edge, b: Edge, direction: Direction) {
+  require a.faces(direction), b.faces(direction)
+  claim are_opposed(a, b)
+
+  gaps_at_ends(b.side(direction), a.side(direction))
+  turning_keeps_sides(a, b.left, direction)
+  turning_keeps_sides(a, b.right, direction)
+  turning_keeps_sides(b, a.left, direction)
+  turning_keeps_sides(b, a.right, direction)
 }
