@@ -2,6 +2,7 @@
 
 import ./slideapart { Direction, Group, Point, Polygon, Slide, Strike }
 import ./src/geometry
+import ./src/insides { passes_through }
 import ./src/meaning { can_slide, side_at, turned_x, turned_y }
 import ./src/plan as tree { slide_is_clear }
 
@@ -36,6 +37,49 @@ pub proof fn assembly_is_clear(pieces: [Polygon], directions: [Direction], slide
       and slides.has(slide)
       and plan.standing(slide) returns standing {
     slide_is_clear(plan, slide.reversed(), standing, pieces, directions)
+  }
+}
+
+// No listed slide carries a point inside its part to a point inside a piece that it leaves behind.
+// In assembly, the same goes for the path that a part comes in by, and the pieces that it joins.
+pub proof fn no_slide_enters_a_piece(pieces: [Polygon], directions: [Direction], slide: Slide) {
+  claim if slideapart.take_apart(pieces, directions) returns plan
+      and plan.disassembly() returns slides
+      and slides.has(slide)
+      and plan.standing(slide) returns standing {
+    stays_outside(pieces, slide.pieces, standing, slide.direction)
+  }
+
+  claim if slideapart.take_apart(pieces, directions) returns plan
+      and plan.assembly() returns slides
+      and slides.has(slide)
+      and plan.standing(slide) returns standing {
+    stays_outside(pieces, slide.pieces, standing, slide.direction.opposite())
+  }
+
+  disassembly_is_clear(pieces, directions, slide)
+  assembly_is_clear(pieces, directions, slide)
+  prove every a in 0..pieces.size {
+    every b in 0..pieces.size {
+      every way in [slide.direction, slide.direction.opposite()] {
+        if passes_through(pieces[a], pieces[b], way) { meaning.strikes(pieces, a, b, way) }
+      }
+    }
+  } by {
+    insides.passing_through_strikes(pieces[a], pieces[b], way)
+  }
+}
+
+pub spec fn stays_outside(
+  pieces: [Polygon],
+  moving: [Size],
+  still: [Size],
+  direction: Direction,
+) -> Bool {
+  every a in 0..pieces.size {
+    every b in 0..pieces.size {
+      if moving.has(a) and still.has(b) { not passes_through(pieces[a], pieces[b], direction) }
+    }
   }
 }
 

@@ -18,9 +18,10 @@ proof fn gap_is_linear(line: Line, start: Int, end: Int, upper: Side, lower: Sid
       + (line.numerator - start * line.denominator) * gap_at(end, upper, lower)
 }
 
-proof fn product_sign(positive: Int, factor: Int) {
+pub proof fn product_sign(positive: Int, factor: Int) {
   require positive > 0
   claim (positive * factor > 0) == (factor > 0)
+  claim (positive * factor < 0) == (factor < 0)
 }
 
 spec fn is_above_at_an_end(upper: Side, lower: Side) -> Bool {
@@ -202,4 +203,19 @@ pub proof fn leads_are_opposed(a: Edge, b: Edge, direction: Direction) {
   turning_keeps_sides(a, b.right, direction)
   turning_keeps_sides(b, a.left, direction)
   turning_keeps_sides(b, a.right, direction)
+}
+
+// A gap counts even on the line where a side starts, since it goes on for a little to the right.
+pub proof fn a_gap_is_above(line: Line, upper: Side, lower: Side) {
+  require line.denominator > 0, gap(line, upper, lower) > 0
+  require upper.left_x * line.denominator <= line.numerator < upper.right_x * line.denominator
+  require lower.left_x * line.denominator <= line.numerator < lower.right_x * line.denominator
+  claim meaning.is_above(upper, lower)
+
+  (start, end) = (max(upper.left_x, lower.left_x), min(upper.right_x, lower.right_x))
+  prove start * line.denominator <= line.numerator < end * line.denominator
+  prove start < end
+  gap_is_linear(line, start, end, upper, lower)
+  product_sign(end - start, gap(line, upper, lower))
+  above_at_an_end_is_above(upper, lower)
 }
