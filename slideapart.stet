@@ -7,6 +7,7 @@ pub module
 
 import ./src/blocking
 import ./src/geometry
+import ./src/insides
 import ./src/layout
 import ./src/meaning
 import ./src/plan
@@ -34,6 +35,9 @@ pub const right: Direction = geometry.right
 // Takes the assembly apart as far as the directions allow. Each group is separated in the first of
 // them that lets any part of it go, so list them in the order that you prefer.
 pub fn take_apart(pieces: [Polygon], directions: [Direction]) -> Plan fails LayoutError {
+  // Pieces that overlap get no plan.
+  claim if succeeds { insides.are_apart(pieces) }
+
   // The groups form a tree, and each piece ends in exactly one of its leaves.
   claim if succeeds { result.is_tree_of(pieces.size) }
   claim if succeeds {
@@ -53,6 +57,7 @@ pub fn take_apart(pieces: [Polygon], directions: [Direction]) -> Plan fails Layo
 // Lists which pieces would strike which others, if each slid alone and endlessly in this direction.
 // The list is ordered by piece, and then by obstacle.
 pub fn strikes(pieces: [Polygon], direction: Direction) -> List<Strike> fails LayoutError {
+  claim if succeeds { insides.are_apart(pieces) }
   claim if succeeds {
     every strike: Strike {
       result.has(strike)

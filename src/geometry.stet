@@ -5,6 +5,7 @@
 
 part proofs/geometry
 
+import ./insides { Place, Spot }
 import ./meaning { Line, Side, side_at, turned_x, turned_y }
 
 // With this limit, a difference of two coordinates fits in an Int, and a cross product in an i128.
@@ -70,13 +71,35 @@ pub fn Edge.between(a: Point, b: Point, direction: Direction) -> Edge? {
 // The edges of a ring, apart from those that are parallel to the slide.
 pub fn edges_of(ring: [Point], direction: Direction) -> List<Edge> {
   claim are_sides(result, ring, direction)
+  claim every spot: Spot {
+    every wanted: Place {
+      if wanted != :aside {
+        count_edges(result, wanted, spot, direction)
+          == insides.count_sides(ring, wanted, spot, direction)
+      }
+    }
+  }
 
   var edges = List<Edge>()
   for at, corner in ring {
     invariant every edge in edges { edge.is_side_of(ring, direction) }
     invariant every done in 0..at { covers(edges, side_at(ring, done, direction), direction) }
+    invariant every spot: Spot {
+      every wanted: Place {
+        if wanted != :aside {
+          count_edges(edges, wanted, spot, direction)
+            == insides.count_first(ring, at, wanted, spot, direction)
+        }
+      }
+    }
 
     next = ring[if at + 1 == ring.size { 0 } else { at + 1 }]
+    prove every spot: Spot {
+      insides.place(next, corner, spot, direction) == insides.place(corner, next, spot, direction)
+    } by {
+      insides.place_ignores_order(corner, next, spot, direction)
+    }
+
     if Edge.between(corner, next, direction) is some(edge) { edges.push(edge) }
   }
 
@@ -152,4 +175,12 @@ pub spec fn Edge.is_side_of(self, ring: [Point], direction: Direction) -> Bool {
 
 pub spec fn covers(edges: [Edge], side: Side, direction: Direction) -> Bool {
   side.width() == 0 or any edge in edges { edge.side(direction) == side }
+}
+
+pub spec fn Edge.place(self, spot: Spot, direction: Direction) -> Place {
+  insides.place(@left, @right, spot, direction)
+}
+
+pub spec fn count_edges(edges: [Edge], wanted: Place, spot: Spot, direction: Direction) -> Int {
+  edges.count(edge => edge.place(spot, direction) == wanted)
 }

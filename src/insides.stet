@@ -29,6 +29,17 @@ pub spec fn Trip.end(self, direction: Direction) -> Spot {
   }
 }
 
+// Whether no point is inside two of the pieces.
+pub spec fn are_apart(pieces: [Polygon]) -> Bool {
+  every spot: Spot {
+    every b in 0..pieces.size {
+      every a in 0..b {
+        not (is_inside(pieces[a], spot) and is_inside(pieces[b], spot))
+      }
+    }
+  }
+}
+
 // A point on an outline, or on the edge of a hole, isn't inside.
 pub spec fn is_inside(polygon: Polygon, spot: Spot) -> Bool {
   opaque

@@ -3,9 +3,10 @@
 // A line sweeps across the plane. Wherever it stands, the edges that it crosses have to enter a
 // piece, leave that same piece, enter the next, and so on.
 
-part proofs/sweep
+part proofs/sweep, proofs/layout
 
 import ./geometry { Direction, Edge, Point, Polygon }
+import ./insides { Place, Spot, count_sides }
 import ./meaning { Line }
 
 // Each number is a piece's position in the caller's list.
@@ -23,29 +24,38 @@ pub LayoutError is Shown {
 }
 
 pub fn check(pieces: [Polygon]) fails LayoutError {
+  claim if succeeds { insides.are_apart(pieces) }
+
   var walls = List<Wall>()
   for piece, polygon in pieces {
+    invariant all_face(walls, geometry.up) and are_walls_of(walls, pieces[..piece])
+
     if not is_sound(Polygon { outline: polygon.outline }) { fail :bad_outline(piece) }
     if not has_sound_holes(polygon) { fail :bad_hole(piece) }
     walls.append(walls_of(polygon, piece, geometry.up))
   }
 
+  spec all = walls
   check_overlaps(walls)
+  proof disjoint_walls_are_apart(all, pieces)
 }
 
 // Two pieces can cross without overlapping, at a point where both are pinched. The sweep can only
 // follow that if one of the two walls ends there. So it's cut, and the sweep starts again.
 fn check_overlaps(take walls: List<Wall>) fails LayoutError {
   proved require all_face(walls, geometry.up)
+  claim if succeeds { are_disjoint(old walls) }
 
   while find_clash(edit walls) is some(clash) {
-    invariant all_face(walls, geometry.up)
+    invariant all_face(walls, geometry.up) and count_alike(walls, old walls)
 
     (first, second) = (walls[clash.first], walls[clash.second])
     pinch = find_pinch(walls, first, second)
       else fail :overlap(min(first.piece, second.piece), max(first.piece, second.piece))
     cut(edit walls, clash.first, pinch)
   }
+
+  proof swept_is_disjoint(walls)
 }
 
 // The corner of the first wall's piece at which the two walls cross, if there is one.
@@ -67,8 +77,22 @@ fn find_pinch(walls: [Wall], first: Wall, second: Wall) -> Point? {
 }
 
 fn cut(edit walls: List<Wall>, at: Size, point: Point) {
+  proved require all_face(walls, geometry.up), at < walls.size
+  proved require walls[at].edge.runs_through(point, geometry.up)
+  claim all_face(walls, geometry.up) and count_alike(walls, old walls)
+
   wall = walls[at]
   (start, rest) = wall.edge.cut(point, geometry.up)
+  prove every spot: Spot {
+    if spot.scale > 0 {
+      Int(wall.place(spot, geometry.up) == :behind)
+        == Int(start.place(spot, geometry.up) == :behind)
+          + Int(rest.place(spot, geometry.up) == :behind)
+    }
+  } by {
+    insides.cutting_keeps_places(wall.edge.left, point, wall.edge.right, spot, geometry.up)
+  }
+
   walls[at] = Wall { ..wall, edge: start }
   walls.push(Wall { ..wall, edge: rest })
 }
@@ -92,20 +116,46 @@ fn is_sound(polygon: Polygon) -> Bool {
 type Wall { edge: Edge, piece: Size, is_entry: Bool }
 
 fn walls_of(polygon: Polygon, piece: Size, direction: Direction) -> List<Wall> {
-  claim all_face(result, direction)
+  claim all_face(result, direction) and every wall in result { wall.piece == piece }
+  claim every spot: Spot {
+    every wanted: Place {
+      if wanted != :aside {
+        count_walls(result, piece, wanted, spot, direction)
+          == count_all_sides(polygon, wanted, spot, direction)
+      }
+    }
+  }
 
   var walls = ring_walls(polygon.outline, piece, direction)
-  for hole in polygon.holes {
-    for wall in ring_walls(hole, piece, direction) {
-      walls.push(Wall { ..wall, is_entry: not wall.is_entry })
+  for at, hole in polygon.holes {
+    invariant all_face(walls, direction) and every wall in walls { wall.piece == piece }
+    invariant every spot: Spot {
+      every wanted: Place {
+        if wanted != :aside {
+          count_walls(walls, piece, wanted, spot, direction)
+            == count_sides(polygon.outline, wanted, spot, direction)
+              + polygon.holes[..at].sum(ring => count_sides(ring, wanted, spot, direction))
+        }
+      }
     }
+
+    walls.append(ring_walls(hole, piece, direction)
+      .map(wall => Wall { ..wall, is_entry: not wall.is_entry }))
   }
 
   walls
 }
 
 fn ring_walls(ring: [Point], piece: Size, direction: Direction) -> List<Wall> {
-  claim all_face(result, direction)
+  claim all_face(result, direction) and every wall in result { wall.piece == piece }
+  claim every spot: Spot {
+    every wanted: Place {
+      if wanted != :aside {
+        count_walls(result, piece, wanted, spot, direction)
+          == count_sides(ring, wanted, spot, direction)
+      }
+    }
+  }
 
   edges = geometry.edges_of(ring, direction)
 
@@ -299,6 +349,58 @@ fn order(a: Edge, b: Edge) -> i128 {
 }
 
 // The claims are written in these terms.
+
+spec fn Wall.place(self, spot: Spot, direction: Direction) -> Place { @edge.place(spot, direction) }
+
+spec fn count_walls(
+  walls: [Wall],
+  piece: Size,
+  wanted: Place,
+  spot: Spot,
+  direction: Direction,
+) -> Int {
+  walls.count(wall => wall.piece == piece and wall.place(spot, direction) == wanted)
+}
+
+spec fn count_all_sides(polygon: Polygon, wanted: Place, spot: Spot, direction: Direction) -> Int {
+  count_sides(polygon.outline, wanted, spot, direction)
+    + polygon.holes.sum(ring => count_sides(ring, wanted, spot, direction))
+}
+
+// Whether each piece has as many walls behind each point in one list as in the other.
+spec fn count_alike(ours: [Wall], theirs: [Wall]) -> Bool {
+  every spot: Spot {
+    every piece: Size {
+      if spot.scale > 0 {
+        count_walls(ours, piece, :behind, spot, geometry.up)
+          == count_walls(theirs, piece, :behind, spot, geometry.up)
+      }
+    }
+  }
+}
+
+spec fn is_within(walls: [Wall], piece: Size, spot: Spot) -> Bool {
+  count_walls(walls, piece, :behind, spot, geometry.up) % 2 == 1
+}
+
+spec fn are_disjoint(walls: [Wall]) -> Bool {
+  every spot: Spot {
+    every a: Size {
+      every b: Size {
+        if spot.scale > 0 and is_within(walls, a, spot) and is_within(walls, b, spot) { a == b }
+      }
+    }
+  }
+}
+
+// How many more times a line enters a piece than it leaves, on its way to a point.
+spec fn depth(walls: [Wall], piece: Size, spot: Spot, direction: Direction) -> Int {
+  walls.sum(wall => wall.step(piece, spot, direction))
+}
+
+spec fn Wall.step(self, piece: Size, spot: Spot, direction: Direction) -> Int {
+  if @piece != piece or @place(spot, direction) != :behind { 0 } else if @is_entry { 1 } else { -1 }
+}
 
 // The lines from x up to x + 1. No wall starts or ends between those two.
 spec data Strip { x: Int }

@@ -29,12 +29,10 @@ pub proof fn turning_keeps_places(left: Point, right: Point, spot: Spot, directi
   require spot.scale > 0, turned_x(left, direction) <= turned_x(right, direction)
   claim place(left, right, spot, direction)
     == spot.place_of(meaning.side(left, right, direction), direction)
-  claim place(right, left, spot, direction) == place(left, right, spot, direction)
 
   square = direction.x * direction.x + direction.y * direction.y
   prove spot.rise(meaning.side(left, right, direction), direction)
     == square * turn(left, right, spot)
-  prove turn(right, left, spot) == -turn(left, right, spot)
   geometry.product_sign(square, turn(left, right, spot))
   mul_monotonic(turned_x(left, direction), turned_x(right, direction), spot.scale)
 }
@@ -49,6 +47,7 @@ proof fn place_of_side(ring: [Point], at: Int, spot: Spot, direction: Direction)
     turning_keeps_places(a, b, spot, direction)
   } else {
     turning_keeps_places(b, a, spot, direction)
+    place_ignores_order(a, b, spot, direction)
   }
 }
 
@@ -128,4 +127,44 @@ proof fn trip_strikes(moving: [Point], still: [Point], trip: Trip, direction: Di
     stays_behind(lower, trip, direction)
     beyond_is_above(upper, lower, end, direction)
   }
+}
+
+// A side that's cut in two is behind a point just when one of its parts is.
+pub proof fn cutting_keeps_places(
+  left: Point,
+  middle: Point,
+  right: Point,
+  spot: Spot,
+  direction: Direction,
+) {
+  require turned_x(left, direction) < turned_x(middle, direction) < turned_x(right, direction)
+  require turn(left, right, Spot { x: middle.x, y: middle.y, scale: 1 }) == 0, spot.scale > 0
+  claim Int(place(left, right, spot, direction) == :behind)
+    == Int(place(left, middle, spot, direction) == :behind)
+      + Int(place(middle, right, spot, direction) == :behind)
+
+  (start, rest) = (
+    turned_x(middle, direction) - turned_x(left, direction),
+    turned_x(right, direction) - turned_x(middle, direction),
+  )
+  bend = turn(left, right, Spot { x: middle.x, y: middle.y, scale: 1 })
+  prove (start + rest) * turn(left, middle, spot) - start * turn(left, right, spot)
+    == bend * (turned_x(left, direction) * spot.scale - spot.across(direction))
+  prove (start + rest) * turn(middle, right, spot) - rest * turn(left, right, spot)
+    == bend * (spot.across(direction) - turned_x(right, direction) * spot.scale)
+  geometry.product_sign(start + rest, turn(left, middle, spot))
+  geometry.product_sign(start + rest, turn(middle, right, spot))
+  geometry.product_sign(start, turn(left, right, spot))
+  geometry.product_sign(rest, turn(left, right, spot))
+  prove (turn(left, middle, spot) > 0) == (turn(left, right, spot) > 0)
+  prove (turn(middle, right, spot) > 0) == (turn(left, right, spot) > 0)
+  prove turned_x(left, direction) * spot.scale
+    < turned_x(middle, direction) * spot.scale
+    < turned_x(right, direction) * spot.scale
+}
+
+pub proof fn place_ignores_order(a: Point, b: Point, spot: Spot, direction: Direction) {
+  claim place(b, a, spot, direction) == place(a, b, spot, direction)
+
+  prove turn(b, a, spot) == -turn(a, b, spot)
 }

@@ -40,7 +40,7 @@ spec fn is_in_wedge(corner: Point, spot: Spot, first: Direction, second: Directi
 }
 
 // The same as `count_sides`, for a ring's first few sides.
-spec fn count_first(
+pub spec fn count_first(
   ring: [Point],
   done: Int,
   wanted: Place,

@@ -1,0 +1,246 @@
+// Why walls that take turns belong to pieces that don't overlap.
+
+part of layout
+
+// Whether the walls behind a point are just the first few of these.
+spec fn starts_behind(
+  walls: [Wall],
+  crossed: [Size],
+  count: Int,
+  spot: Spot,
+  direction: Direction,
+) -> Bool {
+  0 <= count <= crossed.size and every at, wall in crossed {
+    wall < walls.size and (walls[wall].place(spot, direction) == :behind) == (at < count)
+  }
+}
+
+// The strip that a point's line is in.
+spec fn strip_of(spot: Spot, direction: Direction) -> Strip {
+  opaque
+
+  require spot.scale > 0
+  claim result.x * spot.scale <= spot.across(direction) < (result.x + 1) * spot.scale
+
+  quotient = spot.across(direction) / spot.scale
+  Strip { x: if quotient * spot.scale > spot.across(direction) { quotient - 1 } else { quotient } }
+}
+
+proof fn place_of_wall(wall: Wall, spot: Spot, direction: Direction) {
+  require spot.scale > 0, wall.edge.faces(direction)
+  claim wall.place(spot, direction) == spot.place_of(wall.edge.side(direction), direction)
+  claim (wall.place(spot, direction) != :aside) == wall.spans(strip_of(spot, direction).x)
+
+  x = strip_of(spot, direction).x
+  insides.turning_keeps_places(wall.edge.left, wall.edge.right, spot, direction)
+  prove (wall.edge.low <= x) == (wall.edge.low * spot.scale <= spot.across(direction))
+  prove (wall.edge.high <= x) == (wall.edge.high * spot.scale <= spot.across(direction))
+}
+
+// On a point's line, a section's walls are behind it, then through it, and then ahead of it.
+proof fn places_are_in_order(
+  walls: [Wall],
+  crossed: [Size],
+  spot: Spot,
+  direction: Direction,
+  first: Int,
+  last: Int,
+) {
+  require spot.scale > 0,
+    all_face(walls, direction),
+    is_section(walls, crossed, strip_of(spot, direction).x)
+  require 0 <= first <= last < crossed.size
+
+  spec (back, front) = (walls[crossed[first]], walls[crossed[last]])
+
+  decreases last
+
+  claim back.place(spot, direction) != :aside and front.place(spot, direction) != :aside
+  claim not back.place(spot, direction).is_beyond(front.place(spot, direction))
+
+  prove crossed.count_of(crossed[last]) > 0
+  place_of_wall(front, spot, direction)
+  if first < last {
+    previous = walls[crossed[last - 1]]
+    places_are_in_order(walls, crossed, spot, direction, first, last - 1)
+    place_of_wall(previous, spot, direction)
+    geometry.ahead_means_above(previous.edge, front.edge, direction)
+    if previous.place(spot, direction).is_beyond(front.place(spot, direction)) {
+      insides.beyond_is_above(
+        previous.edge.side(direction),
+        front.edge.side(direction),
+        spot,
+        direction,
+      )
+    }
+  }
+}
+
+// A sum may skip zeros, and take the rest in any order.
+proof fn sum_by_positions(values: [Int], positions: [Size]) {
+  require every at in positions { at < values.size }
+  require every at, value in values {
+    positions.count_of(at) == 1 or (positions.count_of(at) == 0 and value == 0)
+  }
+
+  decreases positions.size
+  claim values.sum() == positions.sum(at => values.get(at) else 0)
+
+  if positions.last() is some(last) {
+    (rest, cleared) = (positions[..positions.size - 1], values.with_item_at(last, 0))
+    prove every at in 0..values.size {
+      positions.count_of(at) == rest.count_of(at) + Int(at == last)
+    }
+
+    sum_by_positions(cleared, rest)
+    prove not rest.has(last)
+    sum_same(rest, at => values.get(at) else 0, at => cleared.get(at) else 0)
+  }
+}
+
+// A point is in a piece just when the last wall behind it is an entry to that piece.
+proof fn last_wall_decides(
+  walls: [Wall],
+  crossed: [Size],
+  count: Int,
+  piece: Size,
+  spot: Spot,
+  direction: Direction,
+) {
+  require spot.scale > 0,
+    all_face(walls, direction),
+    is_section(walls, crossed, strip_of(spot, direction).x)
+  require starts_behind(walls, crossed, count, spot, direction)
+  claim depth(walls, piece, spot, direction)
+    == Int(count % 2 == 1 and walls[crossed[count - 1]].piece == piece)
+
+  steps = walls.map(wall => wall.step(piece, spot, direction))
+  prove every at, wall in walls {
+    crossed.count_of(at) == 1 or (crossed.count_of(at) == 0 and steps[at] == 0)
+  } by {
+    place_of_wall(wall, spot, direction)
+  }
+
+  sum_by_positions(steps, crossed)
+  steps_cancel(walls, crossed, steps, count, crossed.size, piece, spot, direction)
+}
+
+proof fn steps_cancel(
+  walls: [Wall],
+  crossed: [Size],
+  steps: [Int],
+  count: Int,
+  done: Int,
+  piece: Size,
+  spot: Spot,
+  direction: Direction,
+) {
+  require is_in_turn(walls, crossed), starts_behind(walls, crossed, count, spot, direction)
+  require steps == walls.map(wall => wall.step(piece, spot, direction)), 0 <= done <= crossed.size
+
+  spec passed = min(count, done)
+
+  decreases done
+
+  claim crossed[..done].sum(at => steps.get(at) else 0)
+    == Int(passed % 2 == 1 and walls[crossed[passed - 1]].piece == piece)
+
+  if done > 0 {
+    steps_cancel(walls, crossed, steps, count, done - 1, piece, spot, direction)
+    prove steps[crossed[done - 1]] == walls[crossed[done - 1]].step(piece, spot, direction)
+  }
+}
+
+// Whether a point is in at most one of two pieces, and in neither more than once.
+spec fn is_shallow(walls: [Wall], a: Size, b: Size, spot: Spot, direction: Direction) -> Bool {
+  (in_a, in_b) = (depth(walls, a, spot, direction), depth(walls, b, spot, direction))
+  0 <= in_a <= 1 and 0 <= in_b <= 1 and (a == b or in_a + in_b <= 1)
+}
+
+proof fn swept_is_shallow(walls: [Wall], a: Size, b: Size, spot: Spot, direction: Direction) {
+  require spot.scale > 0, all_face(walls, direction), is_swept(walls)
+  claim is_shallow(walls, a, b, spot, direction)
+
+  x = strip_of(spot, direction).x
+  prove has_section(walls, x)
+  prove every crossed: List<Size> {
+    if is_section(walls, crossed, x) { is_shallow(walls, a, b, spot, direction) }
+  } by {
+    count =
+      crossed.find_where(wall => walls[wall].place(spot, direction) != :behind) else crossed.size
+    prove every at in count..crossed.size {
+      walls[crossed[at]].place(spot, direction) != :behind
+    } by {
+      places_are_in_order(walls, crossed, spot, direction, count, at)
+    }
+
+    last_wall_decides(walls, crossed, count, a, spot, direction)
+    last_wall_decides(walls, crossed, count, b, spot, direction)
+  }
+}
+
+proof fn depth_is_as_odd_as_count(walls: [Wall], piece: Size, spot: Spot, direction: Direction) {
+  decreases walls.size
+  claim (depth(walls, piece, spot, direction) + count_walls(walls, piece, :behind, spot, direction))
+      % 2
+    == 0
+
+  if walls.size > 0 {
+    depth_is_as_odd_as_count(walls[..walls.size - 1], piece, spot, direction)
+  }
+}
+
+proof fn swept_is_disjoint(walls: [Wall]) {
+  require all_face(walls, geometry.up), is_swept(walls)
+  claim are_disjoint(walls)
+
+  prove every spot: Spot {
+    every a: Size {
+      every b: Size {
+        if spot.scale > 0 and is_within(walls, a, spot) and is_within(walls, b, spot) { a == b }
+      }
+    }
+  } by {
+    swept_is_shallow(walls, a, b, spot, geometry.up)
+    depth_is_as_odd_as_count(walls, a, spot, geometry.up)
+    depth_is_as_odd_as_count(walls, b, spot, geometry.up)
+  }
+}
+
+// Whether the walls are those of the pieces, as far as counting the ones behind a point can tell.
+spec fn are_walls_of(walls: [Wall], pieces: [Polygon]) -> Bool {
+  every spot: Spot {
+    every piece: Size {
+      if spot.scale > 0 {
+        count_walls(walls, piece, :behind, spot, geometry.up)
+          == if piece < pieces.size {
+            count_all_sides(pieces[piece], :behind, spot, geometry.up)
+          } else {
+            0
+          }
+      }
+    }
+  }
+}
+
+proof fn disjoint_walls_are_apart(walls: [Wall], pieces: [Polygon]) {
+  require are_walls_of(walls, pieces), are_disjoint(walls), pieces.size <= 1 << 48
+  claim insides.are_apart(pieces)
+
+  prove every spot: Spot {
+    every piece in 0..pieces.size {
+      if insides.is_inside(pieces[piece], spot) { spot.scale > 0 and is_within(walls, piece, spot) }
+    }
+  } by {
+    evens_add_up(pieces[piece].holes, spot)
+  }
+}
+
+proof fn evens_add_up(holes: [List<Point>], spot: Spot) {
+  require every hole in holes { not insides.encloses(hole, spot) }
+  decreases holes.size
+  claim holes.sum(hole => count_sides(hole, :behind, spot, geometry.up)) % 2 == 0
+  claim holes.sum(hole => count_sides(hole, :behind, spot, geometry.up)) >= 0
+
+  if holes.size > 0 { evens_add_up(holes[..holes.size - 1], spot) }
+}
