@@ -1,7 +1,7 @@
 // What the inside of a piece is, and what it means to slide through one. These are the spec's own
 // terms. They use none of the package's code, and don't depend on the definition of a strike.
 
-part proofs/rays, proofs/passing, proofs/rectangles
+part proofs/rays, proofs/passing, proofs/nudges, proofs/rectangles
 
 import ./geometry { Direction, Point, Polygon }
 import ./meaning { Line, Side, turned_x, turned_y }
@@ -48,6 +48,51 @@ pub spec fn is_inside(polygon: Polygon, spot: Spot) -> Bool {
     and not is_on_ring(polygon.outline, spot)
     and encloses(polygon.outline, spot)
     and every hole in polygon.holes { not is_on_ring(hole, spot) and not encloses(hole, spot) }
+}
+
+// Whether each point between the ends of one of the outline's sides has some of the piece's inside
+// as near to it as you like. That isn't so of a spike, or of a side that a hole runs along.
+pub spec fn is_solid(polygon: Polygon) -> Bool {
+  opaque
+
+  ring = polygon.outline
+  every at in 0..ring.size {
+    every mix: Mix {
+      every region: Region {
+        if mix.is_strict()
+            and ring[at] != next_corner(ring, at)
+            and region.has(mix.of(ring[at], next_corner(ring, at))) {
+          reaches(polygon, region)
+        }
+      }
+    }
+  }
+}
+
+pub spec fn reaches(polygon: Polygon, region: Region) -> Bool {
+  any spot: Spot { region.has(spot) and is_inside(polygon, spot) }
+}
+
+// The weights of two points in an average.
+pub spec data Mix { first: Int, second: Int }
+
+pub spec fn Mix.is_strict(self) -> Bool { @first > 0 and @second > 0 }
+
+pub spec fn Mix.of(self, a: Point, b: Point) -> Spot {
+  Spot { x: @first * a.x + @second * b.x, y: @first * a.y + @second * b.y, scale: @first + @second }
+}
+
+// The points that are strictly within three straight limits, such as the inside of a triangle.
+pub spec data Region { first: Limit, second: Limit, third: Limit }
+
+pub spec fn Region.has(self, spot: Spot) -> Bool {
+  spot.scale > 0 and @first.room(spot) > 0 and @second.room(spot) > 0 and @third.room(spot) > 0
+}
+
+pub spec data Limit { x: Int, y: Int, constant: Int }
+
+pub spec fn Limit.room(self, spot: Spot) -> Int {
+  @x * spot.x + @y * spot.y + @constant * spot.scale
 }
 
 // A ring encloses a point if an odd number of its sides pass below it.
@@ -99,6 +144,8 @@ pub spec fn next_corner(ring: [Point], at: Int) -> Point {
 
   ring[if at + 1 == ring.size { 0 } else { at + 1 }]
 }
+
+pub spec fn Spot.of(point: Point) -> Spot { Spot { x: point.x, y: point.y, scale: 1 } }
 
 pub spec fn Spot.offset_to(self, corner: Point) -> Spot {
   Spot { x: corner.x * @scale - @x, y: corner.y * @scale - @y, scale: @scale }

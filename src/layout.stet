@@ -3,10 +3,10 @@
 // A line sweeps across the plane. Wherever it stands, the edges that it crosses have to enter a
 // piece, leave that same piece, enter the next, and so on.
 
-part proofs/sweep, proofs/layout
+part proofs/sweep, proofs/layout, proofs/solid
 
 import ./geometry { Direction, Edge, Point, Polygon }
-import ./insides { Place, Spot, count_sides }
+import ./insides { Place, Region, Spot, Strip, count_sides }
 import ./meaning { Line }
 
 // Each number is a piece's position in the caller's list.
@@ -25,13 +25,19 @@ pub LayoutError is Shown {
 
 pub fn check(pieces: [Polygon]) fails LayoutError {
   claim if succeeds { insides.are_apart(pieces) }
+  claim if succeeds {
+    every polygon in pieces { insides.is_solid(polygon) }
+  }
 
   var walls = List<Wall>()
   for piece, polygon in pieces {
     invariant all_face(walls, geometry.up) and are_walls_of(walls, pieces[..piece])
+    invariant every done in pieces[..piece] { insides.is_solid(done) }
 
     if not is_sound(Polygon { outline: polygon.outline }) { fail :bad_outline(piece) }
     if not has_sound_holes(polygon) { fail :bad_hole(piece) }
+    prove polygon.holes.is_empty() == (polygon == Polygon { outline: polygon.outline })
+    proof insides.two_directions_show_solid(polygon)
     walls.append(walls_of(polygon, piece, geometry.up))
   }
 
@@ -98,15 +104,37 @@ fn cut(edit walls: List<Wall>, at: Size, point: Point) {
 }
 
 fn has_sound_holes(polygon: Polygon) -> Bool {
+  claim every direction in [geometry.up, geometry.right] {
+    if result and not polygon.holes.is_empty() and winds_once(polygon.outline, direction) {
+      insides.is_solid_along(polygon, direction)
+    }
+  }
+
   polygon.holes.is_empty()
     or (polygon.holes.all(hole => is_sound(Polygon { outline: hole })) and is_sound(polygon))
 }
 
 // A sweep can't see an edge that's parallel to its line. Of three sweeps, one sees any two edges.
 fn is_sound(polygon: Polygon) -> Bool {
-  for direction in [geometry.up, geometry.right, Direction { x: 1, y: 1 }] {
-    var walls = walls_of(polygon, 0, direction)
-    if walls.is_empty() or find_clash(edit walls) is not none { return false }
+  claim if result {
+    is_shown_sound(polygon, geometry.up) and is_shown_sound(polygon, geometry.right)
+  }
+
+  looks_sound(polygon, geometry.up)
+    and looks_sound(polygon, geometry.right)
+    and looks_sound(polygon, Direction { x: 1, y: 1 })
+}
+
+fn looks_sound(polygon: Polygon, direction: Direction) -> Bool {
+  claim if result { is_shown_sound(polygon, direction) }
+
+  var walls = walls_of(polygon, 0, direction)
+  spec unsorted = walls
+  if walls.is_empty() or find_clash(edit walls) is not none { return false }
+
+  proof if polygon.holes.is_empty() { swept_is_wound(walls, unsorted, polygon.outline, direction) }
+  proof if rings_wind_once(polygon, direction) {
+    swept_is_solid(walls, unsorted, polygon, direction)
   }
 
   true
@@ -114,6 +142,8 @@ fn is_sound(polygon: Polygon) -> Bool {
 
 // An edge of a piece. It's an entry if the piece lies just ahead of it, and an exit otherwise.
 type Wall { edge: Edge, piece: Size, is_entry: Bool }
+
+fn Wall.flipped(self) -> Wall { Wall { ..self, is_entry: not @is_entry } }
 
 fn walls_of(polygon: Polygon, piece: Size, direction: Direction) -> List<Wall> {
   claim all_face(result, direction) and every wall in result { wall.piece == piece }
@@ -124,6 +154,15 @@ fn walls_of(polygon: Polygon, piece: Size, direction: Direction) -> List<Wall> {
           == count_all_sides(polygon, wanted, spot, direction)
       }
     }
+  }
+
+  claim if polygon.holes.is_empty() {
+    ring_walls(polygon.outline, piece, direction) returns _
+      and result == ring_walls(polygon.outline, piece, direction)
+  }
+
+  claim if piece == 0 and rings_wind_once(polygon, direction) {
+    keeps_out_of(result, polygon.outline, polygon.holes, direction)
   }
 
   var walls = ring_walls(polygon.outline, piece, direction)
@@ -139,8 +178,18 @@ fn walls_of(polygon: Polygon, piece: Size, direction: Direction) -> List<Wall> {
       }
     }
 
-    walls.append(ring_walls(hole, piece, direction)
-      .map(wall => Wall { ..wall, is_entry: not wall.is_entry }))
+    invariant if at == 0 { walls == ring_walls(polygon.outline, piece, direction) }
+    invariant if piece == 0 and rings_wind_once(polygon, direction) {
+      keeps_out_of(walls, polygon.outline, polygon.holes[..at], direction)
+    }
+
+    spec before = walls
+    added = ring_walls(hole, piece, direction)
+    walls.append(added.map(wall => wall.flipped()))
+    proof counts_add_up(before, added, walls, piece, direction)
+    proof if piece == 0 and rings_wind_once(polygon, direction) {
+      a_hole_is_kept_out(before, added, walls, polygon.outline, polygon.holes, at, direction)
+    }
   }
 
   walls
@@ -401,9 +450,6 @@ spec fn depth(walls: [Wall], piece: Size, spot: Spot, direction: Direction) -> I
 spec fn Wall.step(self, piece: Size, spot: Spot, direction: Direction) -> Int {
   if @piece != piece or @place(spot, direction) != :behind { 0 } else if @is_entry { 1 } else { -1 }
 }
-
-// The lines from x up to x + 1. No wall starts or ends between those two.
-spec data Strip { x: Int }
 
 spec fn Wall.spans(self, x: Int) -> Bool { @edge.low <= x < @edge.high }
 

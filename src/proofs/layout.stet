@@ -15,23 +15,12 @@ spec fn starts_behind(
   }
 }
 
-// The strip that a point's line is in.
-spec fn strip_of(spot: Spot, direction: Direction) -> Strip {
-  opaque
-
-  require spot.scale > 0
-  claim result.x * spot.scale <= spot.across(direction) < (result.x + 1) * spot.scale
-
-  quotient = spot.across(direction) / spot.scale
-  Strip { x: if quotient * spot.scale > spot.across(direction) { quotient - 1 } else { quotient } }
-}
-
 proof fn place_of_wall(wall: Wall, spot: Spot, direction: Direction) {
   require spot.scale > 0, wall.edge.faces(direction)
   claim wall.place(spot, direction) == spot.place_of(wall.edge.side(direction), direction)
-  claim (wall.place(spot, direction) != :aside) == wall.spans(strip_of(spot, direction).x)
+  claim (wall.place(spot, direction) != :aside) == wall.spans(spot.strip(direction).x)
 
-  x = strip_of(spot, direction).x
+  x = spot.strip(direction).x
   insides.turning_keeps_places(wall.edge.left, wall.edge.right, spot, direction)
   prove (wall.edge.low <= x) == (wall.edge.low * spot.scale <= spot.across(direction))
   prove (wall.edge.high <= x) == (wall.edge.high * spot.scale <= spot.across(direction))
@@ -48,7 +37,7 @@ proof fn places_are_in_order(
 ) {
   require spot.scale > 0,
     all_face(walls, direction),
-    is_section(walls, crossed, strip_of(spot, direction).x)
+    is_section(walls, crossed, spot.strip(direction).x)
   require 0 <= first <= last < crossed.size
 
   spec (back, front) = (walls[crossed[first]], walls[crossed[last]])
@@ -109,7 +98,7 @@ proof fn last_wall_decides(
 ) {
   require spot.scale > 0,
     all_face(walls, direction),
-    is_section(walls, crossed, strip_of(spot, direction).x)
+    is_section(walls, crossed, spot.strip(direction).x)
   require starts_behind(walls, crossed, count, spot, direction)
   claim depth(walls, piece, spot, direction)
     == Int(count % 2 == 1 and walls[crossed[count - 1]].piece == piece)
@@ -161,7 +150,7 @@ proof fn swept_is_shallow(walls: [Wall], a: Size, b: Size, spot: Spot, direction
   require spot.scale > 0, all_face(walls, direction), is_swept(walls)
   claim is_shallow(walls, a, b, spot, direction)
 
-  x = strip_of(spot, direction).x
+  x = spot.strip(direction).x
   prove has_section(walls, x)
   prove every crossed: List<Size> {
     if is_section(walls, crossed, x) { is_shallow(walls, a, b, spot, direction) }

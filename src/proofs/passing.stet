@@ -138,7 +138,7 @@ pub proof fn cutting_keeps_places(
   direction: Direction,
 ) {
   require turned_x(left, direction) < turned_x(middle, direction) < turned_x(right, direction)
-  require turn(left, right, Spot { x: middle.x, y: middle.y, scale: 1 }) == 0, spot.scale > 0
+  require turn(left, right, Spot.of(middle)) == 0, spot.scale > 0
   claim Int(place(left, right, spot, direction) == :behind)
     == Int(place(left, middle, spot, direction) == :behind)
       + Int(place(middle, right, spot, direction) == :behind)
@@ -147,7 +147,7 @@ pub proof fn cutting_keeps_places(
     turned_x(middle, direction) - turned_x(left, direction),
     turned_x(right, direction) - turned_x(middle, direction),
   )
-  bend = turn(left, right, Spot { x: middle.x, y: middle.y, scale: 1 })
+  bend = turn(left, right, Spot.of(middle))
   prove (start + rest) * turn(left, middle, spot) - start * turn(left, right, spot)
     == bend * (turned_x(left, direction) * spot.scale - spot.across(direction))
   prove (start + rest) * turn(middle, right, spot) - rest * turn(left, right, spot)

@@ -1,0 +1,261 @@
+// Why a polygon whose walls take turns has some inside next to every part of its outline.
+
+part of layout
+
+// Whether a line is in the ring, by its walls, just where it has crossed an odd number of sides.
+spec fn is_wound(walls: [Wall], ring: [Point], direction: Direction) -> Bool {
+  every spot: Spot {
+    if spot.scale > 0 {
+      depth(walls, 0, spot, direction) == count_sides(ring, :behind, spot, direction) % 2
+    }
+  }
+}
+
+spec fn winds_once(ring: [Point], direction: Direction) -> Bool {
+  ring_walls(ring, 0, direction) returns _
+    and is_wound(ring_walls(ring, 0, direction), ring, direction)
+}
+
+spec fn rings_wind_once(polygon: Polygon, direction: Direction) -> Bool {
+  winds_once(polygon.outline, direction)
+    and every hole in polygon.holes { winds_once(hole, direction) }
+}
+
+// Whether a line is only in the piece, by its walls, where it's in the outline and in no hole.
+spec fn keeps_out_of(
+  walls: [Wall],
+  outline: [Point],
+  holes: [List<Point>],
+  direction: Direction,
+) -> Bool {
+  every spot: Spot {
+    if spot.scale > 0 and depth(walls, 0, spot, direction) > 0 {
+      depth(walls, 0, spot, direction) == 1
+        and count_sides(outline, :behind, spot, direction) % 2 == 1
+        and every hole in holes { count_sides(hole, :behind, spot, direction) % 2 == 0 }
+    }
+  }
+}
+
+// What a sweep of one polygon shows. With holes, that depends on the sweeps of its rings.
+spec fn is_shown_sound(polygon: Polygon, direction: Direction) -> Bool {
+  (if polygon.holes.is_empty() { winds_once(polygon.outline, direction) })
+    and if rings_wind_once(polygon, direction) { insides.is_solid_along(polygon, direction) }
+}
+
+proof fn a_hole_is_kept_out(
+  before: [Wall],
+  added: [Wall],
+  after: [Wall],
+  outline: [Point],
+  holes: [List<Point>],
+  at: Int,
+  direction: Direction,
+) {
+  require 0 <= at < holes.size, after == before + added.map(wall => wall.flipped())
+  require keeps_out_of(before, outline, holes[..at], direction),
+    is_wound(added, holes[at], direction)
+  claim keeps_out_of(after, outline, holes[..at + 1], direction)
+
+  prove every spot: Spot {
+    depth(after, 0, spot, direction)
+      == depth(before, 0, spot, direction) - depth(added, 0, spot, direction)
+  } by {
+    flipping_negates(added, spot, direction)
+  }
+}
+
+proof fn counts_add_up(
+  before: [Wall],
+  added: [Wall],
+  after: [Wall],
+  piece: Size,
+  direction: Direction,
+) {
+  require after == before + added.map(wall => wall.flipped())
+  claim every spot: Spot {
+    every wanted: Place {
+      count_walls(after, piece, wanted, spot, direction)
+        == count_walls(before, piece, wanted, spot, direction)
+          + count_walls(added, piece, wanted, spot, direction)
+    }
+  }
+}
+
+proof fn flipping_negates(walls: [Wall], spot: Spot, direction: Direction) {
+  claim depth(walls.map(wall => wall.flipped()), 0, spot, direction)
+    == -depth(walls, 0, spot, direction)
+}
+
+proof fn swept_is_wound(swept: [Wall], walls: [Wall], ring: [Point], direction: Direction) {
+  require all_face(walls, direction), is_permutation(swept, walls), is_swept(swept)
+  require every spot: Spot {
+    count_walls(walls, 0, :behind, spot, direction) == count_sides(ring, :behind, spot, direction)
+  }
+
+  claim is_wound(walls, ring, direction)
+
+  prove every spot: Spot {
+    if spot.scale > 0 {
+      depth(walls, 0, spot, direction) == count_sides(ring, :behind, spot, direction) % 2
+    }
+  } by {
+    swept_is_shallow(swept, 0, 0, spot, direction)
+    depth_is_as_odd_as_count(walls, 0, spot, direction)
+  }
+}
+
+// Whether a point is in the piece, by its walls, and on none of them.
+spec fn is_filled(walls: [Wall], spot: Spot, direction: Direction) -> Bool {
+  spot.is_off_grid(direction)
+    and depth(walls, 0, spot, direction) == 1
+    and count_walls(walls, 0, :through, spot, direction) == 0
+}
+
+spec fn fills_some_of(walls: [Wall], region: Region, direction: Direction) -> Bool {
+  any spot: Spot { region.has(spot) and is_filled(walls, spot, direction) }
+}
+
+// A wall is an entry or an exit of a pair, and the piece lies strictly between those two.
+proof fn pair_is_filled(
+  walls: [Wall],
+  crossed: [Size],
+  at: Int,
+  spot: Spot,
+  region: Region,
+  direction: Direction,
+) {
+  require region.has(spot), spot.is_off_grid(direction), all_face(walls, direction)
+  require is_section(walls, crossed, spot.strip(direction).x),
+    every wall in walls { wall.piece == 0 }
+  require 0 <= at < crossed.size, walls[crossed[at]].place(spot, direction) == :through
+  claim fills_some_of(walls, region, direction)
+
+  first = at - at % 2
+  (entry, exit) = (walls[crossed[first]], walls[crossed[first + 1]])
+  (lower, upper) = (entry.edge.side(direction), exit.edge.side(direction))
+  places_are_in_order(walls, crossed, spot, direction, first, first + 1)
+  place_of_wall(entry, spot, direction)
+  place_of_wall(exit, spot, direction)
+  is_crossed_off_grid(entry, spot, direction)
+  is_crossed_off_grid(exit, spot, direction)
+  prove precedes(entry, exit) and entry.is_entry and not exit.is_entry
+  geometry.gap_shows_lead(spot.line(direction), exit.edge, entry.edge, direction)
+  insides.there_is_room_between(lower, upper, spot, region, direction)
+
+  near = insides.step_between(lower, upper, spot, region, direction)
+  place_of_wall(entry, near, direction)
+  place_of_wall(exit, near, direction)
+  between_is_filled(walls, crossed, first, near, direction)
+}
+
+proof fn is_crossed_off_grid(wall: Wall, spot: Spot, direction: Direction) {
+  require spot.is_off_grid(direction),
+    wall.edge.faces(direction),
+    wall.spans(spot.strip(direction).x)
+  claim wall.is_crossed(spot.line(direction), direction)
+
+  mul_monotonic(wall.edge.low, spot.strip(direction).x, spot.scale)
+  mul_monotonic(spot.strip(direction).x + 1, wall.edge.high, spot.scale)
+}
+
+proof fn between_is_filled(
+  walls: [Wall],
+  crossed: [Size],
+  first: Int,
+  spot: Spot,
+  direction: Direction,
+) {
+  require spot.is_off_grid(direction), all_face(walls, direction)
+  require is_section(walls, crossed, spot.strip(direction).x),
+    every wall in walls { wall.piece == 0 }
+  require 0 <= first < crossed.size - 1, first % 2 == 0
+  require walls[crossed[first]].place(spot, direction) == :behind
+  require walls[crossed[first + 1]].place(spot, direction) == :ahead
+  claim is_filled(walls, spot, direction)
+
+  prove every at in 0..crossed.size {
+    walls[crossed[at]].place(spot, direction)
+      == if at <= first { Place.behind } else { Place.ahead }
+  } by {
+    if at <= first {
+      places_are_in_order(walls, crossed, spot, direction, at, first)
+    } else {
+      places_are_in_order(walls, crossed, spot, direction, first + 1, at)
+    }
+  }
+
+  last_wall_decides(walls, crossed, first + 1, 0, spot, direction)
+  prove every wall in walls { wall.place(spot, direction) != :through } by {
+    place_of_wall(wall, spot, direction)
+  }
+}
+
+proof fn walls_are_filled(walls: [Wall], spot: Spot, region: Region, direction: Direction) {
+  require region.has(spot), spot.is_off_grid(direction), all_face(walls, direction), is_swept(walls)
+  require count_walls(walls, 0, :through, spot, direction) > 0,
+    every wall in walls { wall.piece == 0 }
+  claim fills_some_of(walls, region, direction)
+
+  x = spot.strip(direction).x
+  prove has_section(walls, x)
+  prove every crossed: List<Size> {
+    if is_section(walls, crossed, x) { fills_some_of(walls, region, direction) }
+  } by {
+    if walls.find_where(wall => wall.place(spot, direction) == :through) is some(wall) {
+      place_of_wall(walls[wall], spot, direction)
+      prove crossed.count_of(wall) == 1
+      if crossed.find_where(other => other == wall) is some(at) {
+        pair_is_filled(walls, crossed, at, spot, region, direction)
+      }
+    }
+  }
+}
+
+proof fn filled_is_inside(walls: [Wall], polygon: Polygon, spot: Spot, direction: Direction) {
+  require is_filled(walls, spot, direction),
+    keeps_out_of(walls, polygon.outline, polygon.holes, direction)
+  require count_walls(walls, 0, :through, spot, direction)
+    == count_all_sides(polygon, :through, spot, direction)
+  claim insides.is_inside(polygon, spot)
+
+  prove every hole in polygon.holes { count_sides(hole, :through, spot, direction) == 0 }
+
+  insides.off_grid_line_tells(polygon.outline, spot, direction)
+  prove every hole in polygon.holes {
+    not insides.is_on_ring(hole, spot) and not insides.encloses(hole, spot)
+  } by {
+    insides.off_grid_line_tells(hole, spot, direction)
+  }
+}
+
+proof fn swept_is_solid(swept: [Wall], walls: [Wall], polygon: Polygon, direction: Direction) {
+  require all_face(walls, direction), every wall in walls { wall.piece == 0 }
+  require is_permutation(swept, walls), is_swept(swept)
+  require keeps_out_of(walls, polygon.outline, polygon.holes, direction)
+  require every spot: Spot {
+    count_walls(walls, 0, :through, spot, direction)
+      == count_all_sides(polygon, :through, spot, direction)
+  }
+
+  claim insides.is_solid_along(polygon, direction)
+
+  prove every spot: Spot {
+    if is_filled(swept, spot, direction) { insides.is_inside(polygon, spot) }
+  } by {
+    filled_is_inside(walls, polygon, spot, direction)
+  }
+
+  prove every spot: Spot {
+    every region: Region {
+      if region.has(spot)
+          and spot.is_off_grid(direction)
+          and count_sides(polygon.outline, :through, spot, direction) > 0 {
+        insides.reaches(polygon, region)
+      }
+    }
+  } by {
+    prove count_all_sides(polygon, :through, spot, direction) > 0
+    walls_are_filled(swept, spot, region, direction)
+  }
+}
