@@ -120,6 +120,51 @@ pub proof fn locked_groups_are_stuck(pieces: [Polygon], directions: [Direction],
   }
 }
 
+// Whichever part of a locked group tried to leave, in any allowed direction, some point inside it
+// would enter a piece that stays.
+pub proof fn a_lock_is_real(
+  pieces: [Polygon],
+  directions: [Direction],
+  group: Group,
+  leaving: Set<Size>,
+  direction: Direction,
+) {
+  require directions.has(direction)
+  require any piece in group.pieces { leaving.has(piece) }
+  require any piece in group.pieces { not leaving.has(piece) }
+  claim if slideapart.take_apart(pieces, directions) returns plan
+      and plan.locked_groups() returns locked
+      and locked.has(group) {
+    any a in group.pieces {
+      any b in group.pieces {
+        leaving.has(a) and not leaving.has(b) and enters(pieces, a, b, direction)
+      }
+    }
+  }
+
+  locked_groups_are_stuck(pieces, directions, group)
+  prove if meaning.is_locked(pieces, group.pieces, direction) {
+    not meaning.can_leave(pieces, leaving, group.pieces, direction)
+  }
+}
+
+// A piece is listed as striking another just when it would pass through its inside. So one that
+// only slides along edges or past corners isn't, whatever the shapes are.
+pub proof fn only_insides_block(pieces: [Polygon], strike: Strike) {
+  claim if slideapart.strikes(pieces, strike.direction) returns strikes {
+    strikes.has(strike)
+      == (strike.piece != strike.obstacle
+        and enters(pieces, strike.piece, strike.obstacle, strike.direction))
+  }
+}
+
+// The same as `passes_through`, for two positions in a list of pieces.
+pub spec fn enters(pieces: [Polygon], moving: Size, still: Size, direction: Direction) -> Bool {
+  moving < pieces.size
+    and still < pieces.size
+    and passes_through(pieces[moving], pieces[still], direction)
+}
+
 // Pieces on the two sides of a line along the slide don't block each other, even if both touch it.
 pub proof fn touching_is_allowed(left: [Point], right: [Point], line: Point, direction: Direction) {
   require every corner in left { turned_x(corner, direction) <= turned_x(line, direction) }

@@ -38,6 +38,9 @@ pub fn take_apart(pieces: [Polygon], directions: [Direction]) -> Plan fails Layo
   // Pieces that overlap get no plan.
   claim if succeeds { insides.are_apart(pieces) }
 
+  // Below, a strike is just a slide through another piece's inside. So touching never blocks.
+  claim if succeeds { insides.strikes_are_real(pieces) }
+
   // The groups form a tree, and each piece ends in exactly one of its leaves.
   claim if succeeds { result.is_tree_of(pieces.size) }
   claim if succeeds {
@@ -58,6 +61,10 @@ pub fn take_apart(pieces: [Polygon], directions: [Direction]) -> Plan fails Layo
 // The list is ordered by piece, and then by obstacle.
 pub fn strikes(pieces: [Polygon], direction: Direction) -> List<Strike> fails LayoutError {
   claim if succeeds { insides.are_apart(pieces) }
+
+  // Below, a strike is just a slide through another piece's inside. So touching never blocks.
+  claim if succeeds { insides.strikes_are_real(pieces) }
+
   claim if succeeds {
     every strike: Strike {
       result.has(strike)

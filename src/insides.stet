@@ -1,7 +1,7 @@
 // What the inside of a piece is, and what it means to slide through one. These are the spec's own
 // terms. They use none of the package's code, and don't depend on the definition of a strike.
 
-part proofs/rays, proofs/passing, proofs/nudges, proofs/rectangles
+part proofs/rays, proofs/passing, proofs/nudges, proofs/striking, proofs/rectangles
 
 import ./geometry { Direction, Point, Polygon }
 import ./meaning { Line, Side, turned_x, turned_y }
@@ -26,6 +26,18 @@ pub spec fn Trip.end(self, direction: Direction) -> Spot {
     x: @start.x + @distance * direction.x,
     y: @start.y + @distance * direction.y,
     scale: @start.scale,
+  }
+}
+
+// Whether one of these pieces strikes another, as meaning.stet defines it, just when it would pass
+// through the other's inside.
+pub spec fn strikes_are_real(pieces: [Polygon]) -> Bool {
+  every direction: Direction {
+    every a in 0..pieces.size {
+      every b in 0..pieces.size {
+        meaning.strikes(pieces, a, b, direction) == passes_through(pieces[a], pieces[b], direction)
+      }
+    }
   }
 }
 
@@ -108,9 +120,10 @@ pub spec fn is_on_ring(ring: [Point], spot: Spot) -> Bool {
 pub spec fn is_on_side(a: Point, b: Point, spot: Spot) -> Bool {
   opaque
 
-  (to_a, to_b) = (spot.offset_to(a), spot.offset_to(b))
-  turn(a, b, spot) == 0 and to_a.x * to_b.x + to_a.y * to_b.y <= 0
+  turn(a, b, spot) == 0 and dot(spot.offset_to(a), spot.offset_to(b)) <= 0
 }
+
+pub spec fn dot(a: Spot, b: Spot) -> Int { a.x * b.x + a.y * b.y }
 
 // Where a side crosses the line that runs through a point in some direction, if it does.
 pub spec type Place = behind | through | ahead | aside

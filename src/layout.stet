@@ -25,6 +25,7 @@ pub LayoutError is Shown {
 
 pub fn check(pieces: [Polygon]) fails LayoutError {
   claim if succeeds { insides.are_apart(pieces) }
+  claim if succeeds { insides.strikes_are_real(pieces) }
   claim if succeeds {
     every polygon in pieces { insides.is_solid(polygon) }
   }
@@ -41,6 +42,7 @@ pub fn check(pieces: [Polygon]) fails LayoutError {
     walls.append(walls_of(polygon, piece, geometry.up))
   }
 
+  proof insides.solid_strikes_are_real(pieces)
   spec all = walls
   check_overlaps(walls)
   proof disjoint_walls_are_apart(all, pieces)

@@ -252,21 +252,26 @@ proof fn mix_is_through(ring: [Point], at: Int, mix: Mix, direction: Direction) 
   prove place(a, b, spot, direction) == :through
 }
 
+// Whether the point's line doesn't run through a corner.
+spec fn Spot.misses(self, corner: Point, direction: Direction) -> Bool {
+  turned_x(corner, direction) * @scale != @across(direction)
+}
+
 proof fn on_side_is_through(a: Point, b: Point, spot: Spot, direction: Direction) {
-  require spot.is_off_grid(direction)
+  require spot.scale > 0, spot.misses(a, direction), spot.misses(b, direction)
   claim if is_on_side(a, b, spot) { place(a, b, spot, direction) == :through }
 
   (to_a, to_b) = (spot.offset_to(a), spot.offset_to(b))
-  (dot, square) = (to_a.x * to_b.x + to_a.y * to_b.y, to_b.x * to_b.x + to_b.y * to_b.y)
-  misses_corner(a, spot, direction)
-  misses_corner(b, spot, direction)
+  (product, square) = (dot(to_a, to_b), dot(to_b, to_b))
+  prove to_a.across(direction) == turned_x(a, direction) * spot.scale - spot.across(direction)
+  prove to_b.across(direction) == turned_x(b, direction) * spot.scale - spot.across(direction)
   prove to_a.across(direction) * square
-    == dot * to_b.across(direction) + spot.scale * turn(a, b, spot) * to_b.along(direction)
-  if turn(a, b, spot) == 0 and dot <= 0 {
+    == product * to_b.across(direction) + spot.scale * turn(a, b, spot) * to_b.along(direction)
+  if turn(a, b, spot) == 0 and product <= 0 {
     prove square > 0
     geometry.product_sign(square, to_a.across(direction))
-    prove dot < 0
-    geometry.product_sign(-dot, to_b.across(direction))
+    prove product < 0
+    geometry.product_sign(-product, to_b.across(direction))
     prove is_left(a, spot, direction) != is_left(b, spot, direction)
   }
 }
@@ -274,10 +279,8 @@ proof fn on_side_is_through(a: Point, b: Point, spot: Spot, direction: Direction
 proof fn misses_corner(corner: Point, spot: Spot, direction: Direction) {
   require spot.is_off_grid(direction)
 
-  spec offset = spot.offset_to(corner).across(direction)
-  claim offset != 0 and is_left(corner, spot, direction) == (offset < 0)
+  claim spot.misses(corner, direction)
 
-  prove offset == turned_x(corner, direction) * spot.scale - spot.across(direction)
   geometry.product_sign(spot.scale, turned_x(corner, direction) - spot.strip(direction).x)
   geometry.product_sign(spot.scale, turned_x(corner, direction) - spot.strip(direction).x - 1)
 }
@@ -289,6 +292,8 @@ pub proof fn off_grid_line_tells(ring: [Point], spot: Spot, direction: Direction
   claim encloses(ring, spot) == (count_sides(ring, :behind, spot, direction) % 2 == 1)
 
   prove every at in 0..ring.size { not is_on_side(ring[at], next_corner(ring, at), spot) } by {
+    misses_corner(ring[at], spot, direction)
+    misses_corner(next_corner(ring, at), spot, direction)
     on_side_is_through(ring[at], next_corner(ring, at), spot, direction)
   }
 

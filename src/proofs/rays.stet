@@ -114,13 +114,13 @@ pub proof fn through_is_on_side(a: Point, b: Point, spot: Spot, direction: Direc
   claim if place(a, b, spot, direction) == :through { is_on_side(a, b, spot) }
 
   (to_a, to_b) = (spot.offset_to(a), spot.offset_to(b))
-  (dot, square) = (to_a.x * to_b.x + to_a.y * to_b.y, to_b.x * to_b.x + to_b.y * to_b.y)
+  (product, square) = (dot(to_a, to_b), dot(to_b, to_b))
   prove to_a.across(direction) * square
-    == dot * to_b.across(direction) + spot.scale * turn(a, b, spot) * to_b.along(direction)
-  if turn(a, b, spot) == 0 and dot > 0 {
+    == product * to_b.across(direction) + spot.scale * turn(a, b, spot) * to_b.along(direction)
+  if turn(a, b, spot) == 0 and product > 0 {
     prove square > 0
     geometry.product_sign(square, to_a.across(direction))
-    geometry.product_sign(dot, to_b.across(direction))
+    geometry.product_sign(product, to_b.across(direction))
     prove is_left(a, spot, direction) == is_left(b, spot, direction)
   }
 }
