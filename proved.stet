@@ -59,15 +59,6 @@ pub proof fn no_slide_enters_a_piece(pieces: [Polygon], directions: [Direction],
 
   disassembly_is_clear(pieces, directions, slide)
   assembly_is_clear(pieces, directions, slide)
-  prove every a in 0..pieces.size {
-    every b in 0..pieces.size {
-      every way in [slide.direction, slide.direction.opposite()] {
-        if passes_through(pieces[a], pieces[b], way) { meaning.strikes(pieces, a, b, way) }
-      }
-    }
-  } by {
-    insides.passing_through_strikes(pieces[a], pieces[b], way)
-  }
 }
 
 pub spec fn stays_outside(
@@ -142,6 +133,7 @@ pub proof fn a_lock_is_real(
     }
   }
 
+  // The group is locked in terms of strikes, and `take_apart` claims that those are real.
   locked_groups_are_stuck(pieces, directions, group)
   prove if meaning.is_locked(pieces, group.pieces, direction) {
     not meaning.can_leave(pieces, leaving, group.pieces, direction)
@@ -181,6 +173,8 @@ pub proof fn touching_is_allowed(left: [Point], right: [Point], line: Point, dir
   } by {
     (ours, theirs) = (side_at(left, a, direction), side_at(right, b, direction))
     if meaning.is_above(ours, theirs) { geometry.above_reaches_higher(ours, theirs) }
+
+    // The same goes the other way round.
     if meaning.is_above(theirs, ours) { geometry.above_reaches_higher(theirs, ours) }
   }
 }

@@ -96,8 +96,6 @@ pub fn edges_of(ring: [Point], direction: Direction) -> List<Edge> {
     next = ring[if at + 1 == ring.size { 0 } else { at + 1 }]
     prove every spot: Spot {
       insides.place(next, corner, spot, direction) == insides.place(corner, next, spot, direction)
-    } by {
-      insides.place_ignores_order(corner, next, spot, direction)
     }
 
     if Edge.between(corner, next, direction) is some(edge) { edges.push(edge) }

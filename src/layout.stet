@@ -33,11 +33,9 @@ pub fn check(pieces: [Polygon]) fails LayoutError {
   var walls = List<Wall>()
   for piece, polygon in pieces {
     invariant all_face(walls, geometry.up) and are_walls_of(walls, pieces[..piece])
-    invariant every done in pieces[..piece] { insides.is_solid(done) }
 
     if not is_sound(Polygon { outline: polygon.outline }) { fail :bad_outline(piece) }
     if not has_sound_holes(polygon) { fail :bad_hole(piece) }
-    prove polygon.holes.is_empty() == (polygon == Polygon { outline: polygon.outline })
     proof insides.two_directions_show_solid(polygon)
     walls.append(walls_of(polygon, piece, geometry.up))
   }
@@ -169,7 +167,6 @@ fn walls_of(polygon: Polygon, piece: Size, direction: Direction) -> List<Wall> {
 
   var walls = ring_walls(polygon.outline, piece, direction)
   for at, hole in polygon.holes {
-    invariant all_face(walls, direction) and every wall in walls { wall.piece == piece }
     invariant every spot: Spot {
       every wanted: Place {
         if wanted != :aside {
@@ -180,7 +177,7 @@ fn walls_of(polygon: Polygon, piece: Size, direction: Direction) -> List<Wall> {
       }
     }
 
-    invariant if at == 0 { walls == ring_walls(polygon.outline, piece, direction) }
+    // Each hole takes its own inside away from the piece.
     invariant if piece == 0 and rings_wind_once(polygon, direction) {
       keeps_out_of(walls, polygon.outline, polygon.holes[..at], direction)
     }
@@ -361,8 +358,13 @@ fn add_started(walls: [Wall], edit crossed: List<Size>, wall: Size) fails Clash 
   }
 
   at = crossed.partition_point(other => comes_before(walls[other], walls[wall]))
-  proof if at > 0 { comes_before_is_right(walls, crossed[at - 1], wall) }
-  proof if at < crossed.size { comes_before_is_right(walls, crossed[at], wall) }
+
+  // The new wall is in order with each of its two neighbors, unless they cross.
+  proof {
+    if at > 0 { comes_before_is_right(walls, crossed[at - 1], wall) }
+    if at < crossed.size { comes_before_is_right(walls, crossed[at], wall) }
+  }
+
   if at > 0 { check_apart(walls, crossed[at - 1], wall) }
   if at < crossed.size { check_apart(walls, wall, crossed[at]) }
   crossed.insert(at, wall)

@@ -154,7 +154,6 @@ pub proof fn gap_shows_lead(line: Line, front: Edge, back: Edge, direction: Dire
 
   (upper, lower) = (front.side(direction), back.side(direction))
   ahead_means_above(front, back, direction)
-  ahead_means_above(back, front, direction)
   if not meaning.is_above(lower, upper) { above_throughout(line, upper, lower) }
   if not meaning.is_above(upper, lower) { above_throughout(line, lower, upper) }
 }
@@ -166,15 +165,10 @@ proof fn above_throughout(line: Line, upper: Side, lower: Side) {
 
   (start, end) = (max(upper.left_x, lower.left_x), min(upper.right_x, lower.right_x))
   prove start * line.denominator < line.numerator < end * line.denominator
-  prove start < end
-  prove not meaning.is_above_on(line, lower, upper)
   ends_decide(upper, lower)
   ends_decide(lower, upper)
   prove gap_at(start, upper, lower) >= 0 and gap_at(end, upper, lower) >= 0
   gap_is_linear(line, start, end, upper, lower)
-  product_sign(end - start, gap(line, upper, lower))
-  product_sign(end * line.denominator - line.numerator, gap_at(start, upper, lower))
-  product_sign(line.numerator - start * line.denominator, gap_at(end, upper, lower))
 }
 
 pub proof fn gaps_add_up(line: Line, top: Side, middle: Side, bottom: Side) {
@@ -213,9 +207,6 @@ pub proof fn a_gap_is_above(line: Line, upper: Side, lower: Side) {
   claim meaning.is_above(upper, lower)
 
   (start, end) = (max(upper.left_x, lower.left_x), min(upper.right_x, lower.right_x))
-  prove start * line.denominator <= line.numerator < end * line.denominator
-  prove start < end
   gap_is_linear(line, start, end, upper, lower)
-  product_sign(end - start, gap(line, upper, lower))
   above_at_an_end_is_above(upper, lower)
 }

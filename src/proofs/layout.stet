@@ -20,10 +20,7 @@ proof fn place_of_wall(wall: Wall, spot: Spot, direction: Direction) {
   claim wall.place(spot, direction) == spot.place_of(wall.edge.side(direction), direction)
   claim (wall.place(spot, direction) != :aside) == wall.spans(spot.strip(direction).x)
 
-  x = spot.strip(direction).x
   insides.turning_keeps_places(wall.edge.left, wall.edge.right, spot, direction)
-  prove (wall.edge.low <= x) == (wall.edge.low * spot.scale <= spot.across(direction))
-  prove (wall.edge.high <= x) == (wall.edge.high * spot.scale <= spot.across(direction))
 }
 
 // On a point's line, a section's walls are behind it, then through it, and then ahead of it.
@@ -47,7 +44,6 @@ proof fn places_are_in_order(
   claim back.place(spot, direction) != :aside and front.place(spot, direction) != :aside
   claim not back.place(spot, direction).is_beyond(front.place(spot, direction))
 
-  prove crossed.count_of(crossed[last]) > 0
   place_of_wall(front, spot, direction)
   if first < last {
     previous = walls[crossed[last - 1]]
@@ -77,13 +73,7 @@ proof fn sum_by_positions(values: [Int], positions: [Size]) {
 
   if positions.last() is some(last) {
     (rest, cleared) = (positions[..positions.size - 1], values.with_item_at(last, 0))
-    prove every at in 0..values.size {
-      positions.count_of(at) == rest.count_of(at) + Int(at == last)
-    }
-
     sum_by_positions(cleared, rest)
-    prove not rest.has(last)
-    sum_same(rest, at => values.get(at) else 0, at => cleared.get(at) else 0)
   }
 }
 
@@ -104,6 +94,8 @@ proof fn last_wall_decides(
     == Int(count % 2 == 1 and walls[crossed[count - 1]].piece == piece)
 
   steps = walls.map(wall => wall.step(piece, spot, direction))
+
+  // The walls outside the section don't cross the point's line, so they add nothing.
   prove every at, wall in walls {
     crossed.count_of(at) == 1 or (crossed.count_of(at) == 0 and steps[at] == 0)
   } by {
@@ -136,7 +128,6 @@ proof fn steps_cancel(
 
   if done > 0 {
     steps_cancel(walls, crossed, steps, count, done - 1, piece, spot, direction)
-    prove steps[crossed[done - 1]] == walls[crossed[done - 1]].step(piece, spot, direction)
   }
 }
 
@@ -151,7 +142,6 @@ proof fn swept_is_shallow(walls: [Wall], a: Size, b: Size, spot: Spot, direction
   claim is_shallow(walls, a, b, spot, direction)
 
   x = spot.strip(direction).x
-  prove has_section(walls, x)
   prove every crossed: List<Size> {
     if is_section(walls, crossed, x) { is_shallow(walls, a, b, spot, direction) }
   } by {
@@ -192,7 +182,7 @@ proof fn swept_is_disjoint(walls: [Wall]) {
   } by {
     swept_is_shallow(walls, a, b, spot, geometry.up)
     depth_is_as_odd_as_count(walls, a, spot, geometry.up)
-    depth_is_as_odd_as_count(walls, b, spot, geometry.up)
+    depth_is_as_odd_as_count(walls, b, spot, geometry.up)  // So both depths would be 1.
   }
 }
 

@@ -50,14 +50,13 @@ proof fn stays_within(limit: Limit, spot: Spot, weight: Int, toward: Spot) {
   claim limit.room(spot.nudged(weight, toward)) > 0
 
   prove limit.room(spot.nudged(weight, toward)) == weight * limit.room(spot) + limit.room(toward)
-
-  mul_monotonic(1, limit.room(spot), weight)
 }
 
 proof fn stays_in(region: Region, spot: Spot, weight: Int, toward: Spot) {
   require region.has(spot), weight >= region.safe_weight(toward), toward.scale >= 0
   claim region.has(spot.nudged(weight, toward))
 
+  // The weight is enough for each of the three limits.
   stays_within(region.first, spot, weight, toward)
   stays_within(region.second, spot, weight, toward)
   stays_within(region.third, spot, weight, toward)
@@ -125,7 +124,6 @@ pub proof fn there_is_room_between(
   claim near.place_of(lower, direction) == :behind and near.place_of(upper, direction) == :ahead
 
   (over_lower, over_upper) = (spot.rise(lower, direction), spot.rise(upper, direction))
-  prove upper.width() > 0 and lower.width() > 0
   prove geometry.gap(spot.line(direction), upper, lower)
     == upper.width() * over_lower - lower.width() * over_upper
   prove (over_lower == 0 and over_upper < 0) or (over_lower > 0 and over_upper == 0)
@@ -134,14 +132,12 @@ pub proof fn there_is_room_between(
   weight = weight_between(lower, upper, region, toward, direction)
   prove near == spot.nudged(weight, toward)
   stays_in(region, spot, weight, toward)
-  prove toward.across(direction) == 0
   prove toward.rise(lower, direction) == toward.along(direction) * lower.width()
   prove toward.rise(upper, direction) == toward.along(direction) * upper.width()
   prove if over_lower == 0 { toward.along(direction) > 0 } else { toward.along(direction) < 0 }
   nudging_is_linear(lower, spot, weight, toward, direction)
   nudging_is_linear(upper, spot, weight, toward, direction)
   mul_monotonic(over_upper, if over_lower == 0 { -1 } else { 0 }, weight)
-  mul_monotonic(if over_lower == 0 { 0 } else { 1 }, over_lower, weight)
   geometry.product_sign(lower.width(), toward.along(direction))
   geometry.product_sign(upper.width(), toward.along(direction))
   prove near.rise(lower, direction) > 0 and near.rise(upper, direction) < 0
@@ -155,8 +151,6 @@ proof fn keeps_its_line(spot: Spot, near: Spot, weight: Int, side: Side, directi
     near.across(direction) == weight * spot.across(direction)
   claim near.is_off_grid(direction) and near.strip(direction) == spot.strip(direction)
   claim near.is_in_shadow(side, direction)
-
-  is_in_strip(near, spot.strip(direction).x, direction)
 }
 
 // Whether the piece reaches each point at which an off-grid line crosses its outline.
@@ -216,6 +210,7 @@ proof fn side_is_reached(
 
   spot = mix.of(a, b)
   if spot.is_off_grid(direction) {
+    // The point itself will do.
     mix_is_through(polygon.outline, at, mix, direction)
   } else {
     x = spot.strip(direction).x
@@ -223,12 +218,9 @@ proof fn side_is_reached(
     weight = region.safe_weight(Spot.of(b)) + magnitude(ahead)
     further = Mix { first: weight * mix.first, second: weight * mix.second + 1 }
     near = further.of(a, b)
-    prove near == spot.nudged(weight, Spot.of(b))
     stays_in(region, spot, weight, Spot.of(b))
     prove ahead * spot.scale == mix.first * (turned_x(b, direction) - turned_x(a, direction))
     prove ahead != 0
-    prove near.across(direction) == x * near.scale + ahead
-    prove near.scale > magnitude(ahead)
     is_in_strip(near, if ahead > 0 { x } else { x - 1 }, direction)
     mix_is_through(polygon.outline, at, further, direction)
   }
@@ -268,11 +260,8 @@ proof fn on_side_is_through(a: Point, b: Point, spot: Spot, direction: Direction
   prove to_a.across(direction) * square
     == product * to_b.across(direction) + spot.scale * turn(a, b, spot) * to_b.along(direction)
   if turn(a, b, spot) == 0 and product <= 0 {
-    prove square > 0
     geometry.product_sign(square, to_a.across(direction))
-    prove product < 0
     geometry.product_sign(-product, to_b.across(direction))
-    prove is_left(a, spot, direction) != is_left(b, spot, direction)
   }
 }
 
@@ -280,9 +269,6 @@ proof fn misses_corner(corner: Point, spot: Spot, direction: Direction) {
   require spot.is_off_grid(direction)
 
   claim spot.misses(corner, direction)
-
-  geometry.product_sign(spot.scale, turned_x(corner, direction) - spot.strip(direction).x)
-  geometry.product_sign(spot.scale, turned_x(corner, direction) - spot.strip(direction).x - 1)
 }
 
 // An off-grid line tells all about a point, unless a side crosses it there.

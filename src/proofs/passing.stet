@@ -31,10 +31,11 @@ pub proof fn turning_keeps_places(left: Point, right: Point, spot: Spot, directi
     == spot.place_of(meaning.side(left, right, direction), direction)
 
   square = direction.x * direction.x + direction.y * direction.y
+
+  // Turning only scales how far the point is from the side.
   prove spot.rise(meaning.side(left, right, direction), direction)
     == square * turn(left, right, spot)
   geometry.product_sign(square, turn(left, right, spot))
-  mul_monotonic(turned_x(left, direction), turned_x(right, direction), spot.scale)
 }
 
 proof fn place_of_side(ring: [Point], at: Int, spot: Spot, direction: Direction) {
@@ -43,11 +44,13 @@ proof fn place_of_side(ring: [Point], at: Int, spot: Spot, direction: Direction)
     == spot.place_of(meaning.side_at(ring, at, direction), direction)
 
   (a, b) = (ring[at], next_corner(ring, at))
+
+  // A side's place doesn't depend on which way it runs.
+  place_ignores_order(a, b, spot, direction)
   if turned_x(a, direction) <= turned_x(b, direction) {
     turning_keeps_places(a, b, spot, direction)
   } else {
     turning_keeps_places(b, a, spot, direction)
-    place_ignores_order(a, b, spot, direction)
   }
 }
 
@@ -65,8 +68,6 @@ pub proof fn beyond_is_above(upper: Side, lower: Side, spot: Spot, direction: Di
   prove upper.width() > 0 and lower.width() > 0
   prove geometry.gap(spot.line(direction), upper, lower)
     == upper.width() * over_lower - lower.width() * over_upper
-  geometry.product_sign(upper.width(), over_lower)
-  geometry.product_sign(lower.width(), over_upper)
   geometry.a_gap_is_above(spot.line(direction), upper, lower)
 }
 
@@ -75,8 +76,6 @@ proof fn stays_behind(side: Side, trip: Trip, direction: Direction) {
   claim trip.end(direction).place_of(side, direction) == :behind
 
   square = direction.x * direction.x + direction.y * direction.y
-  prove trip.end(direction).across(direction) == trip.start.across(direction)
-  prove side.width() > 0 and square > 0
   prove trip.end(direction).rise(side, direction)
     == trip.start.rise(side, direction) + trip.distance * square * side.width()
 }
@@ -123,7 +122,6 @@ proof fn trip_strikes(moving: [Point], still: [Point], trip: Trip, direction: Di
     (lower, upper) =
       (meaning.side_at(moving, ours, direction), meaning.side_at(still, theirs, direction))
     place_of_side(moving, ours, start, direction)
-    place_of_side(still, theirs, end, direction)
     stays_behind(lower, trip, direction)
     beyond_is_above(upper, lower, end, direction)
   }
@@ -152,19 +150,11 @@ pub proof fn cutting_keeps_places(
     == bend * (turned_x(left, direction) * spot.scale - spot.across(direction))
   prove (start + rest) * turn(middle, right, spot) - rest * turn(left, right, spot)
     == bend * (spot.across(direction) - turned_x(right, direction) * spot.scale)
-  geometry.product_sign(start + rest, turn(left, middle, spot))
-  geometry.product_sign(start + rest, turn(middle, right, spot))
   geometry.product_sign(start, turn(left, right, spot))
   geometry.product_sign(rest, turn(left, right, spot))
-  prove (turn(left, middle, spot) > 0) == (turn(left, right, spot) > 0)
   prove (turn(middle, right, spot) > 0) == (turn(left, right, spot) > 0)
-  prove turned_x(left, direction) * spot.scale
-    < turned_x(middle, direction) * spot.scale
-    < turned_x(right, direction) * spot.scale
 }
 
 pub proof fn place_ignores_order(a: Point, b: Point, spot: Spot, direction: Direction) {
   claim place(b, a, spot, direction) == place(a, b, spot, direction)
-
-  prove turn(b, a, spot) == -turn(a, b, spot)
 }

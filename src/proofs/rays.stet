@@ -79,17 +79,13 @@ proof fn step_past_wedge(a: Point, b: Point, spot: Spot, first: Direction, secon
     == (is_in_wedge(a, spot, first, second) == is_in_wedge(b, spot, first, second))
 
   (to_a, to_b) = (spot.offset_to(a), spot.offset_to(b))
-  prove is_left(a, spot, first) == (to_a.across(first) <= 0)
-  prove is_left(b, spot, first) == (to_b.across(first) <= 0)
-  prove is_left(a, spot, second) == (to_a.across(second) <= 0)
-  prove is_left(b, spot, second) == (to_b.across(second) <= 0)
   if turn(a, b, spot) == 0 {
+    // A side that's in line with the point, and misses it, crosses neither line.
     through_is_on_side(a, b, spot, first)
     through_is_on_side(a, b, spot, second)
   } else {
     prove to_a.across(first) * to_b.across(second) - to_a.across(second) * to_b.across(first)
       == spread(first, second) * spot.scale * turn(a, b, spot)
-    geometry.product_sign(spread(first, second) * spot.scale, turn(a, b, spot))
     step_past_quadrant(
       to_a.across(first),
       to_a.across(second),
@@ -118,10 +114,8 @@ pub proof fn through_is_on_side(a: Point, b: Point, spot: Spot, direction: Direc
   prove to_a.across(direction) * square
     == product * to_b.across(direction) + spot.scale * turn(a, b, spot) * to_b.along(direction)
   if turn(a, b, spot) == 0 and product > 0 {
-    prove square > 0
     geometry.product_sign(square, to_a.across(direction))
     geometry.product_sign(product, to_b.across(direction))
-    prove is_left(a, spot, direction) == is_left(b, spot, direction)
   }
 }
 
@@ -151,8 +145,5 @@ proof fn is_surrounded(ring: [Point], spot: Spot, direction: Direction) {
   }
 
   any_direction_tells(ring, spot, direction)
-  prove count_sides(ring, :behind, spot, direction) > 0
   walk_past_line(ring, ring.size, spot, direction)
-  prove count_sides(ring, :through, spot, direction) > 0
-    or count_sides(ring, :ahead, spot, direction) > 0
 }

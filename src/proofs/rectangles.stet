@@ -54,9 +54,6 @@ proof fn level_side(a: Point, b: Point, spot: Spot) {
   claim is_on_side(a, b, spot) == (to_a.y == 0 and is_between(to_a.x, 0, to_b.x))
   claim (place(a, b, spot, geometry.up) == :behind)
     == (to_a.y < 0 and (to_a.x <= 0) != (to_b.x <= 0))
-
-  prove turn(a, b, spot) == (a.x - b.x) * to_a.y
-  prove (to_a.x * to_b.x <= 0) == is_between(to_a.x, 0, to_b.x)
 }
 
 proof fn upright_side(a: Point, b: Point, spot: Spot) {
@@ -65,7 +62,4 @@ proof fn upright_side(a: Point, b: Point, spot: Spot) {
   spec (to_a, to_b) = (spot.offset_to(a), spot.offset_to(b))
   claim is_on_side(a, b, spot) == (to_a.x == 0 and is_between(to_a.y, 0, to_b.y))
   claim place(a, b, spot, geometry.up) == :aside
-
-  prove turn(a, b, spot) == (b.y - a.y) * to_a.x
-  prove (to_a.y * to_b.y <= 0) == is_between(to_a.y, 0, to_b.y)
 }

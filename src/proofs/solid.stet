@@ -60,8 +60,6 @@ proof fn a_hole_is_kept_out(
   prove every spot: Spot {
     depth(after, 0, spot, direction)
       == depth(before, 0, spot, direction) - depth(added, 0, spot, direction)
-  } by {
-    flipping_negates(added, spot, direction)
   }
 }
 
@@ -80,11 +78,6 @@ proof fn counts_add_up(
           + count_walls(added, piece, wanted, spot, direction)
     }
   }
-}
-
-proof fn flipping_negates(walls: [Wall], spot: Spot, direction: Direction) {
-  claim depth(walls.map(wall => wall.flipped()), 0, spot, direction)
-    == -depth(walls, 0, spot, direction)
 }
 
 proof fn swept_is_wound(swept: [Wall], walls: [Wall], ring: [Point], direction: Direction) {
@@ -138,14 +131,12 @@ proof fn pair_is_filled(
   place_of_wall(entry, spot, direction)
   place_of_wall(exit, spot, direction)
   is_crossed_off_grid(entry, spot, direction)
-  is_crossed_off_grid(exit, spot, direction)
   prove precedes(entry, exit) and entry.is_entry and not exit.is_entry
   geometry.gap_shows_lead(spot.line(direction), exit.edge, entry.edge, direction)
   insides.there_is_room_between(lower, upper, spot, region, direction)
 
   near = insides.step_between(lower, upper, spot, region, direction)
   place_of_wall(entry, near, direction)
-  place_of_wall(exit, near, direction)
   between_is_filled(walls, crossed, first, near, direction)
 }
 
@@ -154,9 +145,6 @@ proof fn is_crossed_off_grid(wall: Wall, spot: Spot, direction: Direction) {
     wall.edge.faces(direction),
     wall.spans(spot.strip(direction).x)
   claim wall.is_crossed(spot.line(direction), direction)
-
-  mul_monotonic(wall.edge.low, spot.strip(direction).x, spot.scale)
-  mul_monotonic(spot.strip(direction).x + 1, wall.edge.high, spot.scale)
 }
 
 proof fn between_is_filled(
@@ -198,13 +186,11 @@ proof fn walls_are_filled(walls: [Wall], spot: Spot, region: Region, direction: 
   claim fills_some_of(walls, region, direction)
 
   x = spot.strip(direction).x
-  prove has_section(walls, x)
   prove every crossed: List<Size> {
     if is_section(walls, crossed, x) { fills_some_of(walls, region, direction) }
   } by {
     if walls.find_where(wall => wall.place(spot, direction) == :through) is some(wall) {
       place_of_wall(walls[wall], spot, direction)
-      prove crossed.count_of(wall) == 1
       if crossed.find_where(other => other == wall) is some(at) {
         pair_is_filled(walls, crossed, at, spot, region, direction)
       }
@@ -218,8 +204,6 @@ proof fn filled_is_inside(walls: [Wall], polygon: Polygon, spot: Spot, direction
   require count_walls(walls, 0, :through, spot, direction)
     == count_all_sides(polygon, :through, spot, direction)
   claim insides.is_inside(polygon, spot)
-
-  prove every hole in polygon.holes { count_sides(hole, :through, spot, direction) == 0 }
 
   insides.off_grid_line_tells(polygon.outline, spot, direction)
   prove every hole in polygon.holes {

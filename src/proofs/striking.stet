@@ -92,7 +92,6 @@ proof fn inside_is_near(
   }
 
   (a, b) = (polygon.outline[at], next_corner(polygon.outline, at))
-  mix = mix_on(line, a, b, direction)
   mix_is_crossing(line, a, b, side, direction)
   unturned = Region {
     first: region.first.unturned(direction),
@@ -103,7 +102,6 @@ proof fn inside_is_near(
   unturning_keeps_room(region.first, direction)
   unturning_keeps_room(region.second, direction)
   unturning_keeps_room(region.third, direction)
-  prove unturned.has(mix.of(a, b))
   prove reaches(polygon, unturned)
 }
 
@@ -150,7 +148,6 @@ proof fn crossing_is_over(line: Line, upper: Side, lower: Side) {
   claim over(lower).has(crossing(line, upper))
 
   (region, spot) = (over(lower), crossing(line, upper))
-  prove upper.width() > 0
   prove region.first.room(spot)
     == upper.width() * (line.numerator - lower.left_x * line.denominator)
   prove region.second.room(spot)
@@ -304,8 +301,9 @@ proof fn shifting_stays_inside(
   spec near = spot.shifted(weight, shift, direction)
   claim is_inside(polygon, near)
 
-  prove spot.scale > 0 and near.scale > 0
   shifting_keeps_ring(polygon.outline, spot, weight, shift, direction)
+
+  // It also stays out of the holes.
   prove every hole in polygon.holes { not is_on_ring(hole, near) and not encloses(hole, near) } by {
     shifting_keeps_ring(hole, spot, weight, shift, direction)
   }
@@ -330,7 +328,6 @@ proof fn shifting_keeps_ring(
     shifting_keeps_side(ring[at], next_corner(ring, at), spot, weight, shift, direction)
   }
 
-  prove count_sides(ring, :behind, near, direction) == count_sides(ring, :behind, spot, direction)
   any_direction_tells(ring, spot, direction)
   any_direction_tells(ring, near, direction)
 }
@@ -352,11 +349,9 @@ proof fn shifting_keeps_side(
   shifting_keeps_corner(b, spot, weight, shift, direction)
   slope = (a.x - b.x) * direction.x + (a.y - b.y) * direction.y
   prove turn(a, b, near) == weight * turn(a, b, spot) + shift * slope
-  prove magnitude(slope) <= fineness()
   small_change_keeps_sign(turn(a, b, spot), slope, weight, shift)
   if turn(a, b, spot) == 0 {
     through_is_on_side(a, b, spot, direction)
-    prove place(a, b, near, direction) == :aside
     if shift > 0 {
       on_side_is_through(a, b, near, direction)
     } else {
@@ -374,7 +369,6 @@ proof fn scaling_stays_off(a: Point, b: Point, spot: Spot, near: Spot, weight: I
   (before, after) =
     (dot(spot.offset_to(a), spot.offset_to(b)), dot(near.offset_to(a), near.offset_to(b)))
   prove after == weight * weight * before
-  geometry.product_sign(weight * weight, before)
 }
 
 proof fn small_change_keeps_sign(value: Int, change: Int, weight: Int, shift: Int) {
@@ -401,5 +395,4 @@ proof fn shifting_keeps_corner(
   prove 0 < square <= fineness()
   prove turned_x(corner, direction) * near.scale - near.across(direction)
     == weight * offset + shift * -square
-  small_change_keeps_sign(offset, -square, weight, shift)
 }

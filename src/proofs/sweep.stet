@@ -67,7 +67,6 @@ proof fn section_is_ordered(walls: [Wall], crossed: [Size], x: Int) {
   prove every direction: Direction {
     if all_face(walls, direction) { is_ordered(walls, crossed) }
   } by {
-    prove every wall in crossed { walls[wall].is_crossed(line, direction) }
     prove every j in 0..crossed.size {
       every i in 0..j {
         if not do_cross(walls[crossed[i]], walls[crossed[j]]) {
@@ -86,8 +85,6 @@ proof fn section_extends(walls: [Wall], crossed: List<Size>, from: Int, to: Int)
   require is_section(walls, crossed, from)
   require every wall in walls { wall.spans(from) == wall.spans(to) }
   claim has_section(walls, to)
-
-  prove is_section(walls, crossed, to)
 }
 
 proof fn comes_before_is_right(walls: [Wall], other: Size, new: Size) {
