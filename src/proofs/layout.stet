@@ -2,6 +2,59 @@
 
 part of layout
 
+spec fn Wall.place(self, spot: Spot, direction: Direction) -> Place { @edge.place(spot, direction) }
+
+spec fn count_walls(
+  walls: [Wall],
+  piece: Size,
+  wanted: Place,
+  spot: Spot,
+  direction: Direction,
+) -> Int {
+  walls.count(wall => wall.piece == piece and wall.place(spot, direction) == wanted)
+}
+
+spec fn count_all_sides(polygon: Polygon, wanted: Place, spot: Spot, direction: Direction) -> Int {
+  count_sides(polygon.outline, wanted, spot, direction)
+    + polygon.holes.sum(ring => count_sides(ring, wanted, spot, direction))
+}
+
+// Whether each piece has as many walls behind each point in one list as in the other.
+spec fn count_alike(ours: [Wall], theirs: [Wall]) -> Bool {
+  every spot: Spot {
+    every piece: Size {
+      if spot.scale > 0 {
+        count_walls(ours, piece, :behind, spot, geometry.up)
+          == count_walls(theirs, piece, :behind, spot, geometry.up)
+      }
+    }
+  }
+}
+
+// Whether a point is in a piece, as far as its walls can tell.
+spec fn is_within(walls: [Wall], piece: Size, spot: Spot) -> Bool {
+  count_walls(walls, piece, :behind, spot, geometry.up) % 2 == 1
+}
+
+spec fn are_disjoint(walls: [Wall]) -> Bool {
+  every spot: Spot {
+    every a: Size {
+      every b: Size {
+        if spot.scale > 0 and is_within(walls, a, spot) and is_within(walls, b, spot) { a == b }
+      }
+    }
+  }
+}
+
+// How many more times a line enters a piece than it leaves, on its way to a point.
+spec fn depth(walls: [Wall], piece: Size, spot: Spot, direction: Direction) -> Int {
+  walls.sum(wall => wall.step(piece, spot, direction))
+}
+
+spec fn Wall.step(self, piece: Size, spot: Spot, direction: Direction) -> Int {
+  if @piece != piece or @place(spot, direction) != :behind { 0 } else if @is_entry { 1 } else { -1 }
+}
+
 // Whether the walls behind a point are just the first few of these.
 spec fn starts_behind(
   walls: [Wall],

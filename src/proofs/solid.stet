@@ -11,6 +11,7 @@ spec fn is_wound(walls: [Wall], ring: [Point], direction: Direction) -> Bool {
   }
 }
 
+// Whether that holds of the walls that the check makes for the ring.
 spec fn winds_once(ring: [Point], direction: Direction) -> Bool {
   ring_walls(ring, 0, direction) returns _
     and is_wound(ring_walls(ring, 0, direction), ring, direction)
