@@ -35,6 +35,8 @@ pub const right: Direction = geometry.right
 // Takes the assembly apart as far as the directions allow. Each group is separated in the first of
 // them that lets any part of it go, so list them in the order that you prefer.
 pub fn take_apart(pieces: [Polygon], directions: [Direction]) -> Plan fails LayoutError {
+  claim terminates
+
   // Pieces that overlap get no plan.
   claim if succeeds { insides.are_apart(pieces) }
 

@@ -50,9 +50,11 @@ pub fn check(pieces: [Polygon]) fails LayoutError {
 // follow that if one of the two walls ends there. So it's cut, and the sweep starts again.
 fn check_overlaps(take walls: List<Wall>) fails LayoutError {
   proved require all_face(walls, geometry.up)
+  claim terminates
   claim if succeeds { are_disjoint(old walls) }
 
   while find_clash(edit walls) is some(clash) {
+    decreases most_cuts(walls)
     invariant all_face(walls, geometry.up) and count_alike(walls, old walls)
 
     (first, second) = (walls[clash.first], walls[clash.second])
@@ -86,6 +88,7 @@ fn cut(edit walls: List<Wall>, at: Size, point: Point) {
   proved require all_face(walls, geometry.up), at < walls.size
   proved require walls[at].edge.runs_through(point, geometry.up)
   claim all_face(walls, geometry.up) and count_alike(walls, old walls)
+  claim 0 <= most_cuts(walls) < most_cuts(old walls)
 
   wall = walls[at]
   (start, rest) = wall.edge.cut(point, geometry.up)
