@@ -58,17 +58,25 @@ For bad pieces, `take_apart` and `strikes` fail with a `LayoutError` that names 
 Time and memory grow with the number of pairs of pieces that lie in line with each other, and each level of subassemblies compares its pairs again. test/large.stet takes about a second or less for each of a wall of 90,000 bricks, a stack of 5,000 plates, two pieces of 200,000 corners, and 300 cups nested in each other. A stack's cost grows as the square of its size, and a nest's as the cube. The check for overlaps starts again for each point where two pinched pieces cross.
 
 ## What's proved
-One piece *strikes* another when some line along the slide crosses a side of its outline and, strictly further on, a side of the other's. src/meaning.stet has that definition. In its terms, for every plan that's returned:
+One piece *strikes* another when an endless slide would carry some point inside it to a point inside the other. A point is inside a piece if it's within the outline and in no hole, by the even-odd rule, and isn't on a side. src/insides.stet has those definitions, for all points with rational coordinates, and proved.stet has the rules that take several calls to state.
+
+For every plan or list of strikes that's returned:
+- No two of the pieces overlap.
 - No listed slide strikes a piece that it leaves behind, and each is in an allowed direction. In assembly, no part strikes a piece that it joins.
-- Pieces on the two sides of a line along the slide don't strike each other, even if both touch it.
+- Only strikes block. A piece that just slides along edges or past corners is never listed as striking, and no lock depends on such a touch, whatever the shapes are.
 - The groups form a tree, and each piece is in exactly one leaf.
-- No part of a locked group can leave in any allowed direction.
+- `locked_groups` lists just the leaves that have more than one piece. Any part of one that tried to leave, in any allowed direction, would strike a piece that stays.
 - A locked group lists just the strikes among its pieces, and `strikes` lists just those of the assembly.
 - Each part but the last of each separation has one slide, and the assembly is those slides reversed.
 
+`take_apart` is also proved never to loop forever.
+
+The code finds strikes by comparing outlines, as src/meaning.stet describes. That this gives the same answer is proved for all pieces that aren't refused.
+
+## What's checked as it runs
 The parts and their order come from the `graph` library. That the order is clear, and that a locked group can't be divided, is checked on every call by proved code, which would panic rather than return a wrong plan.
 
 ## What's only tested
-- That a strike, as defined above, is the same as passing through a piece's inside. Random assemblies are compared with a separate model, which sweeps triangles and tries every way to divide a group.
-- That overlaps and bad polygons are refused, and that all other assemblies get a plan, with no panic.
-- That the first direction that works is used, that the parts are as small as it allows, and that lists of pieces and strikes are in order.
+- That every sound assembly gets a plan, with no panic. The proofs say nothing about a call that fails or panics.
+- That polygons which break the rules in NOTES.md are refused, and that an error names pieces that really are at fault. The proofs only show that every part of an accepted outline has some of the piece's inside next to it, which rules out spikes and holes along its edge. A separate exact model judges every small outline, and random layouts with slits, spikes, and holes and pieces that touch.
+- That the first direction that works is used, that the parts are as small as it allows, and that lists of groups, of a group's pieces and of strikes are in order. Random assemblies are compared with another model, which sweeps triangles and tries every way to divide a group.
