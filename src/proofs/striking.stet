@@ -271,7 +271,7 @@ proof fn source_reaches_target(
   square = direction.x * direction.x + direction.y * direction.y
   shift = region.first.room(turned)
   prove square > 0 and target.scale > 0
-  prove source.scale > fineness() * shift
+  shift_is_slight(target.turned(direction), turned)
   mul_monotonic(1, square, source.scale)
   shifting_stays_inside(moving, source, square * target.scale, 0, direction)
   shifting_stays_inside(still, target, square * source.scale, shift, direction)
@@ -282,6 +282,11 @@ proof fn source_reaches_target(
   }
 
   prove trip.end(direction) == target.shifted(square * source.scale, shift, direction)
+}
+
+proof fn shift_is_slight(target: Spot, source: Spot) {
+  spec region = just_right_and_below(target)
+  claim region.second.room(source) == source.scale - fineness() * region.first.room(source)
 }
 
 // The point, moved to the right across a slide. With no shift, it's only given a finer scale.
