@@ -1,6 +1,6 @@
 // Shapes that several tests use.
 
-import ../src/geometry { Coordinate, Polygon }
+import ../src/geometry { Coordinate, Point, Polygon }
 
 pub fn block(x: Int, y: Int, width: Int = 2, height: Int = 2) -> Polygon {
   Polygon.of([(x, y), (x + width, y), (x + width, y + height), (x, y + height)])
@@ -16,3 +16,34 @@ pub fn cup(x: Int, y: Int) -> Polygon {
   corners = [(0, 0), (6, 0), (6, 4), (4, 4), (4, 2), (2, 2), (2, 4), (0, 4)]
   Polygon.of(corners.map(((dx, dy)) => (Coordinate(x + dx), Coordinate(y + dy))))
 }
+
+// Teeth of these heights, on a bar that's 1 thick. Each tooth is 1 wide, and has a gap of 1 to its
+// right. The first stands at (x, 0).
+pub fn comb(x: Int, heights: [Int]) -> Polygon {
+  end = x + 2 * heights.size
+  Polygon { outline: teeth(x, heights) + points([(end, 0), (end, -1), (x, -1)]) }
+}
+
+// Two combs end to end. The first has a tail under the second, which can slide off to the right.
+pub fn lapped_combs(heights: [Int]) -> List<Polygon> {
+  end = 2 * heights.size
+  tail = points([(end, 0), (end, -1), (2 * end, -1), (2 * end, -2), (0, -2)])
+  [Polygon { outline: teeth(0, heights) + tail }, comb(end, heights)]
+}
+
+// A comb with a peg in each gap.
+pub fn rack(heights: [Int]) -> List<Polygon> {
+  [comb(0, heights)] + List.filled_by(heights.size, at => block(2 * at + 1, 0, 1, heights[at]))
+}
+
+fn teeth(x: Int, heights: [Int]) -> List<Point> {
+  var corners = List<Point>()
+  for at, height in heights {
+    (left, right) = (x + 2 * at, x + 2 * at + 1)
+    corners.append(points([(left, 0), (left, height), (right, height), (right, 0)]))
+  }
+
+  corners
+}
+
+fn points(corners: [(Int, Int)]) -> List<Point> { corners.map(((x, y)) => Point { x, y }) }
