@@ -4,6 +4,7 @@
 import random
 
 import ../slideapart { LayoutError, Point, Polygon }
+import ./shapes { mapped }
 import ./survey
 
 // Checks that the pieces are refused just when the model finds a fault, and for one that it finds.
@@ -80,13 +81,6 @@ fn threaded() -> List<Polygon> {
     Polygon.of([(3, 4), (2, 3), (3, 1), (1, 2), (2, 1), (3, 0)]),
     Polygon.of([(4, 0), (0, 4), (0, 0)]).with_hole([(1, 2), (2, 1), (3, 0), (3, 1)]),
   ]
-}
-
-fn mapped(pieces: [Polygon], image: fn(Point) -> Point) -> List<Polygon> {
-  pieces.map(piece => Polygon {
-    outline: piece.outline.map(corner => image(corner)),
-    holes: piece.holes.map(hole => hole.map(corner => image(corner))),
-  })
 }
 
 test "pieces whose sides cross where both are pinched don't overlap, however they're turned" {

@@ -36,6 +36,20 @@ pub fn rack(heights: [Int]) -> List<Polygon> {
   [comb(0, heights)] + List.filled_by(heights.size, at => block(2 * at + 1, 0, 1, heights[at]))
 }
 
+// A comb, and a lid that fills its gaps and can be lifted off.
+pub fn meshed_combs(heights: [Int]) -> List<Polygon> {
+  (end, top) = (2 * heights.size, (heights.max() else 0) + 1)
+  lid = teeth(0, heights)[1..] + points([(end, 0), (end, top), (0, top)])
+  [comb(0, heights), Polygon { outline: lid }]
+}
+
+pub fn mapped(pieces: [Polygon], image: fn(Point) -> Point) -> List<Polygon> {
+  pieces.map(piece => Polygon {
+    outline: piece.outline.map(corner => image(corner)),
+    holes: piece.holes.map(hole => hole.map(corner => image(corner))),
+  })
+}
+
 fn teeth(x: Int, heights: [Int]) -> List<Point> {
   var corners = List<Point>()
   for at, height in heights {

@@ -1,10 +1,12 @@
 // Checks that the work grows about as fast as the input, where few pieces lie in line with each
 // other. It's counted in a test's steps, so it doesn't depend on the machine.
 
+import random
 import runtime
 
-import ../slideapart { Direction, Polygon, right, up }
-import ./shapes { lapped_combs, rack }
+import ../slideapart { Direction, Point, Polygon, right, up }
+import ./mosaic
+import ./shapes { lapped_combs, mapped, meshed_combs, rack }
 
 fn work(pieces: [Polygon], direction: Direction) -> Int {
   before = steps_so_far()
@@ -28,4 +30,52 @@ test "two combs that lie in line aren't compared tooth by tooth" {
 
 test "a rack isn't searched from its start for each peg" {
   expect_to_scale(up, count => rack(List.filled(count, 3)))
+}
+
+type Kind = lapped | meshed | rack
+
+fn Kind.assembly(self, heights: [Int]) -> List<Polygon> {
+  match self {
+    :lapped => lapped_combs(heights)
+    :meshed => meshed_combs(heights)
+    :rack => rack(heights)
+  }
+}
+
+// A rack's pegs are in line with each other, unless they go up or down.
+fn Kind.direction(self, edit rng: random.Rng) -> Direction {
+  match self {
+    :lapped | :meshed => mosaic.direction(edit rng)
+    :rack => if rng.chance(0.5) { up } else { up.opposite() }
+  }
+}
+
+fn heights(seed: Int, count: Size) -> List<Int> {
+  var rng = random.new(seed)
+  List.filled_by(count, _ => rng.between(1, 4))
+}
+
+// Turns, mirrors and shears the plane.
+data Warp { x: Direction, y: Direction }
+
+fn Warp.random(edit rng: random.Rng) -> Warp {
+  loop {
+    (x, y) = (mosaic.direction(edit rng), mosaic.direction(edit rng))
+    if x.x * y.y != x.y * y.x { return Warp { x, y } }
+  }
+}
+
+fn Warp.of(self, x: Int, y: Int) -> Point {
+  Point { x: x * @x.x + y * @y.x, y: x * @x.y + y * @y.y }
+}
+
+test "the work scales for each kind of assembly, however it's turned and slid" (seed: u32) {
+  set_time_limit(120s)
+  var rng = random.new(seed)
+  kind = rng.choice(Kind.all) else panic("there are some")
+  (warp, way) = (Warp.random(edit rng), kind.direction(edit rng))
+  Point { x, y } = warp.of(way.x, way.y)
+  expect_to_scale(Direction { x, y }, count => {
+    mapped(kind.assembly(heights(seed, count)), corner => warp.of(corner.x, corner.y))
+  })
 }
