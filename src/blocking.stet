@@ -8,6 +8,7 @@ part proofs/blocking
 
 import ./geometry { Direction, Edge, Point, Polygon }
 import ./meaning
+import ./skyline { Span }
 
 // Sliding `piece` in this direction would take it through the inside of `obstacle`.
 pub data Strike { piece: Size, obstacle: Size, direction: Direction }
@@ -66,7 +67,7 @@ pub fn obstacles(pieces: [Polygon], group: [Size], direction: Direction) -> List
 
 // Only profiles whose shadows overlap are compared.
 fn struck_by_each(profiles: [Profile]) -> List<List<Size>> {
-  proved require every profile in profiles { runs_left_to_right(profile.edges) }
+  proved require every profile in profiles { profile.is_in_order() }
   claim result.size == profiles.size
   claim every others in result {
     every other in others { other < profiles.size }
@@ -111,14 +112,14 @@ fn left_to_right(profiles: [Profile]) -> List<Size> {
   order
 }
 
-// An outline as a slide sees it: its edges from left to right, and its extent across and along.
-type Profile { edges: List<Edge>, shadow: Extent, depth: Extent }
+// An outline as a slide sees it: its skyline from each end, and its extent across and along.
+type Profile { front: List<Span>, back: List<Span>, shadow: Extent, depth: Extent }
 
 fn Profile.of(outline: [Point], direction: Direction) -> Profile {
-  claim result.shows(outline, direction)
+  claim result.is_in_order() and result.shows(outline, direction)
 
-  var edges = geometry.edges_of(outline, direction), shadow = Extent {}, depth = Extent {}
-  edges.sort_by(edge => edge.low)
+  edges = geometry.edges_of(outline, direction)
+  var shadow = Extent {}, depth = Extent {}
   for at, edge in edges {
     invariant every done in edges[..at] { is_within(done, shadow, depth, direction) }
 
@@ -128,16 +129,24 @@ fn Profile.of(outline: [Point], direction: Direction) -> Profile {
     depth.include(geometry.along(edge.right, direction))
   }
 
-  Profile { edges, shadow, depth }
+  profile = Profile {
+    front: skyline.of(edges, :front),
+    back: skyline.of(edges, :back),
+    shadow,
+    depth,
+  }
+
+  prove profile.is_made_of(edges, outline, direction)
+  profile
 }
 
 fn Profile.would_strike(self, other: Profile) -> Bool {
-  proved require runs_left_to_right(@edges), runs_left_to_right(other.edges)
+  proved require @is_in_order(), other.is_in_order()
   claim result == hits(self, other)
 
   @shadow.overlaps(other.shadow)
     and @depth.low < other.depth.high
-    and is_any_ahead(other.edges, @edges)
+    and skyline.is_any_ahead(other.front, @back)
 }
 
 // A range of positions, which starts out empty.
@@ -149,42 +158,6 @@ fn Extent.include(edit self, position: i128) {
 }
 
 fn Extent.overlaps(self, other: Extent) -> Bool { @low < other.high and other.low < @high }
-
-// Whether one of `theirs` is ahead of one of `ours`. Both lists run from left to right, so each
-// edge is only compared with those that start within its shadow.
-fn is_any_ahead(theirs: [Edge], ours: [Edge]) -> Bool {
-  proved require runs_left_to_right(theirs), runs_left_to_right(ours)
-  claim result == any front in theirs {
-    any back in ours { front.is_ahead_of(back) }
-  }
-
-  var their_next = 0, our_next = 0
-  while their_next < theirs.size and our_next < ours.size {
-    invariant every i in 0..theirs.size {
-      every j in 0..ours.size {
-        if i < their_next or j < our_next { not theirs[i].is_ahead_of(ours[j]) }
-      }
-    }
-
-    if theirs[their_next].low <= ours[our_next].low {
-      for at in our_next..ours.size {
-        if ours[at].low >= theirs[their_next].high { break }
-        if theirs[their_next].is_ahead_of(ours[at]) { return true }
-      }
-
-      their_next += 1
-    } else {
-      for at in their_next..theirs.size {
-        if theirs[at].low >= ours[our_next].high { break }
-        if theirs[at].is_ahead_of(ours[our_next]) { return true }
-      }
-
-      our_next += 1
-    }
-  }
-
-  false
-}
 
 // The claims are written in these terms.
 

@@ -24,6 +24,32 @@ fn zipper(teeth: Size) -> List<Polygon> {
   ]
 }
 
+// Teeth that stand on the line y = 0 from x = start. Each is 1 wide, and has a gap to its right.
+fn teeth(start: Int, count: Size, height: fn(Int) -> Int) -> List<Corner> {
+  var corners = List<Corner>()
+  for at in 0..count {
+    (x, y) = (start + 2 * at, height(at))
+    corners.extend([corner(x, 0), corner(x, y), corner(x + 1, y), corner(x + 1, 0)])
+  }
+
+  corners + [corner(start + 2 * count, 0)]
+}
+
+fn comb(start: Int, count: Size, height: fn(Int) -> Int) -> Polygon {
+  Polygon.of(teeth(start, count, height) + [corner(start + 2 * count, -1), corner(start, -1)])
+}
+
+// Two combs end to end. The first has a tail under the second.
+fn lapped_combs(count: Size) -> List<Polygon> {
+  end = 2 * count
+  tail = [corner(end, -1), corner(2 * end, -1), corner(2 * end, -2), corner(0, -2)]
+  [Polygon.of(teeth(0, count, _ => 3) + tail), comb(end, count, _ => 3)]
+}
+
+fn rack(pegs: Size) -> List<Polygon> {
+  [comb(0, pegs, _ => 3)] + List.filled_by(pegs, at => block(2 * at + 1, 0, 1, 3))
+}
+
 fn corner(x: Coordinate, y: Coordinate) -> Corner { (x, y) }
 
 // Cups within cups, which open upward and to the right in turn, so each is a level of the tree.
@@ -50,5 +76,7 @@ fn main() {
   run("a stack of 5,000 plates", stack(5_000), [up], 5_000)
   run("two pieces of 200,000 corners, which part", zipper(100_000), [right, up], 2)
   run("the same two, locked", zipper(100_000), [right, Direction { x: 1, y: 1 }], 1)
+  run("two combs of 200,000 corners, end to end", lapped_combs(50_000), [right], 2)
+  run("a rack of 50,000 pegs", rack(50_000), [up], 50_001)
   run("300 nested cups", nest(300), [up, right], 300)
 }

@@ -2,10 +2,8 @@
 
 part of blocking
 
-spec fn runs_left_to_right(edges: [Edge]) -> Bool {
-  every j in 0..edges.size {
-    every i in 0..j { edges[i].low <= edges[j].low }
-  }
+spec fn Profile.is_in_order(self) -> Bool {
+  skyline.are_in_order(@front) and skyline.are_in_order(@back)
 }
 
 spec fn is_within(edge: Edge, shadow: Extent, depth: Extent, direction: Direction) -> Bool {
@@ -16,17 +14,22 @@ spec fn is_within(edge: Edge, shadow: Extent, depth: Extent, direction: Directio
 }
 
 spec fn Profile.shows(self, outline: [Point], direction: Direction) -> Bool {
-  geometry.are_sides(@edges, outline, direction)
-    and runs_left_to_right(@edges)
-    and every edge in @edges { is_within(edge, @shadow, @depth, direction) }
+  opaque
+
+  any edges: List<Edge> { @is_made_of(edges, outline, direction) }
+}
+
+spec fn Profile.is_made_of(self, edges: [Edge], outline: [Point], direction: Direction) -> Bool {
+  geometry.are_sides(edges, outline, direction)
+    and skyline.is_skyline(@front, edges, :front, direction)
+    and skyline.is_skyline(@back, edges, :back, direction)
+    and every edge in edges { is_within(edge, @shadow, @depth, direction) }
 }
 
 spec fn hits(moving: Profile, still: Profile) -> Bool {
   moving.shadow.overlaps(still.shadow)
     and moving.depth.low < still.depth.high
-    and any front in still.edges {
-      any back in moving.edges { front.is_ahead_of(back) }
-    }
+    and skyline.is_seen_ahead(still.front, moving.back)
 }
 
 proof fn profiles_decide(
@@ -39,8 +42,41 @@ proof fn profiles_decide(
   require moving.shows(ours, direction), still.shows(theirs, direction)
   claim hits(moving, still) == meaning.would_strike(ours, theirs, direction)
 
-  prove every front in still.edges {
-    every back in moving.edges {
+  prove every backs: List<Edge> {
+    every fronts: List<Edge> {
+      if moving.is_made_of(backs, ours, direction) and still.is_made_of(fronts, theirs, direction) {
+        hits(moving, still) == meaning.would_strike(ours, theirs, direction)
+      }
+    }
+  } by {
+    edges_decide(moving, backs, ours, still, fronts, theirs, direction)
+  }
+}
+
+proof fn edges_decide(
+  moving: Profile,
+  backs: [Edge],
+  ours: [Point],
+  still: Profile,
+  fronts: [Edge],
+  theirs: [Point],
+  direction: Direction,
+) {
+  require moving.is_made_of(backs, ours, direction), still.is_made_of(fronts, theirs, direction)
+  claim hits(moving, still) == meaning.would_strike(ours, theirs, direction)
+
+  prove every front in fronts {
+    every back in backs {
+      if front.is_ahead_of(back) { skyline.is_seen_ahead(still.front, moving.back) }
+    }
+  } by {
+    skyline.hidden_edges_decide_nothing(
+      still.front, fronts, front, moving.back, backs, back, direction,
+    )
+  }
+
+  prove every front in fronts {
+    every back in backs {
       front.is_ahead_of(back) == meaning.is_above(front.side(direction), back.side(direction))
     }
   } by {
