@@ -43,6 +43,11 @@ pub fn meshed_combs(heights: [Int]) -> List<Polygon> {
   [comb(0, heights), Polygon { outline: lid }]
 }
 
+// Level boards, one on another, that end at different places.
+pub fn shelves(lengths: [Int]) -> List<Polygon> {
+  List.filled_by(lengths.size, at => block(0, at, lengths[at], 1))
+}
+
 pub fn mapped(pieces: [Polygon], image: fn(Point) -> Point) -> List<Polygon> {
   pieces.map(piece => Polygon {
     outline: piece.outline.map(corner => image(corner)),

@@ -6,7 +6,7 @@ import runtime
 
 import ../slideapart { Direction, Point, Polygon, right, up }
 import ./mosaic
-import ./shapes { lapped_combs, mapped, meshed_combs, rack }
+import ./shapes { comb, lapped_combs, mapped, meshed_combs, rack, shelves }
 
 fn work(pieces: [Polygon], direction: Direction) -> Int {
   before = steps_so_far()
@@ -30,6 +30,14 @@ test "two combs that lie in line aren't compared tooth by tooth" {
 
 test "a rack isn't searched from its start for each peg" {
   expect_to_scale(up, count => rack(List.filled(count, 3)))
+}
+
+test "a comb isn't checked all over again at the tip of each tooth" {
+  expect_to_scale(up, count => [comb(0, List.filled_by(count, at => at + 1))])
+}
+
+test "nor are shelves at the end of each shelf" {
+  expect_to_scale(right, count => shelves(List.filled_by(count, at => at + 1)))
 }
 
 type Kind = lapped | meshed | rack
