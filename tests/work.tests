@@ -40,27 +40,37 @@ test "nor are shelves at the end of each shelf" {
   expect_to_scale(right, count => shelves(List.filled_by(count, at => at + 1)))
 }
 
-type Kind = lapped | meshed | rack
+type Kind = lapped | meshed | rack | shelves
 
 fn Kind.assembly(self, heights: [Int]) -> List<Polygon> {
   match self {
     :lapped => lapped_combs(heights)
     :meshed => meshed_combs(heights)
     :rack => rack(heights)
+    :shelves => shelves(heights)
   }
 }
 
-// A rack's pegs are in line with each other, unless they go up or down.
+// Pegs and shelves are in line with each other, unless they slide lengthwise.
 fn Kind.direction(self, edit rng: random.Rng) -> Direction {
   match self {
     :lapped | :meshed => mosaic.direction(edit rng)
     :rack => if rng.chance(0.5) { up } else { up.opposite() }
+    :shelves => if rng.chance(0.5) { right } else { right.opposite() }
   }
 }
 
-fn heights(seed: Int, count: Size) -> List<Int> {
+// How the teeth's heights go, from left to right.
+type Trim = short | ragged | rising | falling
+
+fn Trim.heights(self, seed: Int, count: Size) -> List<Int> {
   var rng = random.new(seed)
-  List.filled_by(count, _ => rng.between(1, 4))
+  List.filled_by(count, at => match self {
+    :short => rng.between(1, 4)
+    :ragged => rng.between(1, 1_000_000)
+    :rising => 100 * (at + 1)
+    :falling => 100 * (count - at)
+  })
 }
 
 // Turns, mirrors and shears the plane.
@@ -81,9 +91,10 @@ test "the work scales for each kind of assembly, however it's turned and slid" (
   set_time_limit(120s)
   var rng = random.new(seed)
   kind = rng.choice(Kind.all) else panic("there are some")
+  trim = rng.choice(Trim.all) else panic("there are some")
   (warp, way) = (Warp.random(edit rng), kind.direction(edit rng))
   Point { x, y } = warp.of(way.x, way.y)
   expect_to_scale(Direction { x, y }, count => {
-    mapped(kind.assembly(heights(seed, count)), corner => warp.of(corner.x, corner.y))
+    mapped(kind.assembly(trim.heights(seed, count)), corner => warp.of(corner.x, corner.y))
   })
 }
