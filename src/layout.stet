@@ -8,6 +8,7 @@ part sweep, proofs/sweep, proofs/layout, proofs/solid
 import ./geometry { Direction, Edge, Point, Polygon }
 import ./insides { Place, Region, Spot, Strip, count_sides }
 import ./meaning { Line }
+import ./rope { Rope }
 
 // Each number is a piece's position in the caller's list.
 pub type LayoutError = bad_outline(Size) | bad_hole(Size) | overlap(Size, Size)

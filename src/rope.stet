@@ -1,10 +1,10 @@
-// A list of positions that's quick to change in the middle. A long one is kept in two halves, and
-// is divided afresh when one of them outgrows the other.
+// A list of positions that's quick to change in the middle. A long one is kept as two halves with
+// an item between them, and is divided afresh when one half outgrows the other.
 
 pub type Rope = short(List<Size>) | long(Halves)
 
-type Halves { size: Size, first: Rope, second: Rope }
-  claim @size == @first.items().size + @second.items().size
+type Halves { size: Size, first: Rope, middle: Size, second: Rope }
+  claim @size == @first.items().size + 1 + @second.items().size
 
 // Up to this size, it's quicker to shift a list's items than to divide it.
 const max_short = 32
@@ -15,7 +15,8 @@ pub fn Rope.of(items: [Size]) -> Rope {
 
   if items.size <= max_short { return :short(items) }
   half = items.size / 2
-  :long(Halves { size: items.size, first: Rope.of(items[..half]), second: Rope.of(items[half..]) })
+  (first, second) = (Rope.of(items[..half]), Rope.of(items[half + 1..]))
+  :long(Halves { size: items.size, first, middle: items[half], second })
 }
 
 pub fn Rope.size(self) -> Size {
@@ -30,18 +31,12 @@ pub fn Rope.size(self) -> Size {
 pub fn Rope.get(self, at: Int) -> Size? {
   claim result == @items().get(at)
 
-  if 0 <= at < @size() { @item(at) } else { none }
-}
-
-fn Rope.item(self, at: Size) -> Size {
-  proved require at < @items().size
-  claim result == @items()[at]
-
   match self {
-    :short(items) => items[at]
+    :short(items) => items.get(at)
     :long(halves) => {
       split = halves.first.size()
-      if at < split { halves.first.item(at) } else { halves.second.item(at - split) }
+      if at == split { return halves.middle }
+      if at < split { halves.first.get(at) } else { halves.second.get(at - split - 1) }
     }
   }
 }
@@ -51,7 +46,7 @@ pub fn Rope.list(self) -> List<Size> {
 
   match self {
     :short(items) => items
-    :long(halves) => halves.first.list() + halves.second.list()
+    :long(halves) => halves.first.list() + [halves.middle] + halves.second.list()
   }
 }
 
@@ -63,10 +58,10 @@ pub fn Rope.insert(edit self, at: Size, item: Size) {
     :short(items) => items.insert(at, item)
     :long(halves) => {
       split = halves.first.size()
-      if at < split {
+      if at <= split {
         halves.first.insert(at, item)
       } else {
-        halves.second.insert(at - split, item)
+        halves.second.insert(at - split - 1, item)
       }
 
       halves.size += 1
@@ -85,7 +80,18 @@ pub fn Rope.remove(edit self, at: Size) {
     :short(items) => items.remove(at)
     :long(halves) => {
       split = halves.first.size()
-      if at < split { halves.first.remove(at) } else { halves.second.remove(at - split) }
+      if at < split {
+        halves.first.remove(at)
+      } else if at > split {
+        halves.second.remove(at - split - 1)
+      } else if halves.second.get(0) is some(next) {
+        halves.middle = next
+        halves.second.remove(0)
+      } else {
+        self = replace(edit halves.first, :short([]))
+        return
+      }
+
       halves.size -= 1
     }
   }
@@ -105,22 +111,33 @@ pub fn Rope.partition_point(self, passes: fn(Size) -> Bool) -> Size {
   claim result == 0 or passes(@items()[result - 1])
   claim result == @items().size or not passes(@items()[result])
 
-  var low = 0, high = @size()
-  while low < high {
-    invariant 0 <= low <= high <= @items().size
-    invariant low == 0 or passes(@items()[low - 1])
-    invariant high == @items().size or not passes(@items()[high])
-
-    middle = (low + high) / 2
-    if passes(@item(middle)) { low = middle + 1 } else { high = middle }
+  match self {
+    :short(items) => {
+      place = items.partition_point(passes)
+      prove place == items.size or not passes(items[place])
+      place
+    }
+    :long(halves) => {
+      split = halves.first.size()
+      prove @items()[split] == halves.middle
+      prove every at, item in halves.first.items() { @items()[at] == item }
+      prove every at, item in halves.second.items() { @items()[split + 1 + at] == item }
+      if passes(halves.middle) {
+        place = halves.second.partition_point(passes)
+        prove split + 1 + place == @items().size or not passes(@items()[split + 1 + place])
+        split + 1 + place
+      } else {
+        place = halves.first.partition_point(passes)
+        prove not passes(@items()[place])
+        place
+      }
+    }
   }
-
-  low
 }
 
 pub spec fn Rope.items(self) -> [Size] {
   match self {
     :short(items) => items
-    :long(halves) => halves.first.items() + halves.second.items()
+    :long(halves) => halves.first.items() + [halves.middle] + halves.second.items()
   }
 }

@@ -46,6 +46,9 @@ fn lapped_combs(count: Size) -> List<Polygon> {
   [Polygon.of(teeth(0, count, _ => 3) + tail), comb(end, count, _ => 3)]
 }
 
+// Boards that end at different places, and have nothing in their way to the right.
+fn shelves(count: Size) -> List<Polygon> { List.filled_by(count, at => block(0, at, at + 1, 1)) }
+
 fn rack(pegs: Size) -> List<Polygon> {
   [comb(0, pegs, _ => 3)] + List.filled_by(pegs, at => block(2 * at + 1, 0, 1, 3))
 }
@@ -78,5 +81,7 @@ fn main() {
   run("the same two, locked", zipper(100_000), [right, Direction { x: 1, y: 1 }], 1)
   run("two combs of 200,000 corners, end to end", lapped_combs(50_000), [right], 2)
   run("a rack of 50,000 pegs", rack(50_000), [up], 50_001)
+  run("a comb of 200,000 corners, with long teeth", [comb(0, 50_000, at => at + 1)], [up], 1)
+  run("50,000 shelves", shelves(50_000), [right], 50_000)
   run("300 nested cups", nest(300), [up, right], 300)
 }

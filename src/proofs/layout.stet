@@ -198,9 +198,10 @@ proof fn swept_is_shallow(walls: [Wall], a: Size, b: Size, spot: Spot, direction
   claim is_shallow(walls, a, b, spot, direction)
 
   x = spot.strip(direction).x
-  prove every crossed: List<Size> {
-    if is_section(walls, crossed, x) { is_shallow(walls, a, b, spot, direction) }
+  prove every row: Row {
+    if is_section(walls, row.crossed, x) { is_shallow(walls, a, b, spot, direction) }
   } by {
+    crossed = row.crossed
     count =
       crossed.find_where(wall => walls[wall].place(spot, direction) != :behind) else crossed.size
     prove every at in count..crossed.size {

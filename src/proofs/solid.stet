@@ -187,9 +187,10 @@ proof fn walls_are_filled(walls: [Wall], spot: Spot, region: Region, direction: 
   claim fills_some_of(walls, region, direction)
 
   x = spot.strip(direction).x
-  prove every crossed: List<Size> {
-    if is_section(walls, crossed, x) { fills_some_of(walls, region, direction) }
+  prove every row: Row {
+    if is_section(walls, row.crossed, x) { fills_some_of(walls, region, direction) }
   } by {
+    crossed = row.crossed
     if walls.find_where(wall => wall.place(spot, direction) == :through) is some(wall) {
       place_of_wall(walls[wall], spot, direction)
       if crossed.find_where(other => other == wall) is some(at) {

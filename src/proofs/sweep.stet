@@ -1,4 +1,4 @@
-// Why comparing neighbors keeps the sweep's walls in order.
+// Why comparing neighbors keeps the sweep's walls in order and in turn.
 
 part of layout
 
@@ -81,8 +81,8 @@ proof fn section_is_ordered(walls: [Wall], crossed: [Size], x: Int) {
 }
 
 // A section is good for any strip that the same walls span.
-proof fn section_extends(walls: [Wall], crossed: List<Size>, from: Int, to: Int) {
-  require is_section(walls, crossed, from)
+proof fn section_extends(walls: [Wall], row: Row, from: Int, to: Int) {
+  require is_section(walls, row.crossed, from)
   require every wall in walls { wall.spans(from) == wall.spans(to) }
   claim has_section(walls, to)
 }
@@ -99,4 +99,58 @@ proof fn comes_before_is_right(walls: [Wall], other: Size, new: Size) {
   } by {
     geometry.leads_are_opposed(a.edge, b.edge, direction)
   }
+}
+
+proof fn one_wall_changes_few_disputes(walls: [Wall], longer: [Size], shorter: [Size], at: Int) {
+  require 0 <= at < longer.size, shorter == longer.without(at)
+  require every wall in longer { wall < walls.size }
+  claim count_disputes(walls, longer, longer.size + 1)
+    == count_disputes(walls, shorter, shorter.size + 1)
+      + disputes_added(walls, longer.get(at - 1), longer[at], longer.get(at + 1))
+
+  other_places_are_alike(walls, longer, shorter, at, shorter.size + 1)
+}
+
+proof fn other_places_are_alike(
+  walls: [Wall],
+  longer: [Size],
+  shorter: [Size],
+  at: Int,
+  places: Int,
+) {
+  require 0 <= at < longer.size, shorter == longer.without(at), places >= 0
+  require every wall in longer { wall < walls.size }
+  decreases places
+  claim if places <= at {
+    count_disputes(walls, longer, places) == count_disputes(walls, shorter, places)
+  } else {
+    count_disputes(walls, longer, places + 1)
+      == count_disputes(walls, shorter, places)
+        + disputes_added(walls, longer.get(at - 1), longer[at], longer.get(at + 1))
+  }
+
+  if places > 0 {
+    other_places_are_alike(walls, longer, shorter, at, places - 1)
+  }
+}
+
+proof fn no_dispute_is_in_turn(walls: [Wall], crossed: [Size]) {
+  require every wall in crossed { wall < walls.size }
+  claim if count_disputes(walls, crossed, crossed.size + 1) == 0 { is_in_turn(walls, crossed) }
+
+  if count_disputes(walls, crossed, crossed.size + 1) == 0 {
+    first_walls_take_turns(walls, crossed, crossed.size)
+  }
+}
+
+proof fn first_walls_take_turns(walls: [Wall], crossed: [Size], count: Int) {
+  require every wall in crossed { wall < walls.size }
+  require 0 <= count <= crossed.size, count_disputes(walls, crossed, count) == 0
+  decreases count
+  claim every at in 0..count { walls[crossed[at]].is_entry == (at % 2 == 0) }
+  claim every at in 1..count {
+    if at % 2 == 1 { walls[crossed[at - 1]].piece == walls[crossed[at]].piece }
+  }
+
+  if count > 0 { first_walls_take_turns(walls, crossed, count - 1) }
 }
