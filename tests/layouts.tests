@@ -4,7 +4,7 @@
 import random
 
 import ../slideapart { LayoutError, Point, Polygon }
-import ./shapes { mapped }
+import ./shapes { mapped, threaded }
 import ./survey
 
 // Checks that the pieces are refused just when the model finds a fault, and for one that it finds.
@@ -72,15 +72,6 @@ test "every triangle, as a second hole or as a neighbor, is judged as the model 
       }
     }
   }
-}
-
-// Two pieces that don't overlap, though their sides cross at (3, 1). Each is pinched to a point
-// there, and the first passes from the second's hole to its outside.
-fn threaded() -> List<Polygon> {
-  [
-    Polygon.of([(3, 4), (2, 3), (3, 1), (1, 2), (2, 1), (3, 0)]),
-    Polygon.of([(4, 0), (0, 4), (0, 0)]).with_hole([(1, 2), (2, 1), (3, 0), (3, 1)]),
-  ]
 }
 
 test "pieces whose sides cross where both are pinched don't overlap, however they're turned" {

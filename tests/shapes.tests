@@ -48,6 +48,22 @@ pub fn shelves(lengths: [Int]) -> List<Polygon> {
   List.filled_by(lengths.size, at => block(0, at, lengths[at], 1))
 }
 
+// Two pieces that don't overlap, though their sides cross at (3, 1). Each is pinched to a point
+// there, and the first passes from the second's hole to its outside.
+pub fn threaded() -> List<Polygon> {
+  [
+    Polygon.of([(3, 4), (2, 3), (3, 1), (1, 2), (2, 1), (3, 0)]),
+    Polygon.of([(4, 0), (0, 4), (0, 0)]).with_hole([(1, 2), (2, 1), (3, 0), (3, 1)]),
+  ]
+}
+
+// A row of such pairs. They lean, since an upright side is no trouble to the check.
+pub fn threaded_row(count: Size) -> List<Polygon> {
+  List
+    .filled_by(count, at => mapped(threaded(), p => Point { x: p.x + 2 * p.y + 20 * at, y: p.y }))
+    .flat_map(pair => pair)
+}
+
 pub fn mapped(pieces: [Polygon], image: fn(Point) -> Point) -> List<Polygon> {
   pieces.map(piece => Polygon {
     outline: piece.outline.map(corner => image(corner)),

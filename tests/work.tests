@@ -6,7 +6,7 @@ import runtime
 
 import ../slideapart { Direction, Point, Polygon, right, up }
 import ./mosaic
-import ./shapes { comb, lapped_combs, mapped, meshed_combs, rack, shelves }
+import ./shapes { comb, lapped_combs, mapped, meshed_combs, rack, shelves, threaded_row }
 
 fn work(pieces: [Polygon], direction: Direction) -> Int {
   before = steps_so_far()
@@ -38,6 +38,10 @@ test "a comb isn't checked all over again at the tip of each tooth" {
 
 test "nor are shelves at the end of each shelf" {
   expect_to_scale(right, count => shelves(List.filled_by(count, at => at + 1)))
+}
+
+test "nor is the whole assembly at each point where two pinched pieces cross" {
+  expect_to_scale(up, count => threaded_row(count / 8))
 }
 
 type Kind = lapped | meshed | rack | shelves
