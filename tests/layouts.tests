@@ -82,11 +82,29 @@ test "pieces whose sides cross where both are pinched don't overlap, however the
   expect checked_refusal(pieces) is none
 }
 
-test "an overlap is still found beyond several such crossings" {
+test "nor do several that cross one side of a piece" {
+  (a, b, c, d) = (each(-2..=2), each(-2..=2), each(-2..=2), each(-2..=2))
+  if a * d == b * c { return }
+
   pairs =
-    [0, 10, 20].flat_map(shift => mapped(threaded(), p => Point { x: p.x + p.y + shift, y: p.y }))
+    [10, 0, 20].map(shift => mapped(threaded(), p => Point { x: p.x + shift, y: p.y - shift }))
+  outline = Polygon.of([(-6, 10), (34, -30), (-6, -30)]).outline
+  host = Polygon { outline, holes: pairs.flat_map(pair => pair[1].holes) }
+  pieces = [host] + pairs.map(pair => pair[0])
+  expect refusal_of(mapped(pieces, p => Point { x: a * p.x + b * p.y, y: c * p.x + d * p.y }))
+    is none
+}
+
+test "an overlap is still found beyond several such crossings" {
+  // With a lean of 1, one of the two sides that cross is upright.
+  lean = each(1, 2)
+  pairs = [0, 20, 40].flat_map(shift => {
+    mapped(threaded(), p => Point { x: p.x + lean * p.y + shift, y: p.y })
+  })
+
+  extra = Polygon.of([(42 + 3 * lean, 3), (46 + 3 * lean, 3), (46 + 3 * lean, 4)])
   expect refusal_of(pairs) is none
-  expect refusal_of(pairs + [Polygon.of([(25, 3), (29, 3), (29, 4)])]) == :overlap(4, 6)
+  expect refusal_of(pairs + [extra]) == :overlap(4, 6)
 }
 
 // Makes one random change after another, and keeps those that leave the layout sound. So the
@@ -163,10 +181,15 @@ test "a layout that's changed at random is judged as the model judges it" (seed:
 
 test "so is one that starts as two pieces that cross at a pinch" (seed: u32) {
   var rng = random.new(seed)
-  var pieces = mapped(threaded(), p => Point { x: p.x + p.y, y: p.y })
-  if rng.chance(0.5) { pieces = mapped(pieces, p => Point { x: 7 - p.x, y: p.y }) }
+  lean = rng.between(1, 2)
+  side = 3 + 4 * lean
+  var pieces = mapped(threaded(), p => Point { x: p.x + lean * p.y, y: p.y })
+  if rng.chance(0.5) {
+    pieces = mapped(pieces, p => Point { x: side - p.x, y: p.y })
+  }
+
   if rng.chance(0.5) { pieces = mapped(pieces, p => Point { x: p.x, y: 4 - p.y }) }
-  wander(edit rng, pieces, 7, (_, _) => {})
+  wander(edit rng, pieces, side, (_, _) => {})
 }
 
 test "the random layouts often have sides along each other, both allowed and refused" {

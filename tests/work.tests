@@ -44,7 +44,7 @@ test "nor is the whole assembly at each point where two pinched pieces cross" {
   expect_to_scale(up, count => threaded_row(count / 8))
 }
 
-type Kind = lapped | meshed | rack | shelves
+type Kind = lapped | meshed | rack | shelves | threaded
 
 fn Kind.assembly(self, heights: [Int]) -> List<Polygon> {
   match self {
@@ -52,14 +52,15 @@ fn Kind.assembly(self, heights: [Int]) -> List<Polygon> {
     :meshed => meshed_combs(heights)
     :rack => rack(heights)
     :shelves => shelves(heights)
+    :threaded => threaded_row(heights.size / 8)
   }
 }
 
-// Pegs and shelves are in line with each other, unless they slide lengthwise.
+// Pieces that stand in a row are in line with each other, unless they slide across it.
 fn Kind.direction(self, edit rng: random.Rng) -> Direction {
   match self {
     :lapped | :meshed => mosaic.direction(edit rng)
-    :rack => if rng.chance(0.5) { up } else { up.opposite() }
+    :rack | :threaded => if rng.chance(0.5) { up } else { up.opposite() }
     :shelves => if rng.chance(0.5) { right } else { right.opposite() }
   }
 }
