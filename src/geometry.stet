@@ -123,6 +123,12 @@ pub fn Edge.lead_at_right(self, other: Edge) -> i128 {
   if @high <= other.high { other.side_of(@right) } else { -@side_of(other.right) }
 }
 
+// Whether this edge's left end is partway along another, whose shadow it's in.
+pub fn Edge.starts_on(self, other: Edge) -> Bool { @low > other.low and other.side_of(@left) == 0 }
+
+// The same, for its right end.
+pub fn Edge.ends_on(self, other: Edge) -> Bool { @high < other.high and other.side_of(@right) == 0 }
+
 // Whether a point is on this edge, and isn't one of its ends.
 pub fn Edge.runs_through(self, point: Point, direction: Direction) -> Bool {
   @low < across(point, direction) < @high and @side_of(point) == 0

@@ -38,7 +38,7 @@ pub fn check(pieces: [Polygon]) fails LayoutError {
     if not is_sound(Polygon { outline: polygon.outline }) { fail :bad_outline(piece) }
     if not has_sound_holes(polygon) { fail :bad_hole(piece) }
     proof insides.two_directions_show_solid(polygon)
-    walls.append(walls_of(polygon, piece, geometry.up))
+    walls.append(cut_at_pinches(walls_of(polygon, piece, geometry.up)))
   }
 
   proof insides.solid_strikes_are_real(pieces)
@@ -47,49 +47,42 @@ pub fn check(pieces: [Polygon]) fails LayoutError {
   proof disjoint_walls_are_apart(all, pieces)
 }
 
-// Two pieces can cross without overlapping, at a point where both are pinched. The sweep can only
-// follow that if one of the two walls ends there. So it's cut, and the sweep starts again.
 fn check_overlaps(take walls: List<Wall>) fails LayoutError {
   proved require all_face(walls, geometry.up)
-  claim terminates
   claim if succeeds { are_disjoint(old walls) }
 
-  while find_clash(edit walls) is some(clash) {
-    decreases most_cuts(walls)
-    invariant all_face(walls, geometry.up) and count_alike(walls, old walls)
-
-    (first, second) = (walls[clash.first], walls[clash.second])
-    pinch = find_pinch(walls, first, second)
-      else fail :overlap(min(first.piece, second.piece), max(first.piece, second.piece))
-    cut(edit walls, clash.first, pinch)
+  _ = sweep(edit walls) catch clash {
+    (first, second) = (walls[clash.first].piece, walls[clash.second].piece)
+    fail :overlap(min(first, second), max(first, second))
   }
 
+  prove count_alike(walls, old walls)
   proof swept_is_disjoint(walls)
 }
 
-// The corner of the first wall's piece at which the two walls cross, if there is one.
-fn find_pinch(walls: [Wall], first: Wall, second: Wall) -> Point? {
-  claim if result is some(corner) { first.edge.runs_through(corner, geometry.up) }
+// Two pieces can cross without overlapping, at a point where both are pinched. The sweep can only
+// follow that if their walls end there. So a piece's walls are cut wherever it touches itself.
+fn cut_at_pinches(take walls: List<Wall>) -> List<Wall> {
+  proved require all_face(walls, geometry.up)
+  claim all_face(result, geometry.up) and count_alike(result, old walls)
 
-  if not do_cross(first, second) { return none }
-  for wall in walls {
-    if wall.piece != first.piece { continue }
-    for corner in [wall.edge.left, wall.edge.right] {
-      if first.edge.runs_through(corner, geometry.up)
-          and second.edge.runs_through(corner, geometry.up) {
-        return corner
-      }
-    }
+  touches = sweep(edit walls) catch _ { panic("a sound piece's walls don't clash") }
+
+  // A wall keeps the part to the left of a cut, so the cuts go from right to left. Several touches
+  // can be at one corner.
+  for Touch { wall, corner } in reverse touches {
+    invariant all_face(walls, geometry.up) and count_alike(walls, old walls)
+
+    if walls[wall].edge.runs_through(corner, geometry.up) { cut(edit walls, wall, corner) }
   }
 
-  none
+  walls
 }
 
 fn cut(edit walls: List<Wall>, at: Size, point: Point) {
   proved require all_face(walls, geometry.up), at < walls.size
   proved require walls[at].edge.runs_through(point, geometry.up)
   claim all_face(walls, geometry.up) and count_alike(walls, old walls)
-  claim 0 <= most_cuts(walls) < most_cuts(old walls)
 
   wall = walls[at]
   (start, rest) = wall.edge.cut(point, geometry.up)
@@ -134,7 +127,8 @@ fn looks_sound(polygon: Polygon, direction: Direction) -> Bool {
 
   var walls = walls_of(polygon, 0, direction)
   spec unsorted = walls
-  if walls.is_empty() or find_clash(edit walls) is not none { return false }
+  if walls.is_empty() { return false }
+  _ = sweep(edit walls) catch _ { return false }
 
   proof if polygon.holes.is_empty() { swept_is_wound(walls, unsorted, polygon.outline, direction) }
   proof if rings_wind_once(polygon, direction) {

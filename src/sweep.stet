@@ -5,18 +5,20 @@ part of layout
 // The positions of two walls that cross or are out of turn.
 type Clash { first: Size, second: Size }
 
-// Sorts the walls, and sweeps them.
-fn find_clash(edit walls: List<Wall>) -> Clash? {
+// A corner that's partway along a wall.
+type Touch { wall: Size, corner: Point }
+
+// Sorts the walls, and sweeps them. Returns the corners that touch a neighbor, from left to right.
+fn sweep(edit walls: List<Wall>) -> List<Touch> fails Clash {
   proved require face_one_way(walls)
   claim is_permutation(walls, old walls)
-  claim if result is none { is_swept(walls) }
+  claim if succeeds { is_swept(walls) }
 
   walls.sort_by(wall => wall.edge.low)
-  sweep(walls) catch clash { return clash }
-  none
+  sweep_sorted(walls)
 }
 
-fn sweep(walls: [Wall]) fails Clash {
+fn sweep_sorted(walls: [Wall]) -> List<Touch> fails Clash {
   proved require face_one_way(walls)
   proved require every j in 0..walls.size {
     every i in 0..j { walls[i].edge.low <= walls[j].edge.low }
@@ -30,7 +32,7 @@ fn sweep(walls: [Wall]) fails Clash {
 
   // The walls start in their own order, and end in this one.
   ends = by_right_end(walls)
-  var section = Section { crossed: Rope.of([]), disputes: 0 }, started = 0, ended = 0
+  var section = Section { crossed: Rope.of([]) }, started = 0, ended = 0
 
   // The last stop that's been passed. It starts out to the left of any wall.
   spec var passed: Int = -(1 << 128)
@@ -109,6 +111,8 @@ fn sweep(walls: [Wall]) fails Clash {
   } by {
     section_extends(walls, Row { crossed: section.items() }, passed, strip.x)
   }
+
+  section.touches
 }
 
 // The walls' positions, ordered by where they end.
@@ -130,7 +134,7 @@ fn by_right_end(walls: [Wall]) -> List<Size> {
 //
 // Each pair of neighbors has to agree on which piece lies between them, if any. `disputes` counts
 // those that don't, so that a stop only has to look at the walls that start or end there.
-type Section { crossed: Rope, disputes: Int }
+type Section { crossed: Rope, disputes: Int = 0, touches: List<Touch> = [] }
 
 // Two walls become neighbors before they cross, so it's enough to compare each new pair of those.
 fn Section.drop(edit self, walls: [Wall], wall: Size) fails Clash {
@@ -150,6 +154,13 @@ fn Section.drop(edit self, walls: [Wall], wall: Size) fails Clash {
   proof one_wall_changes_few_disputes(walls, @items(), @items().without(at), at)
   @disputes -= disputes_added(walls, back, wall, front)
   @crossed.remove(at)
+
+  edge = walls[wall].edge
+  for neighbor in [back, front] {
+    if neighbor is some(other) and edge.ends_on(walls[other].edge) {
+      @touches.push(Touch { wall: other, corner: edge.right })
+    }
+  }
 }
 
 fn Section.add(edit self, walls: [Wall], wall: Size) fails Clash {
@@ -178,6 +189,13 @@ fn Section.add(edit self, walls: [Wall], wall: Size) fails Clash {
   @disputes += disputes_added(walls, back, wall, front)
   @crossed.insert(at, wall)
   proof one_wall_changes_few_disputes(walls, @items(), before, at)
+
+  edge = walls[wall].edge
+  for neighbor in [back, front] {
+    if neighbor is some(other) and edge.starts_on(walls[other].edge) {
+      @touches.push(Touch { wall: other, corner: edge.left })
+    }
+  }
 }
 
 fn Section.place_of(self, walls: [Wall], wall: Size) -> Size {

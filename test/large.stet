@@ -49,6 +49,22 @@ fn lapped_combs(count: Size) -> List<Polygon> {
 // Boards that end at different places, and have nothing in their way to the right.
 fn shelves(count: Size) -> List<Polygon> { List.filled_by(count, at => block(0, at, at + 1, 1)) }
 
+// A row of pairs of pieces whose sides cross, at a point where both are pinched.
+fn threaded(pairs: Size) -> List<Polygon> {
+  var pieces = List<Polygon>()
+  for at in 0..pairs {
+    hole = leaning(at, [(1, 2), (2, 1), (3, 0), (3, 1)])
+    pieces.push(Polygon.of(leaning(at, [(4, 0), (0, 4), (0, 0)])).with_hole(hole))
+    pieces.push(Polygon.of(leaning(at, [(3, 4), (2, 3), (3, 1), (1, 2), (2, 1), (3, 0)])))
+  }
+
+  pieces
+}
+
+fn leaning(place: Int, corners: [Corner]) -> List<Corner> {
+  corners.map(((x, y)) => corner(x + 2 * y + 20 * place, y))
+}
+
 fn rack(pegs: Size) -> List<Polygon> {
   [comb(0, pegs, _ => 3)] + List.filled_by(pegs, at => block(2 * at + 1, 0, 1, 3))
 }
@@ -83,5 +99,6 @@ fn main() {
   run("a rack of 50,000 pegs", rack(50_000), [up], 50_001)
   run("a comb of 200,000 corners, with long teeth", [comb(0, 50_000, at => at + 1)], [up], 1)
   run("50,000 shelves", shelves(50_000), [right], 50_000)
+  run("16,000 pairs that cross at a pinch", threaded(16_000), [up], 16_000)
   run("300 nested cups", nest(300), [up, right], 300)
 }

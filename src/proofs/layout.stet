@@ -31,9 +31,6 @@ spec fn count_alike(ours: [Wall], theirs: [Wall]) -> Bool {
   }
 }
 
-// A wall is only cut at a whole position that's strictly between its ends.
-spec fn most_cuts(walls: [Wall]) -> Int { walls.sum(wall => wall.edge.high - wall.edge.low - 1) }
-
 // Whether a point is in a piece, as far as its walls can tell.
 spec fn is_within(walls: [Wall], piece: Size, spot: Spot) -> Bool {
   count_walls(walls, piece, :behind, spot, geometry.up) % 2 == 1
