@@ -1,3 +1,6 @@
+import sim
+import tasks
+
 import ./tests/shapes { block, cup, frame }
 
 fn leaves(found: Plan) -> List<List<Size>> { found.leaves().map(group => group.pieces).sorted() }
@@ -43,6 +46,13 @@ test "the slides are listed in order, and backward for assembly" {
     == [([1, 2], up, [0]), ([2], right, [1])]
   expect found.assembly().map(slide => (slide.pieces, slide.direction, found.standing(slide)))
     == [([2], left, [1]), ([1, 2], down, [0])]
+}
+
+test "a slide from another plan of the same pieces is refused" {
+  sim.allow_panics(1)
+  stack = [block(0, 0), block(0, 2), block(0, 4)]
+  (slide, other) = (take_apart(stack, [up]).disassembly()[0], take_apart(stack, [down]))
+  expect tasks.isolated(() => other.standing(slide)) fails tasks.StopReport { .. }
 }
 
 test "the first direction that works is the one that's used" {
