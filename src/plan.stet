@@ -202,6 +202,7 @@ pub fn Plan.assembly(self) -> List<Slide> {
 // The pieces that a slide leaves behind, or in assembly, that it joins. They aren't stored in the
 // slide, since those lists would take quadratic space. The slide has to be from this plan.
 pub fn Plan.standing(self, slide: Slide) -> List<Size> {
+  claim @has_slide(slide) or @has_slide(slide.reversed())
   claim every piece: Size { result.has(piece) == @is_left_by(slide, piece) }
   claim result.is_sorted()
 
