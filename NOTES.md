@@ -24,4 +24,4 @@
 - Pieces overlap only if they share some area. So two may cross at a point where each touches itself.
 - Of several faults, one is reported, and a bad polygon comes before an overlap.
 - A direction that's listed twice has its strikes listed twice in a locked group.
-- `standing` takes only a slide from the same plan. With any other, it may panic or give a meaningless answer.
+- `standing` takes only a slide from the same plan. It panics for one that the plan doesn't list.

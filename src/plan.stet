@@ -200,14 +200,24 @@ pub fn Plan.assembly(self) -> List<Slide> {
 }
 
 // The pieces that a slide leaves behind, or in assembly, that it joins. They aren't stored in the
-// slide, since those lists would take quadratic space. The slide has to be from this plan.
+// slide, since those lists would take quadratic space. It panics for a slide that isn't this
+// plan's.
 pub fn Plan.standing(self, slide: Slide) -> List<Size> {
   claim @has_slide(slide) or @has_slide(slide.reversed())
   claim every piece: Size { result.has(piece) == @is_left_by(slide, piece) }
   claim result.is_sorted()
 
-  :separated(separation) = @groups[slide.group].outcome else panic("the slide isn't from this plan")
+  separation = @separation_of(slide) else panic("the slide isn't from this plan")
   separation.parts[slide.turn + 1..].flat_map(part => @groups[part].pieces).sorted()
+}
+
+// The separation that has this slide, either way round.
+fn Plan.separation_of(self, slide: Slide) -> read Separation? {
+  :separated(separation) = (try @groups.get(slide.group)).outcome else return none
+  is_listed = slide.turn < separation.parts.size - 1
+    and slide.pieces == @groups[separation.parts[slide.turn]].pieces
+    and [slide.direction, slide.direction.opposite()].has(separation.direction)
+  if is_listed { separation } else { none }
 }
 
 // The claims are written in these terms.
