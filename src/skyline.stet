@@ -22,12 +22,28 @@ pub fn of(edges: [Edge], face: Face) -> List<Span> {
     if all_face(edges, direction) { is_skyline(result, edges, face, direction) }
   }
 
-  if edges.size < 2 {
-    return edges.map(edge => Span { edge, low: edge.low, high: edge.high })
-  }
+  // A smooth outline has long runs of edges that hide none of each other.
+  if edges.size < 2 or run_rightward(edges) { return whole_spans(edges) }
+  if run_leftward(edges) { return whole_spans(edges.reversed()) }
 
   half = edges.size / 2
   merged(of(edges[..half], face), of(edges[half..], face), face)
+}
+
+fn run_rightward(edges: [Edge]) -> Bool {
+  every at in 1..edges.size { edges[at - 1].high <= edges[at].low }
+}
+
+fn run_leftward(edges: [Edge]) -> Bool {
+  every at in 1..edges.size { edges[at].high <= edges[at - 1].low }
+}
+
+fn whole_spans(edges: [Edge]) -> List<Span> {
+  proved require run_rightward(edges), every edge in edges { edge.low < edge.high }
+  claim are_in_order(result) and every span in result { edges.has(span.edge) }
+  claim every edge in edges { result.has(Span { edge, low: edge.low, high: edge.high }) }
+
+  edges.map(edge => Span { edge, low: edge.low, high: edge.high })
 }
 
 // What's seen of two skylines together.
@@ -36,6 +52,7 @@ fn merged(ours: [Span], theirs: [Span], face: Face) -> List<Span> {
   claim are_in_order(result) and is_merged_to(i128.max_value(), result, ours, theirs, face)
 
   var spans = List<Span>(), our_next = 0, their_next = 0, passed = i128.min_value()
+  spans.reserve(ours.size + theirs.size)
   loop {
     decreases i128.max_value() - passed
     invariant is_next(ours, our_next, passed) and is_next(theirs, their_next, passed)
@@ -49,10 +66,28 @@ fn merged(ours: [Span], theirs: [Span], face: Face) -> List<Span> {
       (none, none) => return spans
     }
 
-    spans.push(span)
+    add(edit spans, span)
     passed = span.high
     if our_span?.high == passed { our_next += 1 }
     if their_span?.high == passed { their_next += 1 }
+  }
+}
+
+// A span that carries on from the last, along the same edge, is joined to it.
+fn add(edit spans: List<Span>, span: Span) {
+  proved require are_in_order(spans), are_in_order([span])
+  proved require every other in spans { other.high <= span.low }
+  claim are_in_order(spans) and every other in spans {
+    other.high <= span.high and (other.edge == span.edge or other.is_from(old spans))
+  }
+
+  claim every other in old spans { other.is_within(spans) }
+  claim span.is_within(spans)
+
+  if edit spans.last() is some(last) and last.high == span.low and last.edge == span.edge {
+    last.high = span.high
+  } else {
+    spans.push(span)
   }
 }
 

@@ -9,13 +9,13 @@ fn seen(polygon: Polygon, face: Face, direction: Direction) -> List<(i128, i128,
 
 test "a cup's floor is seen from above, and its inner walls aren't seen from the side" {
   expect seen(cup(0, 0), :front, up) == [(0, 2, 4), (2, 4, 2), (4, 6, 4)]
-  expect seen(cup(0, 0), :back, up).all(((_, _, along)) => along == 0)
-  expect seen(cup(0, 0), :front, right).all(((_, _, along)) => along == 6)
+  expect seen(cup(0, 0), :back, up) == [(0, 6, 0)]
+  expect seen(cup(0, 0), :front, right) == [(-4, 0, 6)]
 }
 
 test "an edge that's partly hidden keeps the part that's seen" {
   hook = Polygon.of([(0, 0), (6, 0), (6, 1), (1, 1), (1, 2), (3, 2), (3, 3), (0, 3)])
-  expect seen(hook, :front, up) == [(0, 1, 3), (1, 3, 3), (3, 6, 1)]
+  expect seen(hook, :front, up) == [(0, 3, 3), (3, 6, 1)]
 }
 
 test "skylines are only compared where their shadows meet" {

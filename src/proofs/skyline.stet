@@ -26,6 +26,12 @@ spec fn Span.is_from(self, spans: [Span]) -> Bool {
   any span in spans { span.edge == @edge }
 }
 
+spec fn Span.is_within(self, spans: [Span]) -> Bool {
+  any span in spans {
+    span.edge == @edge and span.low <= @low and @high <= span.high
+  }
+}
+
 spec fn Span.is_shown(self, direction: Direction) -> Bool {
   @edge.faces(direction) and @edge.low <= @low and @high <= @edge.high
 }
