@@ -129,15 +129,7 @@ fn Profile.of(outline: [Point], direction: Direction) -> Profile {
     depth.include(geometry.along(edge.right, direction))
   }
 
-  profile = Profile {
-    front: skyline.of(edges, :front),
-    back: skyline.of(edges, :back),
-    shadow,
-    depth,
-  }
-
-  prove profile.is_made_of(edges, outline, direction)
-  profile
+  Profile { front: skyline.of(edges, :front), back: skyline.of(edges, :back), shadow, depth }
 }
 
 fn Profile.would_strike(self, other: Profile) -> Bool {

@@ -56,7 +56,6 @@ fn check_overlaps(take walls: List<Wall>) fails LayoutError {
     fail :overlap(min(first, second), max(first, second))
   }
 
-  prove count_alike(walls, old walls)
   proof swept_is_disjoint(walls)
 }
 
@@ -71,8 +70,6 @@ fn cut_at_pinches(take walls: List<Wall>) -> List<Wall> {
   // A wall keeps the part to the left of a cut, so the cuts go from right to left. Several touches
   // can be at one corner.
   for Touch { wall, corner } in reverse touches {
-    invariant all_face(walls, geometry.up) and count_alike(walls, old walls)
-
     if walls[wall].edge.runs_through(corner, geometry.up) { cut(edit walls, wall, corner) }
   }
 

@@ -107,6 +107,7 @@ fn first_seen(a: Span, b: Span, face: Face) -> Span {
     }
   }
 
+  // Either edge may be the outer one.
   proof {
     outer_edge_reaches_further(a.edge, b.edge, face)
     outer_edge_reaches_further(b.edge, a.edge, face)
