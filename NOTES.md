@@ -3,6 +3,7 @@
 ## Open questions about the spec
 - **May a polygon have holes?** The spec doesn't say. Here it may, and other pieces may lie in them.
 - **How large may the integers be?** The spec gives no limit. Here a coordinate lies strictly between -2^62 and 2^62, which is the most that exact 128-bit products allow.
+- **How many pieces may lie in line?** The spec gives no limit, and none is set here. Every strike among them is worked out, as the spec describes, so tens of thousands in one stack need gigabytes.
 - **Does "reversed for assembly" need the opposite directions to be allowed?** Here it doesn't. The directions are those in which pieces may leave, and they come back the way that they went.
 
 ## Rules that must always hold

@@ -43,7 +43,7 @@ Each number is a `Coordinate`, which lies within `max_coordinate` (2^62 - 1) of 
 | `plan.locked_groups()` | Just the locked groups |
 | `plan.disassembly()` | The slides that take it apart, in order. Each has `pieces` and a `direction` |
 | `plan.assembly()` | The same slides, in the opposite order and directions |
-| `plan.standing(slide)` | The pieces that a slide leaves behind, or joins |
+| `plan.standing(slide)` | The pieces that one of the plan's slides leaves behind, or joins |
 
 A group's `outcome` is one of these:
 - `:single`. It's one piece.
@@ -55,7 +55,13 @@ A slide is straight and endless, and only has to clear its own subassembly, so a
 For bad pieces, `take_apart` and `strikes` fail with a `LayoutError` that names them: `:overlap(a, b)`, `:bad_outline(piece)` or `:bad_hole(piece)`.
 
 ## Speed
-Time and memory grow with the number of pairs of pieces that lie in line with each other, and each level of subassemblies compares its pairs again. test/large.stet takes about a second or less for each of a wall of 90,000 bricks, a stack of 5,000 plates, two pieces of 200,000 corners, and 300 cups nested in each other. A stack's cost grows as the square of its size, and a nest's as the cube. The check for overlaps starts again for each point where two pinched pieces cross.
+The work grows in two ways:
+- **With the corners,** as n log n, whatever the shapes are.
+- **With the pairs of pieces that lie in line with each other.** A pair costs at most one pass over the sides of the two that are in line.
+
+Both are paid again for each direction that's tried, and at each level of subassemblies. So a stack's time and memory grow as the square of its size, and a nest's time as the cube. A stack of 20,000 plates takes about 5 seconds and 3 GB, and 1,000 cups nested in each other take about 8 seconds.
+
+test/large.stet takes about a second or less for each of its assemblies. They include a wall of 90,000 bricks, a stack of 5,000 plates, two combs of 200,000 corners, a rack of 50,000 pegs, and 300 nested cups.
 
 ## What's proved
 One piece *strikes* another when an endless slide would carry some point inside it to a point inside the other. A point is inside a piece if it's within the outline and in no hole, by the even-odd rule, and isn't on a side. src/insides.stet has those definitions, for all points with rational coordinates, and proved.stet has the rules that take several calls to state.
@@ -67,16 +73,17 @@ For every plan or list of strikes that's returned:
 - The groups form a tree, and each piece is in exactly one leaf.
 - `locked_groups` lists just the leaves that have more than one piece. Any part of one that tried to leave, in any allowed direction, would strike a piece that stays.
 - A locked group lists just the strikes among its pieces, and `strikes` lists just those of the assembly.
-- Each part but the last of each separation has one slide, and the assembly is those slides reversed.
+- Each part but the last of each separation has one slide, and the assembly is those slides reversed. `standing` gives no answer for any other slide.
 
 `take_apart` is also proved never to loop forever.
 
 The code finds strikes by comparing outlines, as src/meaning.stet describes. That this gives the same answer is proved for all pieces that aren't refused.
 
 ## What's checked as it runs
-The parts and their order come from the `graph` library. That the order is clear, and that a locked group can't be divided, is checked on every call by proved code, which would panic rather than return a wrong plan.
+The parts and their order come from the `graph` library. That the order is clear, and that a locked group can't be divided, is checked on every call by proved code, which would panic rather than return a wrong plan. The code also panics if it finds that two sides of an accepted outline cross, or that its sweep has lost their order.
 
 ## What's only tested
 - That every sound assembly gets a plan, with no panic. The proofs say nothing about a call that fails or panics.
 - That polygons which break the rules in NOTES.md are refused, and that an error names pieces that really are at fault. The proofs only show that every part of an accepted outline has some of the piece's inside next to it, which rules out spikes and holes along its edge. A separate exact model judges every small outline, and random layouts with slits, spikes, and holes and pieces that touch.
-- That the first direction that works is used, that the parts are as small as it allows, and that lists of groups, of a group's pieces and of strikes are in order. Random assemblies are compared with another model, which sweeps triangles and tries every way to divide a group.
+- That the first direction that works is used, that the parts are as small as it allows, and that lists of groups, of a group's pieces and of strikes are in order. The proofs would also let a strike, or a piece from `standing`, be listed twice. Random assemblies are compared with another model, which sweeps triangles and tries every way to divide a group.
+- That the work grows as described above. tests/work.tests counts it at two sizes, for combs, racks, shelves and pinched pieces in random positions.
