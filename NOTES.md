@@ -1,10 +1,7 @@
 # Notes
 
 ## Open questions about the spec
-- **May a polygon have holes?** The spec doesn't say. Here it may, and other pieces may lie in them.
-- **How large may the integers be?** The spec gives no limit. Here a coordinate lies strictly between -2^62 and 2^62, which is the most that exact 128-bit products allow.
-- **How many pieces may lie in line?** The spec gives no limit, and none is set here. Every strike among them is worked out, as the spec describes, so tens of thousands in one stack need gigabytes.
-- **Does "reversed for assembly" need the opposite directions to be allowed?** Here it doesn't. The directions are those in which pieces may leave, and they come back the way that they went.
+None.
 
 ## Rules that must always hold
 1. No slide in my plan takes a piece through the inside of another piece of its subassembly.
@@ -14,8 +11,13 @@
 5. What's shown as blocking a locked group really blocks it, and nothing that does is left out.
 6. Played backward, the plan puts my assembly together again without a collision.
 7. Pieces that overlap, or that aren't polygons, are refused rather than given a plan.
+8. When I play a diagram's moves in order, or the assembly's moves from the finished diagram, no piece ever passes through the inside of any other, including those already moved aside and those of other subassemblies.
+9. In the finished diagram, the upright rectangles around any two leaves are clear of each other.
+10. No piece ever leaves the frame.
 
 ## Other rules
+- Any number of pieces may lie in line. Every strike among them is worked out, whatever that costs.
+- The directions are those in which pieces may leave. They come back the way that they went, so assembly doesn't need the opposite directions to be allowed.
 - A group's pieces, and those that `standing` returns, are in ascending order.
 - A separation's parts are as small as its direction allows, so pieces only move together when they have to. A locked group can be one of the parts.
 - A piece that's far from the others still gets a slide, and with no directions, any two or more pieces are locked.
@@ -26,3 +28,11 @@
 - Of several faults, one is reported, and a bad polygon comes before an overlap.
 - A direction that's listed twice has its strikes listed twice in a locked group.
 - `standing` takes only a slide from the same plan. It panics for one that the plan doesn't list.
+- A diagram has one move for each slide of the disassembly, in the same order. Its assembly has the same moves in the opposite order, with opposite slides and shifts.
+- A move is a whole number of steps, and a step is the slide's direction in lowest terms.
+- A part's room is the smallest upright rectangle that holds its pieces, as they arrive and after each move within that part. It travels with the part.
+- Two rectangles are clear if one is at least the gap to the left of the other, or at least the gap below it. The gap is from 0 to the largest coordinate.
+- A part takes the fewest steps after which its room is clear of the room of every later part of its separation, where that ends up, and would stay clear if it slid on by any distance. A move of no steps is still listed.
+- A diagram gives the offsets and the placed pieces after any number of its moves, from none to all. Any other number gets no answer, and no panic.
+- The frame is the smallest upright rectangle that holds every piece at every stage. With no pieces there's none.
+- Sound pieces are refused a diagram just when the frame would reach past the limit on coordinates, with an error of its own. A shift or an offset may be larger than a coordinate.
