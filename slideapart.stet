@@ -6,11 +6,16 @@
 pub module
 
 import ./src/blocking
+import ./src/diagram
 import ./src/geometry
 import ./src/insides
 import ./src/layout
 import ./src/meaning
 import ./src/plan
+import ./src/room
+import ./src/spacing
+
+pub type Distance = room.Distance
 
 pub type Coordinate = geometry.Coordinate
 pub type Point = geometry.Point
@@ -23,6 +28,12 @@ pub type Group = plan.Group
 pub type Outcome = plan.Outcome
 pub type Separation = plan.Separation
 pub type Slide = plan.Slide
+pub type Gap = spacing.Gap
+pub type Diagram = diagram.Diagram
+pub type Move = diagram.Move
+pub type Shift = room.Shift
+pub type Rectangle = diagram.Rectangle
+pub type DiagramTooLarge = room.DiagramTooLarge
 
 pub const max_coordinate = geometry.max_coordinate
 
@@ -57,6 +68,13 @@ pub fn take_apart(pieces: [Polygon], directions: [Direction]) -> Plan fails Layo
 
   layout.check(pieces)
   plan.build(pieces, directions)
+}
+
+// Makes the same plan as `take_apart`, and lays out its exploded diagram. Each part goes just far
+// enough, in whole steps of its direction, to be opened with the gap between it and the others.
+pub fn explode(pieces: [Polygon], directions: [Direction], gap: Gap) -> Diagram
+    fails LayoutError | DiagramTooLarge {
+  diagram.build(pieces, take_apart(pieces, directions), gap)
 }
 
 // Lists which pieces would strike which others, if each slid alone and endlessly in this direction.

@@ -1,0 +1,70 @@
+// The exploded diagram of a plan.
+
+import ./geometry { Coordinate, Polygon, max_coordinate }
+import ./plan { Plan, Slide }
+import ./room { DiagramTooLarge, Room, Shift, no_shift }
+import ./spacing { Gap }
+
+// There's a move for each slide of the plan's disassembly, in the same order. The frame is the
+// smallest that holds every piece at every stage, and is none if there are no pieces.
+pub type Diagram {
+  pub readonly plan: Plan,
+  pub readonly moves: List<Move>,
+  pub readonly frame: Rectangle?,
+}
+
+// Shifts the slide's pieces together, from wherever they then are.
+pub data Move { slide: Slide, shift: Shift }
+
+pub data Rectangle { left: Coordinate, bottom: Coordinate, right: Coordinate, top: Coordinate }
+
+// Lays out the plan that was made for these pieces.
+pub fn build(pieces: [Polygon], take plan: Plan, gap: Gap) -> Diagram fails DiagramTooLarge {
+  placements = place(pieces, plan, gap)
+  moves =
+    plan.disassembly().map(slide => Move { slide, shift: placements[plan.part_of(slide)].shift })
+  frame: Rectangle? = if placements.is_empty() { none } else { frame_of(placements[0].room) }
+  Diagram { plan, moves, frame }
+}
+
+// A group's room before it leaves, and how far it goes in its parent's separation.
+data Placement { room: Room, shift: Shift }
+
+// Places each of the plan's groups. They're taken from the last, so that a group's parts have their
+// rooms before it spaces them out.
+fn place(pieces: [Polygon], plan: Plan, gap: Gap) -> List<Placement> fails DiagramTooLarge {
+  bounds = pieces.map(piece => Room.around(piece.outline))
+  var placements =
+    plan.groups.map(group => Placement { room: around_all(bounds, group.pieces), shift: no_shift })
+
+  for at, group in reverse plan.groups {
+    :separated(separation) = group.outcome else continue
+    rooms = separation.parts.map(part => placements[part].room)
+    shifts = spacing.shifts(rooms, separation.direction, gap)
+    for turn, part in separation.parts {
+      placements[part].shift = shifts[turn]
+      placements[at].room = placements[at].room.joined(rooms[turn].moved(shifts[turn]))
+    }
+  }
+
+  placements
+}
+
+fn around_all(bounds: [Room], group: [Size]) -> Room {
+  var room = bounds[group[0]]
+  for piece in group { room = room.joined(bounds[piece]) }
+  room
+}
+
+fn frame_of(room: Room) -> Rectangle fails DiagramTooLarge {
+  if min(room.left, room.bottom) < -max_coordinate or max(room.right, room.top) > max_coordinate {
+    fail DiagramTooLarge {}
+  }
+
+  Rectangle {
+    left: Int(room.left),
+    bottom: Int(room.bottom),
+    right: Int(room.right),
+    top: Int(room.top),
+  }
+}
