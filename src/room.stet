@@ -18,6 +18,8 @@ pub data Shift { x: Distance, y: Distance }
 
 pub const no_shift = Shift { x: 0, y: 0 }
 
+pub fn Shift.opposite(self) -> Shift { Shift { x: -@x, y: -@y } }
+
 // A part's room is measured around the place where the part began. It may reach past the limit
 // there and still fit once it has traveled, but not if it reaches further than this.
 const max_reach = 3 * i128(max_coordinate)

@@ -1,7 +1,7 @@
 // Diagrams whose distances were worked out by hand.
 
 import ../slideapart {
-  Diagram, DiagramTooLarge, Direction, Point, Polygon, Rectangle, down, explode, left,
+  Diagram, DiagramTooLarge, Direction, Point, Polygon, Rectangle, Shift, down, explode, left,
   max_coordinate, right, up,
 }
 import ./shapes { cup, mapped }
@@ -16,6 +16,8 @@ fn box(x: Int, y: Int, to_x: Int, to_y: Int) -> Polygon {
 fn moves(diagram: Diagram) -> List<(List<Size>, Int, Int)> {
   diagram.moves.map(move => (move.slide.pieces, move.shift.x, move.shift.y))
 }
+
+fn pairs(shifts: [Shift]) -> List<(Int, Int)> { shifts.map(shift => (shift.x, shift.y)) }
 
 // The case, drawer, key, ring and pin of the demo.
 fn cabinet() -> List<Polygon> {
@@ -38,6 +40,7 @@ test "a block rises out of its cup by the gap, in steps of lowest terms" {
   (pieces, directions) = ([cup(0, 0), box(2, 2, 4, 4)], [right, Direction { x: 0, y: 5 }])
   diagram = explode(pieces, directions, 1)
   expect moves(diagram) == [([1], 0, 3)]
+  expect diagram.placed() == [cup(0, 0), box(2, 5, 4, 7)]
   expect diagram.frame == Rectangle { left: 0, bottom: 0, right: 6, top: 7 }
   expect moves(explode(pieces, directions, 0)) == [([1], 0, 2)]
 }
@@ -48,6 +51,31 @@ test "a cabinet's drawer and locked ring each move as one" {
   expect diagram.moves.map(move => move.slide) == diagram.plan.disassembly()
   expect moves(diagram) == [([1, 2], 0, 9), ([3, 4], 0, 8), ([2], 5, 0)]
   expect diagram.frame == Rectangle { left: 0, bottom: 0, right: 12, top: 16 }
+}
+
+test "the cabinet's pieces end at their offsets, holes and all" {
+  diagram = explode(cabinet(), [up, right], 1)
+  expect pairs(diagram.offsets()) == [(0, 0), (0, 9), (5, 9), (0, 8), (0, 8)]
+  expect diagram.placed()[3].holes == [box(3, 10, 5, 11).outline]
+}
+
+test "the cabinet can be shown after any number of its moves, and no other" {
+  diagram = explode(cabinet(), [up, right], 1)
+  expect diagram.placed_after(0) == cabinet()
+  expect diagram.offsets_after(1).map(offsets => pairs(offsets))
+    == [(0, 0), (0, 9), (0, 9), (0, 0), (0, 0)]
+  expect diagram.offsets_after(3) == diagram.offsets()
+  expect diagram.placed_after(3) == diagram.placed()
+
+  count = each(4, -1, Int.max_value(), Int.min_value())
+  expect diagram.offsets_after(count) is none and diagram.placed_after(count) is none
+}
+
+test "the cabinet is put together by the opposite moves" {
+  diagram = explode(cabinet(), [up, right], 1)
+  expect diagram.assembly().map(move => move.slide) == diagram.plan.assembly()
+  expect diagram.assembly().map(move => (move.slide.pieces, move.shift.x, move.shift.y))
+    == [([2], -5, 0), ([3, 4], 0, -8), ([1, 2], 0, -9)]
 }
 
 test "parts that are side by side go equally far, and a move of no steps is listed" {
@@ -86,9 +114,10 @@ test "a frame may reach the limit on coordinates, but not pass it" {
 test "no pieces have no frame, and locked ones don't move" {
   empty = explode([], [up], 1)
   expect empty.moves == [] and empty.frame is none
+  expect empty.offsets() == [] and empty.placed_after(0) == []
 
   locked = explode([cup(0, 0), box(2, 2, 4, 4)], [right], 3)
-  expect locked.moves == []
+  expect locked.moves == [] and pairs(locked.offsets()) == [(0, 0), (0, 0)]
   expect locked.frame == Rectangle { left: 0, bottom: 0, right: 6, top: 4 }
 }
 
@@ -99,9 +128,11 @@ fn hooked_peg() -> List<Polygon> {
   [hook, box(most - 2, 1, most - 1, 2)]
 }
 
-test "a shift may be larger than a coordinate" {
+test "a shift or an offset may be larger than a coordinate" {
   diagram = explode(hooked_peg(), [left], 0)
   expect moves(diagram) == [([1], 3 - 2 * most, 0)]
+  expect pairs(diagram.offsets()) == [(0, 0), (3 - 2 * most, 0)]
+  expect diagram.placed()[1] == box(1 - most, 1, 2 - most, 2)
 }
 
 test "a room may begin past the limit, if it travels back within it" {
