@@ -58,6 +58,14 @@ pub fn strikes(moving: Piece, still: Piece, direction: Direction) -> Bool {
   moving.triangles.any(a => still.triangles.any(b => meets(a, b, direction.x, direction.y)))
 }
 
+// The same, for a slide that ends after (dx, dy).
+pub fn bumps(moving: Piece, still: Piece, dx: Int, dy: Int) -> Bool {
+  moving.triangles.any(a => still.triangles.any(b => {
+    swept = a[..] + a.map(corner => moved(corner, dx, dy))
+    not normals(a, b, dx, dy).any(((x, y)) => (x, y) != (0, 0) and separates(x, y, swept, b))
+  }))
+}
+
 pub fn overlap(first: Piece, second: Piece) -> Bool {
   first.triangles.any(a => second.triangles.any(b => meets(a, b, 0, 0)))
 }
@@ -81,16 +89,22 @@ fn moved(point: Point, dx: Int, dy: Int) -> Point { Point { x: point.x + dx, y: 
 // The area that a triangle sweeps is convex, so it misses another triangle just when a line
 // separates them. If one does, so does one that's parallel to a side or to the slide.
 fn meets(moving: Triangle, still: Triangle, dx: Int, dy: Int) -> Bool {
-  var normals: List<(Int, Int)> = [(dy, -dx), (-dy, dx)]
+  not normals(moving, still, dx, dy).any(((x, y)) => {
+    (x, y) != (0, 0) and x * dx + y * dy <= 0 and separates(x, y, moving, still)
+  })
+}
+
+fn normals(moving: Triangle, still: Triangle, dx: Int, dy: Int) -> List<(Int, Int)> {
+  var found: List<(Int, Int)> = [(dy, -dx), (-dy, dx)]
   for (a, b) in sides([moving, still]) {
-    normals.extend([(b.y - a.y, a.x - b.x), (a.y - b.y, b.x - a.x)])
+    found.extend([(b.y - a.y, a.x - b.x), (a.y - b.y, b.x - a.x)])
   }
 
-  not normals.any(((x, y)) => {
-    (x, y) != (0, 0)
-      and x * dx + y * dy <= 0
-      and moving.all(p => still.all(q => x * p.x + y * p.y <= x * q.x + y * q.y))
-  })
+  found
+}
+
+fn separates(x: Int, y: Int, near: [Point], far: [Point]) -> Bool {
+  near.all(p => far.all(q => x * p.x + y * p.y <= x * q.x + y * q.y))
 }
 
 // Two triangles for each cell of a grid, whose corners may be nudged out of line.
