@@ -1,6 +1,7 @@
-// Takes apart assemblies that are large in different ways, and prints how long each took.
+// Takes apart and explodes assemblies that are large in different ways, and prints how long each
+// took.
 
-import slideapart { Coordinate, Direction, Polygon, right, up }
+import slideapart { Coordinate, Direction, Gap, Polygon, right, up }
 
 type Corner = (Coordinate, Coordinate)
 
@@ -90,6 +91,31 @@ fn run(title: Str, pieces: [Polygon], directions: [Direction], leaves: Size) {
   if plan.leaves().size != leaves or slides.size != leaves - 1 { fail WrongPlan { title } }
 }
 
+data WrongDiagram { title: Text }
+
+// Each of these assemblies comes wholly apart. Returns the height of the frame.
+fn explode(title: Str, pieces: [Polygon], directions: [Direction], gap: Gap) -> Int {
+  start = Clock.monotonic()
+  diagram = slideapart.explode(pieces, directions, gap)
+  (moves, placed) = (diagram.assembly(), diagram.placed())
+  Console.print("the diagram of {title}: {(Clock.monotonic() - start).ms()} ms")
+  if moves.size != pieces.size - 1 or placed.size != pieces.size { fail WrongDiagram { title } }
+  frame = diagram.frame else fail WrongDiagram { title }
+  frame.top - frame.bottom
+}
+
+fn explode_all() {
+  (bricks, slant, wide) = (wall(300), Direction { x: -2, y: 3 }, 1_000_000)
+  _ = explode("the wall, upward", bricks, [up], 1)
+  _ = explode("the wall, on a slant", bricks, [slant], 1)
+  _ = explode("the wall, on a slant, with a wide gap", bricks, [slant], wide)
+  _ = explode("the nested cups", nest(300), [up, right], 1)
+
+  // With this gap every brick is in line with every other, so they end up in one column.
+  title = "the wall, upward, with a wide gap"
+  if explode(title, bricks, [up], wide) != 90_000 + 89_999 * wide { fail WrongDiagram { title } }
+}
+
 fn main() {
   run("a wall of 90,000 bricks", wall(300), [up, right], 90_000)
   run("a stack of 5,000 plates", stack(5_000), [up], 5_000)
@@ -101,4 +127,5 @@ fn main() {
   run("50,000 shelves", shelves(50_000), [right], 50_000)
   run("16,000 pairs that cross at a pinch", threaded(16_000), [up], 16_000)
   run("300 nested cups", nest(300), [up, right], 300)
+  explode_all()
 }

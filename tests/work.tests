@@ -44,6 +44,18 @@ test "nor is the whole assembly at each point where two pinched pieces cross" {
   expect_to_scale(up, count => threaded_row(count / 8))
 }
 
+test "a diagram doesn't compare every two parts, even if the gap puts them all in line" {
+  (direction, gap) = (each(right, Direction { x: 1_000, y: 1 }), each(0, 1, 1_000_000))
+  expect diagram_work(32 * 64, direction, gap) <= 2 * 32 * diagram_work(64, direction, gap)
+}
+
+fn diagram_work(count: Size, direction: Direction, gap: Int) -> Int {
+  pieces = shelves(List.filled(count, 1))
+  before = steps_so_far()
+  _ = slideapart.explode(pieces, [direction], gap).placed()
+  steps_so_far() - before
+}
+
 type Kind = lapped | meshed | rack | shelves | threaded
 
 fn Kind.assembly(self, heights: [Int]) -> List<Polygon> {
