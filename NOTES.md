@@ -28,11 +28,3 @@ None.
 - Of several faults, one is reported, and a bad polygon comes before an overlap.
 - A direction that's listed twice has its strikes listed twice in a locked group.
 - `standing` takes only a slide from the same plan. It panics for one that the plan doesn't list.
-- A diagram has one move for each slide of the disassembly, in the same order. Its assembly has the same moves in the opposite order, with opposite slides and shifts.
-- A move is a whole number of steps, and a step is the slide's direction in lowest terms.
-- A part's room is the smallest upright rectangle that holds its pieces, as they arrive and after each move within that part. It travels with the part.
-- Two rectangles are clear if one is at least the gap to the left of the other, or at least the gap below it. The gap is from 0 to the largest coordinate.
-- A part takes the fewest steps after which its room is clear of the room of every later part of its separation, where that ends up, and would stay clear if it slid on by any distance. A move of no steps is still listed.
-- A diagram gives the offsets and the placed pieces after any number of its moves, from none to all. Any other number gets no answer, and no panic.
-- The frame is the smallest upright rectangle that holds every piece at every stage. With no pieces there's none.
-- Sound pieces are refused a diagram just when the frame would reach past the limit on coordinates, with an error of its own. A shift or an offset may be larger than a coordinate.

@@ -1,6 +1,6 @@
 # slideapart
 
-Finds an order and directions in which flat pieces can be slid out of an assembly, singly or in groups, and shows what blocks the rest. It's a Stet package, for exploded diagrams and fit-together designs. All of its arithmetic is exact.
+Finds an order and directions in which flat pieces can be slid out of an assembly, singly or in groups, and shows what blocks the rest. It also lays out the exploded diagram. It's a Stet package, for instructions and fit-together designs. All of its arithmetic is exact.
 
 Add it to your program with `stet add DIR local/slideapart`, where DIR is this folder.
 
@@ -25,7 +25,7 @@ fn main() {
 }
 ```
 
-demo/main.stet is a longer example, with subassemblies and the reasons for a lock.
+demo/main.stet is a longer example, with subassemblies, the reasons for a lock, and a drawing of the exploded diagram.
 
 ## What you pass
 - **Pieces.** `Polygon.of(corners)` makes one, and `.with_hole(corners)` cuts a hole in it. Corners may run either way round. Pieces may touch, and may lie in each other's holes. A piece is known by its position in your list.
@@ -38,6 +38,7 @@ Each number is a `Coordinate`, which lies within `max_coordinate` (2^62 - 1) of 
 |-|-|
 | `take_apart(pieces, directions)` | A `Plan` |
 | `strikes(pieces, direction)` | Each `Strike { piece, obstacle, direction }` in that direction, with no plan |
+| `explode(pieces, directions, gap)` | A `Diagram`, as described below |
 | `plan.groups` | The tree, as a list of `Group { pieces, outcome }`. The first is the whole assembly |
 | `plan.leaves()` | The single pieces and the locked groups |
 | `plan.locked_groups()` | Just the locked groups |
@@ -54,6 +55,50 @@ A slide is straight and endless, and only has to clear its own subassembly, so a
 
 For bad pieces, `take_apart` and `strikes` fail with a `LayoutError` that names them: `:overlap(a, b)`, `:bad_outline(piece)` or `:bad_hole(piece)`.
 
+## The exploded diagram
+`explode` makes the same plan as `take_apart`, and works out how far each part goes. The gap is a `Gap`, a whole number from 0 to `max_coordinate`. To check one from outside, use `Gap.of(n)`.
+
+```stet
+import local/slideapart { Polygon, right, up }
+
+fn main() {
+  cup = Polygon.of([(0, 0), (6, 0), (6, 4), (4, 4), (4, 2), (2, 2), (2, 4), (0, 4)])
+  block = Polygon.of([(2, 2), (4, 2), (4, 4), (2, 4)])
+  diagram = slideapart.explode([cup, block], [right, up], gap: 1)
+
+  // This prints "shift [1] by (0, 3)".
+  for move in diagram.moves {
+    Console.print("shift {move.slide.pieces} by {(move.shift.x, move.shift.y)}")
+  }
+
+  // This prints "[(2, 5), (4, 5), (4, 7), (2, 7)]".
+  Console.print("{diagram.placed()[1].outline.map(corner => (corner.x, corner.y))}")
+
+  // This prints "draw from (0, 0) to (6, 7)".
+  if diagram.frame is some(frame) {
+    Console.print("draw from {(frame.left, frame.bottom)} to {(frame.right, frame.top)}")
+  }
+}
+```
+
+| Call | What it returns |
+|-|-|
+| `diagram.plan` | The `Plan` |
+| `diagram.moves` | A `Move { slide, shift }` for each slide of the disassembly, in the same order. It shifts the slide's pieces together by `Shift { x, y }`, from wherever they then are |
+| `diagram.assembly()` | The same moves in the opposite order, with opposite slides and shifts |
+| `diagram.offsets()` | For each piece, the `Shift` from where it began to where it ends |
+| `diagram.placed()` | The pieces at their final places, holes included, in your order |
+| `diagram.offsets_after(n)`, `diagram.placed_after(n)` | The same after the first n moves, or none if n isn't from 0 to the number of moves |
+| `diagram.frame` | The smallest upright `Rectangle { left, bottom, right, top }` that holds every piece at every stage, or none if there are no pieces |
+
+How far a part goes:
+- A move is a whole number of *steps*, so corners stay whole. A step is the direction in lowest terms: (0, 5) steps by (0, 1), and (-4, 6) by (-2, 3). **So a direction with large terms makes for long steps.** A part that has to move at all along (1000, 999) goes at least that far, where (1, 1) might have served.
+- A part's *room* is the smallest upright rectangle that holds its pieces, both as they arrive and after each move within that part. It travels with the part.
+- Two rectangles are *clear* of each other if one is at least the gap to the left of the other, or at least the gap below it.
+- A part takes the fewest steps after which its room is clear of the room of every later part of its separation, where that part ends up, and would stay clear if it slid on by any distance. That may be no steps, and the move is still listed.
+
+`explode` refuses bad pieces with the same `LayoutError`. Otherwise it fails just when the frame would reach past `max_coordinate`, with `DiagramTooLarge`. A shift or an offset may be up to twice as large as a coordinate.
+
 ## Speed
 The work grows in two ways:
 - **With the corners,** as n log n, whatever the shapes are.
@@ -61,7 +106,9 @@ The work grows in two ways:
 
 Both are paid again for each direction that's tried, and at each level of subassemblies. So a stack's time and memory grow as the square of its size, and a nest's time as the cube. A stack of 20,000 plates takes about 5 seconds and 3 GB, and 1,000 cups nested in each other take about 8 seconds.
 
-test/large.stet takes about a second or less for each of its assemblies. They include a wall of 90,000 bricks, a stack of 5,000 plates, two combs of 200,000 corners, a rack of 50,000 pegs, and 300 nested cups.
+A diagram adds n log n for a separation of n parts, whatever the gap is. Each call for offsets or placed pieces plays the moves from the start, so to show every stage of a large diagram, apply the moves yourself.
+
+test/large.stet takes about a second or less for each of its assemblies. They include a wall of 90,000 bricks, a stack of 5,000 plates, two combs of 200,000 corners, a rack of 50,000 pegs, and 300 nested cups. The wall's diagram takes about a second too, upright or on a slant.
 
 ## What's proved
 One piece *strikes* another when an endless slide would carry some point inside it to a point inside the other. A point is inside a piece if it's within the outline and in no hole, by the even-odd rule, and isn't on a side. src/insides.stet has those definitions, for all points with rational coordinates, and proved.stet has the rules that take several calls to state.
@@ -87,3 +134,4 @@ The parts and their order come from the `graph` library. That the order is clear
 - That polygons which break the rules in NOTES.md are refused, and that an error names pieces that really are at fault. The proofs only show that every part of an accepted outline has some of the piece's inside next to it, which rules out spikes and holes along its edge. A separate exact model judges every small outline, and random layouts with slits, spikes, and holes and pieces that touch.
 - That the first direction that works is used, that the parts are as small as it allows, and that lists of groups, of a group's pieces and of strikes are in order. The proofs would also let a strike, or a piece from `standing`, be listed twice. Random assemblies are compared with another model, which sweeps triangles and tries every way to divide a group.
 - That the work grows as described above. tests/work.tests counts it at two sizes, for combs, racks, shelves and pinched pieces in random positions.
+- All of the diagram. Random assemblies are compared with a model that tries every two parts, at sizes up to the limit, and their moves are played to see that nothing is bumped or leaves the frame.

@@ -1,4 +1,5 @@
-// Takes a small cabinet apart, puts it together again, and says what stays locked.
+// Takes a small cabinet apart, puts it together again, says what stays locked, and draws its
+// exploded diagram.
 //
 //     C . . . . . . C     C  the case, which is open at the top
 //     C D D D D D D C     D  a drawer, which is open to the right
@@ -9,7 +10,7 @@
 //     C R R R R R R C
 //     C C C C C C C C
 
-import slideapart { Direction, Plan, Polygon, right, up }
+import slideapart { Diagram, Direction, Plan, Point, Polygon, right, up }
 
 const names: List<Text> = ["case", "drawer", "key", "ring", "pin"]
 
@@ -47,8 +48,45 @@ fn print_locks(plan: Plan) {
   }
 }
 
+// Whether the unit square at (x, y) is inside a piece whose sides are all upright or level. It is
+// if an odd number of them pass below it.
+fn covers(piece: Polygon, x: Int, y: Int) -> Bool {
+  ([piece.outline] + piece.holes).sum(ring => sides_below(ring, x, y)) % 2 == 1
+}
+
+fn sides_below(ring: [Point], x: Int, y: Int) -> Int {
+  var count = 0
+  for at, corner in ring {
+    next = ring[(at + 1) % ring.size]
+    if (corner.x <= x) != (next.x <= x) and corner.y <= y { count += 1 }
+  }
+
+  count
+}
+
+fn print_diagram(diagram: Diagram) {
+  Console.print("To explode it:")
+  for move in diagram.moves {
+    Console.print("  shift {named(move.slide.pieces)} by ({move.shift.x}, {move.shift.y})")
+  }
+
+  frame = diagram.frame else return
+  Console.print("Exploded, from ({frame.left}, {frame.bottom}) to ({frame.right}, {frame.top}):")
+  placed = diagram.placed()
+  for y in reverse frame.bottom..frame.top {
+    var row = " "
+    for x in frame.left..frame.right {
+      piece = placed.find_where(polygon => covers(polygon, x, y))
+      row.add(if piece is some(at) { " {names[at].first_bytes(1).upper_ascii()}" } else { " ." })
+    }
+
+    Console.print(row)
+  }
+}
+
 fn main() {
-  plan = slideapart.take_apart(cabinet(), [up, right])
+  diagram = slideapart.explode(cabinet(), [up, right], gap: 1)
+  plan = diagram.plan
 
   Console.print("To take it apart:")
   for slide in plan.disassembly() {
@@ -63,4 +101,5 @@ fn main() {
   }
 
   print_locks(plan)
+  print_diagram(diagram)
 }

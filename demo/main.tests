@@ -18,6 +18,27 @@ test "the cabinet comes apart, except for the pin in its ring" {
       going up, pin strikes ring
       going right, ring strikes pin
       going right, pin strikes ring
+    To explode it:
+      shift drawer + key by (0, 9)
+      shift ring + pin by (0, 8)
+      shift key by (5, 0)
+    Exploded, from (0, 0) to (12, 16):
+      . D D D D D D . . . . .
+      . D D . . . . . K K K K
+      . D D D D D D . . . . .
+      . . . . . . . . . . . .
+      . R R R R R R . . . . .
+      . R R P P R R . . . . .
+      . R R R R R R . . . . .
+      . . . . . . . . . . . .
+      C . . . . . . C . . . .
+      C . . . . . . C . . . .
+      C . . . . . . C . . . .
+      C . . . . . . C . . . .
+      C . . . . . . C . . . .
+      C . . . . . . C . . . .
+      C . . . . . . C . . . .
+      C C C C C C C C . . . .
 
     """
 }
