@@ -1,5 +1,6 @@
 // The upright rectangles that parts take up, and the shifts that move them.
 
+import ./clearance { Area, Vector }
 import ./geometry { Point, max_coordinate }
 
 // The diagram's frame would reach past the limit on coordinates.
@@ -64,3 +65,11 @@ pub fn Room.moved(self, shift: Shift) -> Room fails DiagramTooLarge {
 fn reach(position: i128) -> Reach fails DiagramTooLarge {
   Reach.of(position) else fail DiagramTooLarge {}
 }
+
+// The claims are written in these terms.
+
+pub spec fn Room.area(self) -> Area {
+  Area { left: @left, bottom: @bottom, right: @right, top: @top }
+}
+
+internal spec fn Shift.vector(self) -> Vector { Vector { x: @x, y: @y } }

@@ -5,22 +5,34 @@
 // the gap, or its bottom passes the other's top. Which comes first depends on which of those two
 // pairs of sides is in line, so each pair is looked at by itself.
 
+part proofs/spacing
+
+import ./clearance { Area, Fraction, Vector, is_clear_after, stays_clear }
 import ./geometry { Coordinate, Direction, max_coordinate }
 import ./heights { Heights, Range }
-import ./room { DiagramTooLarge, Room, Shift, max_distance }
+import ./room { DiagramTooLarge, Room, Shift, max_distance, no_shift }
 
 pub type Gap = Coordinate where it >= 0
 
 // The shift of each part, given their rooms in the order that they leave. The last doesn't move.
 pub fn shifts(rooms: [Room], direction: Direction, gap: Gap) -> List<Shift> fails DiagramTooLarge {
+  claim if succeeds {
+    are_spaced(rooms, result, vector_of(step_of(direction)), gap)
+  }
+
   step = step_of(direction)
   pace = Pace { x: step.x.abs(), y: step.y.abs() }
-  counts = count_steps(rooms.map(room => mirrored(room, step)), pace, gap)
-  counts.map(count => Shift { x: count * step.x, y: count * step.y })
+  seen = rooms.map(room => mirrored(room, step))
+  counts = count_steps(seen, pace, gap)
+  found = counts.map(count => Shift { x: count * step.x, y: count * step.y })
+  proof fewest_are_spaced(rooms, seen, counts, found, step, pace, gap)
+  found
 }
 
 // The direction in lowest terms.
-fn step_of(direction: Direction) -> Direction {
+pub fn step_of(direction: Direction) -> Direction {
+  claim vector_of(result).times(direction.x.gcd(direction.y)) == vector_of(direction)
+
   factor = direction.x.gcd(direction.y)
   Direction { x: direction.x / factor, y: direction.y / factor }
 }
@@ -39,14 +51,44 @@ fn swapped(room: Room) -> Room {
   Room { left: room.bottom, bottom: room.left, right: room.top, top: room.right }
 }
 
+fn Pace.swapped(self) -> Pace { Pace { x: @y, y: @x } }
+
 fn count_steps(rooms: [Room], pace: Pace, gap: Gap) -> List<Int> fails DiagramTooLarge {
+  claim if succeeds { result.size == rooms.size }
+  claim if succeeds {
+    every turn in 0..rooms.size { is_fewest(turn, result, rooms, pace, gap) }
+  }
+
+  claim if succeeds {
+    every count in result { count >= 0 and count * max(pace.x, pace.y) <= max_distance }
+  }
+
   var sides = Front.new(rooms, pace)
-  var tops = Front.new(rooms.map(room => swapped(room)), Pace { x: pace.y, y: pace.x })
+  var tops = Front.new(rooms.map(room => swapped(room)), pace.swapped())
   var counts = List.filled(rooms.size, 0)
   for turn, room in reverse rooms {
+    invariant counts.size == rooms.size
+    invariant sides.pace == pace and tops.pace == pace.swapped()
+    invariant every other in rooms { sides.expects(other) and tops.expects(swapped(other)) }
+    invariant every steps in counts { steps >= 0 and steps * max(pace.x, pace.y) <= max_distance }
+    invariant every done in turn..rooms.size { is_fewest(done, counts, rooms, pace, gap) }
+    invariant every mover: Room {
+      every steps: i128 {
+        if steps >= 0 {
+          (sides.allows(mover, gap, steps) and tops.allows(swapped(mover), gap, steps))
+            == passes_all(mover, steps, turn, counts, rooms, pace, gap)
+        }
+      }
+    }
+
     count = max(sides.steps_to_pass(room, gap), tops.steps_to_pass(swapped(room), gap))
     if count > max_distance / max(pace.x, pace.y) { fail DiagramTooLarge {} }
+    spec before = counts
     counts[turn] = Int(count)
+    proof earlier_counts_dont_matter(turn, before, counts, rooms, pace, gap)
+    prove passes_all(room, count, turn + 1, before, rooms, pace, gap)
+    prove count == 0 or not passes_all(room, count - 1, turn + 1, before, rooms, pace, gap)
+    prove is_fewest(turn, counts, rooms, pace, gap)
     sides.add(room, counts[turn])
     tops.add(swapped(room), counts[turn])
   }
@@ -59,16 +101,42 @@ fn count_steps(rooms: [Room], pace: Pace, gap: Gap) -> List<Int> fails DiagramTo
 type Front { pace: Pace, furthest: Heights }
 
 fn Front.new(rooms: [Room], pace: Pace) -> Front {
+  claim result.pace == pace and every room in rooms { result.expects(room) }
+  claim every mover: Room {
+    every gap: Gap {
+      every steps: i128 {
+        if steps >= 0 { result.allows(mover, gap, steps) }
+      }
+    }
+  }
+
   Front { pace, furthest: Heights.new(rooms.map(room => pace.right_shadow(room))) }
 }
 
 // Adds one of the rooms that `new` was given, once it has taken its steps.
 fn Front.add(edit self, room: Room, steps: Int) {
+  proved require @expects(room)
+  claim @pace == old @pace and every other: Room { @expects(other) == (old self).expects(other) }
+  claim every mover: Room {
+    every gap: Gap {
+      every count: i128 {
+        @allows(mover, gap, count)
+          == ((old self).allows(mover, gap, count)
+            and @pace.side_passes(mover, room, count - steps, gap))
+      }
+    }
+  }
+
   @furthest.raise(@pace.right_shadow(room), room.right + i128(steps) * @pace.x)
 }
 
 // The fewest steps that take a room's left side the gap past each side that's in line with it.
 fn Front.steps_to_pass(self, room: Room, gap: Gap) -> i128 {
+  claim result >= 0
+  claim every steps: i128 {
+    if steps >= 0 { @allows(room, gap, steps) == (steps >= result) }
+  }
+
   (furthest, start) = (@furthest.highest(@pace.left_shadow(room, gap)), room.left - gap)
   if @pace.x == 0 or furthest <= start { 0 } else { (furthest - start - 1) / @pace.x + 1 }
 }
@@ -88,3 +156,34 @@ fn Pace.left_shadow(self, room: Room, gap: Gap) -> Range {
 }
 
 fn Pace.across(self, x: i128, y: i128) -> i128 { x * @y - y * @x }
+
+// The claims are written in these terms.
+
+pub spec fn vector_of(direction: Direction) -> Vector { Vector { x: direction.x, y: direction.y } }
+
+// Whether each room goes a whole number of steps, after which it stays clear of all the later ones,
+// and wouldn't with one step fewer.
+pub spec fn are_spaced(rooms: [Room], shifts: [Shift], step: Vector, gap: Int) -> Bool {
+  shifts.size == rooms.size and every turn, shift in shifts {
+    end = rooms[turn].area().plus(shift.vector())
+    (any steps: Int { steps >= 0 and shift.vector() == step.times(steps) })
+      and clears_later(end, turn, rooms, shifts, step, gap)
+      and (shift == no_shift
+        or not clears_later(end.plus(step.times(-1)), turn, rooms, shifts, step, gap))
+  }
+}
+
+pub spec fn clears_later(
+  area: Area,
+  turn: Int,
+  rooms: [Room],
+  shifts: [Shift],
+  step: Vector,
+  gap: Int,
+) -> Bool {
+  require turn >= 0, shifts.size == rooms.size
+
+  every later in turn + 1..rooms.size {
+    stays_clear(area, rooms[later].area().plus(shifts[later].vector()), step, gap)
+  }
+}

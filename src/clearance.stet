@@ -1,0 +1,56 @@
+// What it means for two rectangles to be clear of each other. The claims are stated in these terms,
+// which use none of the package's code.
+
+// An upright rectangle, with no limit on its coordinates.
+pub spec data Area { left: Int, bottom: Int, right: Int, top: Int }
+
+pub spec data Vector { x: Int, y: Int }
+
+pub spec data Fraction { numerator: Int, denominator: Int }
+
+// Whether one is at least the gap to the left of the other, or at least the gap below it.
+pub spec fn are_clear(a: Area, b: Area, gap: Int) -> Bool {
+  a.right + gap <= b.left
+    or b.right + gap <= a.left
+    or a.top + gap <= b.bottom
+    or b.top + gap <= a.bottom
+}
+
+// Whether they're clear, and would stay so if the first slid on by any number of steps, whole or
+// not.
+pub spec fn stays_clear(moving: Area, still: Area, step: Vector, gap: Int) -> Bool {
+  opaque
+
+  every steps: Fraction {
+    if steps.numerator >= 0 and steps.denominator > 0 {
+      is_clear_after(moving, still, step, steps, gap)
+    }
+  }
+}
+
+// The plane is enlarged, to keep the numbers whole.
+pub spec fn is_clear_after(
+  moving: Area,
+  still: Area,
+  step: Vector,
+  steps: Fraction,
+  gap: Int,
+) -> Bool {
+  scale = steps.denominator
+  are_clear(moving.times(scale).plus(step.times(steps.numerator)), still.times(scale), gap * scale)
+}
+
+pub spec fn Area.plus(self, shift: Vector) -> Area {
+  Area {
+    left: @left + shift.x,
+    bottom: @bottom + shift.y,
+    right: @right + shift.x,
+    top: @top + shift.y,
+  }
+}
+
+pub spec fn Area.times(self, scale: Int) -> Area {
+  Area { left: @left * scale, bottom: @bottom * scale, right: @right * scale, top: @top * scale }
+}
+
+pub spec fn Vector.times(self, scale: Int) -> Vector { Vector { x: @x * scale, y: @y * scale } }
