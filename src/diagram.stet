@@ -66,33 +66,37 @@ fn shifted(ring: [Point], offset: Shift) -> List<Point> {
 // Lays out the plan that was made for these pieces.
 pub fn build(pieces: [Polygon], take plan: Plan, gap: Gap) -> Diagram fails DiagramTooLarge {
   placements = place(pieces, plan, gap)
-  moves =
-    plan.disassembly().map(slide => Move { slide, shift: placements[plan.part_of(slide)].shift })
+  moves = plan.disassembly()
+    .map(slide => Move { slide, shift: placements[slide.group].shifts[slide.turn] })
   frame: Rectangle? = if placements.is_empty() { none } else { frame_of(placements[0].room) }
   Diagram { plan, moves, frame, pieces }
 }
 
-// A group's room before it leaves, and how far it goes in its parent's separation.
-data Placement { room: Room, shift: Shift }
+// A group's room before it leaves, and the shift of each of its parts.
+data Placement { room: Room, shifts: List<Shift> }
 
 // Places each of the plan's groups. They're taken from the last, so that a group's parts have their
 // rooms before it spaces them out.
 fn place(pieces: [Polygon], plan: Plan, gap: Gap) -> List<Placement> fails DiagramTooLarge {
   bounds = pieces.map(piece => Room.around(piece.outline))
   var placements =
-    plan.groups.map(group => Placement { room: around_all(bounds, group.pieces), shift: no_shift })
+    plan.groups.map(group => Placement { room: around_all(bounds, group.pieces), shifts: [] })
 
   for at, group in reverse plan.groups {
     :separated(separation) = group.outcome else continue
     rooms = separation.parts.map(part => placements[part].room)
     shifts = spacing.shifts(rooms, separation.direction, gap)
-    for turn, part in separation.parts {
-      placements[part].shift = shifts[turn]
-      placements[at].room = placements[at].room.joined(rooms[turn].moved(shifts[turn]))
-    }
+    placements[at] = Placement { room: widened(placements[at].room, rooms, shifts), shifts }
   }
 
   placements
+}
+
+// A group's room holds its pieces as they arrive, and each part's room where that ends up.
+fn widened(start: Room, rooms: [Room], shifts: [Shift]) -> Room fails DiagramTooLarge {
+  var room = start
+  for turn, part in rooms { room = room.joined(part.moved(shifts[turn])) }
+  room
 }
 
 fn around_all(bounds: [Room], group: [Size]) -> Room {

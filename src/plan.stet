@@ -211,12 +211,6 @@ pub fn Plan.standing(self, slide: Slide) -> List<Size> {
   separation.parts[slide.turn + 1..].flat_map(part => @groups[part].pieces).sorted()
 }
 
-// The position in `groups` of the part that a slide moves.
-internal fn Plan.part_of(self, slide: Slide) -> Size {
-  separation = @separation_of(slide) else panic("the slide isn't from this plan")
-  separation.parts[slide.turn]
-}
-
 // The separation that has this slide, either way round.
 fn Plan.separation_of(self, slide: Slide) -> read Separation? {
   :separated(separation) = (try @groups.get(slide.group)).outcome else return none
