@@ -74,6 +74,19 @@ pub fn take_apart(pieces: [Polygon], directions: [Direction]) -> Plan fails Layo
 // enough, in whole steps of its direction, to be opened with the gap between it and the others.
 pub fn explode(pieces: [Polygon], directions: [Direction], gap: Gap) -> Diagram
     fails LayoutError | DiagramTooLarge {
+  claim terminates
+
+  // It has the same plan, with a move for each slide, and is of these pieces.
+  claim if succeeds {
+    take_apart(pieces, directions) returns same and result.plan.groups == same.groups
+  }
+
+  claim if succeeds { diagram.has_each_slide(result.moves, result.plan) }
+  claim if succeeds { diagram.pieces_of(result) == pieces }
+
+  // No piece ever leaves the frame.
+  claim if succeeds { diagram.is_framed(result.frame, result.moves, pieces) }
+
   diagram.build(pieces, take_apart(pieces, directions), gap)
 }
 

@@ -40,6 +40,10 @@ pub spec fn is_clear_after(
   are_clear(moving.times(scale).plus(step.times(steps.numerator)), still.times(scale), gap * scale)
 }
 
+pub spec fn Area.holds(self, inner: Area) -> Bool {
+  @left <= inner.left and @bottom <= inner.bottom and inner.right <= @right and inner.top <= @top
+}
+
 pub spec fn Area.plus(self, shift: Vector) -> Area {
   Area {
     left: @left + shift.x,
@@ -54,3 +58,9 @@ pub spec fn Area.times(self, scale: Int) -> Area {
 }
 
 pub spec fn Vector.times(self, scale: Int) -> Vector { Vector { x: @x * scale, y: @y * scale } }
+
+pub spec fn Vector.plus(self, other: Vector) -> Vector {
+  Vector { x: @x + other.x, y: @y + other.y }
+}
+
+pub spec fn zero() -> Vector { Vector { x: 0, y: 0 } }

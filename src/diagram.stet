@@ -1,8 +1,13 @@
 // The exploded diagram of a plan.
 
-import ./geometry { Coordinate, Point, Polygon, max_coordinate }
-import ./plan { Plan, Slide }
-import ./room { DiagramTooLarge, Room, Shift, no_shift }
+part proofs/diagram
+
+must only panic explicitly
+
+import ./clearance { Area, Vector, zero }
+import ./geometry { Coordinate, Direction, Point, Polygon, max_coordinate }
+import ./plan as tree { Plan, Slide, holds, parts_at, turn_of }
+import ./room { DiagramTooLarge, Room, Shift, area_of, corners_of, holds_piece, no_shift }
 import ./spacing { Gap }
 
 // There's a move for each slide of the plan's disassembly, in the same order. The frame is the
@@ -13,6 +18,8 @@ pub type Diagram {
   pub readonly frame: Rectangle?,
   pieces: List<Polygon>,
 }
+  claim is_playable(@moves, @pieces)
+  claim is_framed(@frame, @moves, @pieces)
 
 // Shifts the slide's pieces together, from wherever they then are.
 pub data Move { slide: Slide, shift: Shift }
@@ -21,30 +28,66 @@ pub data Rectangle { left: Coordinate, bottom: Coordinate, right: Coordinate, to
 
 // The moves that put the finished diagram together again, in order.
 pub fn Diagram.assembly(self) -> List<Move> {
+  claim result.size == @moves.size
+  claim every at, move in result {
+    undone = @moves[@moves.size - 1 - at]
+    move.slide == undone.slide.reversed()
+      and move.shift.vector().plus(undone.shift.vector()) == zero()
+  }
+
   @moves.reversed().map(move => Move { slide: move.slide.reversed(), shift: move.shift.opposite() })
 }
 
 // How far each piece ends from where it began.
-pub fn Diagram.offsets(self) -> List<Shift> { offsets_by(@moves, @pieces.size) }
+pub fn Diagram.offsets(self) -> List<Shift> {
+  claim are_offsets(result, self, @moves.size)
+
+  @play(@moves.size)
+}
 
 // The pieces at their final places.
-pub fn Diagram.placed(self) -> List<Polygon> { shifted_all(@pieces, @offsets()) }
+pub fn Diagram.placed(self) -> List<Polygon> {
+  claim are_placed(result, self, @moves.size)
+
+  @stage(@moves.size)
+}
 
 // The offsets after the first few moves. Returns none unless there are that many, from 0 up.
 pub fn Diagram.offsets_after(self, count: Int) -> List<Shift>? {
-  if 0 <= count <= @moves.size { offsets_by(@moves[..count], @pieces.size) } else { none }
+  claim (result is not none) == (0 <= count <= @moves.size)
+  claim if result is some(offsets) { are_offsets(offsets, self, count) }
+
+  if 0 <= count <= @moves.size { @play(count) } else { none }
 }
 
 // The same, for the pieces at their places.
 pub fn Diagram.placed_after(self, count: Int) -> List<Polygon>? {
-  shifted_all(@pieces, try @offsets_after(count))
+  claim (result is not none) == (0 <= count <= @moves.size)
+  claim if result is some(placed) { are_placed(placed, self, count) }
+
+  if 0 <= count <= @moves.size { @stage(count) } else { none }
 }
 
-fn offsets_by(moves: [Move], piece_count: Size) -> List<Shift> {
-  var offsets = List.filled(piece_count, no_shift)
-  for move in moves {
-    for piece in move.slide.pieces {
+fn Diagram.play(self, count: Size) -> List<Shift> {
+  proved require count <= @moves.size
+  claim are_offsets(result, self, count)
+
+  var offsets = List.filled(@pieces.size, no_shift)
+  for done in 0..count {
+    invariant are_offsets(offsets, self, done)
+
+    move = @moves[done]
+    for at, piece in move.slide.pieces {
+      invariant offsets.size == @pieces.size
+      invariant every other in 0..@pieces.size {
+        offsets[other].vector()
+          == offset_of(other, @moves, done + Int(move.slide.pieces[..at].has(other)))
+      }
+
+      proof an_offset_fits(self, piece, done + 1)
+      proof is_first_time(move.slide.pieces, at)
       offset = offsets[piece]
+      prove offset.vector().plus(move.shift.vector()) == offset_of(piece, @moves, done + 1)
       offsets[piece] = Shift { x: offset.x + move.shift.x, y: offset.y + move.shift.y }
     }
   }
@@ -52,23 +95,66 @@ fn offsets_by(moves: [Move], piece_count: Size) -> List<Shift> {
   offsets
 }
 
-fn shifted_all(pieces: [Polygon], offsets: [Shift]) -> List<Polygon> {
-  List.filled_by(pieces.size, piece => Polygon {
-    outline: shifted(pieces[piece].outline, offsets[piece]),
-    holes: pieces[piece].holes.map(hole => shifted(hole, offsets[piece])),
-  })
+fn Diagram.stage(self, count: Size) -> List<Polygon> {
+  proved require count <= @moves.size
+  claim are_placed(result, self, count)
+
+  offsets = @play(count)
+  prove every at, piece in @pieces { can_shift(corners_of(piece), offsets[at]) }
+  List.filled_by(@pieces.size, at => shifted(@pieces[at], offsets[at]))
 }
 
-fn shifted(ring: [Point], offset: Shift) -> List<Point> {
+fn shifted(piece: Polygon, offset: Shift) -> Polygon {
+  proved require can_shift(corners_of(piece), offset)
+  claim is_shifted(result, piece, offset.vector())
+
+  prove every hole in piece.holes {
+    every corner in hole { corners_of(piece).has(corner) }
+  }
+
+  prove every corner in piece.outline { corners_of(piece).has(corner) }
+  Polygon {
+    outline: shifted_ring(piece.outline, offset),
+    holes: piece.holes.map(hole => shifted_ring(hole, offset)),
+  }
+}
+
+fn shifted_ring(ring: [Point], offset: Shift) -> List<Point> {
+  proved require can_shift(ring, offset)
+  claim is_shifted_ring(result, ring, offset.vector())
+
   ring.map(corner => Point { x: corner.x + offset.x, y: corner.y + offset.y })
 }
 
 // Lays out the plan that was made for these pieces.
 pub fn build(pieces: [Polygon], take plan: Plan, gap: Gap) -> Diagram fails DiagramTooLarge {
-  placements = place(pieces, plan, gap)
-  moves = plan.disassembly()
-    .map(slide => Move { slide, shift: placements[slide.group].shifts[slide.turn] })
+  proved require plan.is_tree_of(pieces.size)
+  claim if succeeds {
+    result.plan.groups == (old plan).groups and pieces_of(result) == pieces
+  }
+
+  claim if succeeds { has_each_slide(result.moves, result.plan) }
+
+  bounds = pieces.map(piece => Room.around(piece))
+  placements = place(bounds, plan, gap)
+  slides = plan.disassembly()
+  prove every slide in slides {
+    plan.has_slide(slide) and slide.turn < placements[slide.group].shifts.size
+  }
+
+  moves = slides.map(slide => Move { slide, shift: placements[slide.group].shifts[slide.turn] })
   frame: Rectangle? = if placements.is_empty() { none } else { frame_of(placements[0].room) }
+
+  spec layout = Layout { pieces, plan, bounds, placements, moves, gap }
+  prove every slide: Slide {
+    if plan.has_slide(slide) {
+      slides.has(slide) and any move in moves { move.slide == slide }
+    }
+  }
+
+  prove has_each_slide(moves, plan)
+  prove layout.is_sound()
+  proof layout.fits(frame)
   Diagram { plan, moves, frame, pieces }
 }
 
@@ -77,16 +163,37 @@ data Placement { room: Room, shifts: List<Shift> }
 
 // Places each of the plan's groups. They're taken from the last, so that a group's parts have their
 // rooms before it spaces them out.
-fn place(pieces: [Polygon], plan: Plan, gap: Gap) -> List<Placement> fails DiagramTooLarge {
-  bounds = pieces.map(piece => Room.around(piece.outline))
+fn place(bounds: [Room], plan: Plan, gap: Gap) -> List<Placement> fails DiagramTooLarge {
+  proved require plan.is_tree_of(bounds.size)
+  claim if succeeds { result.size == plan.groups.size }
+  claim if succeeds {
+    every at, group in plan.groups { holds_all(result[at].room, bounds, group.pieces) }
+  }
+
+  claim if succeeds {
+    every at in 0..result.size { is_opened(at, result, plan, gap) }
+  }
+
   var placements =
     plan.groups.map(group => Placement { room: around_all(bounds, group.pieces), shifts: [] })
 
   for at, group in reverse plan.groups {
+    invariant placements.size == plan.groups.size
+    invariant every other, members in plan.groups {
+      holds_all(placements[other].room, bounds, members.pieces)
+    }
+
+    invariant every done in at..placements.size { is_opened(done, placements, plan, gap) }
+
     :separated(separation) = group.outcome else continue
+    spec before = placements
+    prove every part in separation.parts { at < part < placements.size }
     rooms = separation.parts.map(part => placements[part].room)
     shifts = spacing.shifts(rooms, separation.direction, gap)
     placements[at] = Placement { room: widened(placements[at].room, rooms, shifts), shifts }
+    proof later_groups_stay_opened(at, before, placements, plan, gap)
+    prove rooms_of(separation.parts, placements) == rooms
+    prove is_opened(at, placements, plan, gap)
   }
 
   placements
@@ -94,14 +201,36 @@ fn place(pieces: [Polygon], plan: Plan, gap: Gap) -> List<Placement> fails Diagr
 
 // A group's room holds its pieces as they arrive, and each part's room where that ends up.
 fn widened(start: Room, rooms: [Room], shifts: [Shift]) -> Room fails DiagramTooLarge {
+  proved require shifts.size == rooms.size
+  claim if succeeds { result.area().holds(start.area()) }
+  claim if succeeds {
+    every turn, part in rooms { result.area().holds(part.area().plus(shifts[turn].vector())) }
+  }
+
   var room = start
-  for turn, part in rooms { room = room.joined(part.moved(shifts[turn])) }
+  for turn, part in rooms {
+    invariant room.area().holds(start.area())
+    invariant every done in 0..turn {
+      room.area().holds(rooms[done].area().plus(shifts[done].vector()))
+    }
+
+    room = room.joined(part.moved(shifts[turn]))
+  }
+
   room
 }
 
 fn around_all(bounds: [Room], group: [Size]) -> Room {
+  proved require not group.is_empty(), every piece in group { piece < bounds.size }
+  claim holds_all(result, bounds, group)
+
   var room = bounds[group[0]]
-  for piece in group { room = room.joined(bounds[piece]) }
+  for at, piece in group {
+    invariant holds_all(room, bounds, group[..at])
+
+    room = room.joined(bounds[piece])
+  }
+
   room
 }
 
@@ -116,4 +245,79 @@ fn frame_of(room: Room) -> Rectangle fails DiagramTooLarge {
     right: Int(room.right),
     top: Int(room.top),
   }
+}
+
+// The claims are written in these terms.
+
+// The pieces that the diagram was made for, where they began.
+pub spec fn pieces_of(diagram: Diagram) -> [Polygon] { diagram.pieces }
+
+// How far the first few moves take a piece.
+pub spec fn offset_of(piece: Size, moves: [Move], count: Int) -> Vector {
+  if not (0 < count <= moves.size) { return zero() }
+  offset_of(piece, moves, count - 1).plus(shift_of(piece, moves[count - 1]))
+}
+
+pub spec fn shift_of(piece: Size, move: Move) -> Vector {
+  if move.slide.pieces.has(piece) { move.shift.vector() } else { zero() }
+}
+
+// Whether there's one move for each of the plan's slides, in the order of the disassembly.
+pub spec fn has_each_slide(moves: [Move], plan: Plan) -> Bool {
+  (every move in moves { plan.has_slide(move.slide) })
+    and (every slide: Slide {
+      if plan.has_slide(slide) {
+        any move in moves { move.slide == slide }
+      }
+    })
+    and every j in 0..moves.size {
+      every i in 0..j {
+        (moves[i].slide.group, moves[i].slide.turn) < (moves[j].slide.group, moves[j].slide.turn)
+      }
+    }
+}
+
+// Whether each corner is in the frame at each stage.
+pub spec fn is_framed(frame: Rectangle?, moves: [Move], pieces: [Polygon]) -> Bool {
+  some(Rectangle { left, bottom, right, top }) = frame else return pieces.is_empty()
+  not pieces.is_empty() and every count in 0..=moves.size {
+    every piece in 0..pieces.size {
+      every corner in corners_of(pieces[piece]) {
+        Area { left, bottom, right, top }.holds(
+          area_of(corner).plus(offset_of(piece, moves, count))
+        )
+      }
+    }
+  }
+}
+
+spec fn is_playable(moves: [Move], pieces: [Polygon]) -> Bool {
+  (every piece in pieces { not corners_of(piece).is_empty() }) and every move in moves {
+    every piece in move.slide.pieces {
+      piece < pieces.size and move.slide.pieces.count_of(piece) == 1
+    }
+  }
+}
+
+pub spec fn are_offsets(offsets: [Shift], diagram: Diagram, count: Int) -> Bool {
+  offsets.size == diagram.pieces.size and every piece in 0..diagram.pieces.size {
+    offsets[piece].vector() == offset_of(piece, diagram.moves, count)
+  }
+}
+
+pub spec fn are_placed(placed: [Polygon], diagram: Diagram, count: Int) -> Bool {
+  placed.size == diagram.pieces.size and every piece in 0..diagram.pieces.size {
+    is_shifted(placed[piece], diagram.pieces[piece], offset_of(piece, diagram.moves, count))
+  }
+}
+
+spec fn is_shifted(placed: Polygon, piece: Polygon, offset: Vector) -> Bool {
+  is_shifted_ring(placed.outline, piece.outline, offset)
+    and placed.holes.size == piece.holes.size
+    and every at, hole in piece.holes { is_shifted_ring(placed.holes[at], hole, offset) }
+}
+
+spec fn is_shifted_ring(placed: [Point], ring: [Point], offset: Vector) -> Bool {
+  placed.size == ring.size
+    and every at, corner in ring { area_of(placed[at]) == area_of(corner).plus(offset) }
 }

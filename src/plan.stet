@@ -1,6 +1,6 @@
 // The tree of separations.
 
-part proofs/plan
+part proofs/plan, proofs/nesting
 
 import ./blocking { Strike }
 import ./geometry { Direction, Polygon }

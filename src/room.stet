@@ -1,7 +1,9 @@
 // The upright rectangles that parts take up, and the shifts that move them.
 
+must only panic explicitly
+
 import ./clearance { Area, Vector }
-import ./geometry { Point, max_coordinate }
+import ./geometry { Point, Polygon, max_coordinate }
 
 // The diagram's frame would reach past the limit on coordinates.
 pub data DiagramTooLarge {}
@@ -23,23 +25,29 @@ pub fn Shift.opposite(self) -> Shift { Shift { x: -@x, y: -@y } }
 
 // A part's room is measured around the place where the part began. It may reach past the limit
 // there and still fit once it has traveled, but not if it reaches further than this.
-const max_reach = 3 * i128(max_coordinate)
+pub const max_reach = 3 * i128(max_coordinate)
 
 pub type Reach = i128 where -max_reach <= it <= max_reach
 
 pub data Room { left: Reach, bottom: Reach, right: Reach, top: Reach }
   where left < right and bottom < top
 
-// The smallest room that holds a sound piece's outline, and so its holes too.
-pub fn Room.around(outline: [Point]) -> Room {
+// The smallest room that holds a sound piece.
+pub fn Room.around(piece: Polygon) -> Room {
+  claim holds_piece(result.area(), piece) and not corners_of(piece).is_empty()
+
+  corners = piece.outline + piece.holes.flat_map(hole => hole)
   var left = max_coordinate, bottom = max_coordinate
   var right = -max_coordinate, top = -max_coordinate
-  for corner in outline {
+  for at, corner in corners {
+    invariant every done in corners[..at] { left <= done.x <= right and bottom <= done.y <= top }
+    invariant at > 0 or left > right
+
     (left, bottom) = (min(left, corner.x), min(bottom, corner.y))
     (right, top) = (max(right, corner.x), max(top, corner.y))
   }
 
-  if left >= right or bottom >= top { panic("a sound outline has some area") }
+  if left >= right or bottom >= top { panic("a sound piece has some area") }
   Room { left, bottom, right, top }
 }
 
@@ -73,3 +81,16 @@ pub spec fn Room.area(self) -> Area {
 }
 
 internal spec fn Shift.vector(self) -> Vector { Vector { x: @x, y: @y } }
+
+// The corners of a piece's outline and of its holes.
+pub spec fn corners_of(piece: Polygon) -> [Point] {
+  piece.outline + piece.holes.flat_map(hole => hole)
+}
+
+pub spec fn area_of(corner: Point) -> Area {
+  Area { left: corner.x, bottom: corner.y, right: corner.x, top: corner.y }
+}
+
+pub spec fn holds_piece(area: Area, piece: Polygon) -> Bool {
+  every corner in corners_of(piece) { area.holds(area_of(corner)) }
+}

@@ -7,10 +7,12 @@
 
 part proofs/spacing
 
+must only panic explicitly
+
 import ./clearance { Area, Fraction, Vector, is_clear_after, stays_clear }
 import ./geometry { Coordinate, Direction, max_coordinate }
 import ./heights { Heights, Range }
-import ./room { DiagramTooLarge, Room, Shift, max_distance, no_shift }
+import ./room { DiagramTooLarge, Room, Shift, max_distance, max_reach, no_shift }
 
 pub type Gap = Coordinate where it >= 0
 
@@ -99,6 +101,7 @@ fn count_steps(rooms: [Room], pace: Pace, gap: Gap) -> List<Int> fails DiagramTo
 // The right sides of the rooms that have been placed. For each line along the slide, it has the x
 // of the furthest one that the line crosses.
 type Front { pace: Pace, furthest: Heights }
+  claim every range: Range { @furthest.height_of(range) <= max_reach + max_distance }
 
 fn Front.new(rooms: [Room], pace: Pace) -> Front {
   claim result.pace == pace and every room in rooms { result.expects(room) }
@@ -115,7 +118,7 @@ fn Front.new(rooms: [Room], pace: Pace) -> Front {
 
 // Adds one of the rooms that `new` was given, once it has taken its steps.
 fn Front.add(edit self, room: Room, steps: Int) {
-  proved require @expects(room)
+  proved require @expects(room), steps * @pace.x <= max_distance
   claim @pace == old @pace and every other: Room { @expects(other) == (old self).expects(other) }
   claim every mover: Room {
     every gap: Gap {
@@ -155,7 +158,10 @@ fn Pace.left_shadow(self, room: Room, gap: Gap) -> Range {
   }
 }
 
-fn Pace.across(self, x: i128, y: i128) -> i128 { x * @y - y * @x }
+// A room's side, with the gap added. Two of these times a coordinate just fit in an i128.
+type Padded = i128 where -max_reach - max_coordinate <= it <= max_reach + max_coordinate
+
+fn Pace.across(self, x: Padded, y: Padded) -> i128 { x * @y - y * @x }
 
 // The claims are written in these terms.
 
