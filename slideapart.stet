@@ -84,6 +84,11 @@ pub fn explode(pieces: [Polygon], directions: [Direction], gap: Gap) -> Diagram
   claim if succeeds { diagram.has_each_slide(result.moves, result.plan) }
   claim if succeeds { diagram.pieces_of(result) == pieces }
 
+  // Any two leaves end at least the gap apart.
+  claim if succeeds {
+    diagram.leaves_end_clear(result.plan, pieces, result.moves, gap)
+  }
+
   // No piece ever leaves the frame.
   claim if succeeds { diagram.is_framed(result.frame, result.moves, pieces) }
 

@@ -16,6 +16,18 @@ pub spec fn are_clear(a: Area, b: Area, gap: Int) -> Bool {
     or b.top + gap <= a.bottom
 }
 
+// One of those four ways to be clear.
+pub spec type Way = left_of | right_of | below | above
+
+pub spec fn Way.divides(self, a: Area, b: Area, gap: Int) -> Bool {
+  match self {
+    :left_of => a.right + gap <= b.left
+    :right_of => b.right + gap <= a.left
+    :below => a.top + gap <= b.bottom
+    :above => b.top + gap <= a.bottom
+  }
+}
+
 // Whether they're clear, and would stay so if the first slid on by any number of steps, whole or
 // not.
 pub spec fn stays_clear(moving: Area, still: Area, step: Vector, gap: Int) -> Bool {

@@ -1,10 +1,10 @@
 // The exploded diagram of a plan.
 
-part proofs/diagram
+part proofs/diagram, proofs/leaves
 
 must only panic explicitly
 
-import ./clearance { Area, Vector, zero }
+import ./clearance { Area, Fraction, Vector, Way, are_clear, is_clear_after, stays_clear, zero }
 import ./geometry { Coordinate, Direction, Point, Polygon, max_coordinate }
 import ./plan as tree { Plan, Slide, holds, parts_at, turn_of }
 import ./room { DiagramTooLarge, Room, Shift, area_of, corners_of, holds_piece, no_shift }
@@ -134,6 +134,7 @@ pub fn build(pieces: [Polygon], take plan: Plan, gap: Gap) -> Diagram fails Diag
   }
 
   claim if succeeds { has_each_slide(result.moves, result.plan) }
+  claim if succeeds { leaves_end_clear(result.plan, pieces, result.moves, gap) }
 
   bounds = pieces.map(piece => Room.around(piece))
   placements = place(bounds, plan, gap)
@@ -155,6 +156,7 @@ pub fn build(pieces: [Polygon], take plan: Plan, gap: Gap) -> Diagram fails Diag
   prove has_each_slide(moves, plan)
   prove layout.is_sound()
   proof layout.fits(frame)
+  proof layout.spreads_leaves()
   Diagram { plan, moves, frame, pieces }
 }
 
@@ -286,6 +288,46 @@ pub spec fn is_framed(frame: Rectangle?, moves: [Move], pieces: [Polygon]) -> Bo
         Area { left, bottom, right, top }.holds(
           area_of(corner).plus(offset_of(piece, moves, count))
         )
+      }
+    }
+  }
+}
+
+// Whether the upright rectangles around any two leaves end clear of each other. They do just when
+// all the corners of one are clear of all those of the other, in the same way.
+pub spec fn leaves_end_clear(plan: Plan, pieces: [Polygon], moves: [Move], gap: Int) -> Bool {
+  every second in 0..plan.groups.size {
+    every first in 0..second {
+      (ours, theirs) = (plan.groups[first], plan.groups[second])
+      if ours.outcome is not :separated(_) and theirs.outcome is not :separated(_) {
+        any way: Way {
+          end_divided(way, ours.pieces, theirs.pieces, pieces, moves, gap)
+        }
+      }
+    }
+  }
+}
+
+spec fn end_divided(
+  way: Way,
+  first: [Size],
+  second: [Size],
+  pieces: [Polygon],
+  moves: [Move],
+  gap: Int,
+) -> Bool {
+  opaque
+
+  every a in first {
+    every b in second {
+      a < pieces.size and b < pieces.size and every ours in corners_of(pieces[a]) {
+        every theirs in corners_of(pieces[b]) {
+          way.divides(
+            area_of(ours).plus(offset_of(a, moves, moves.size)),
+            area_of(theirs).plus(offset_of(b, moves, moves.size)),
+            gap,
+          )
+        }
       }
     }
   }
