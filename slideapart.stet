@@ -84,6 +84,9 @@ pub fn explode(pieces: [Polygon], directions: [Direction], gap: Gap) -> Diagram
   claim if succeeds { diagram.has_each_slide(result.moves, result.plan) }
   claim if succeeds { diagram.pieces_of(result) == pieces }
 
+  // No piece ever passes through the inside of any other.
+  claim if succeeds { diagram.never_collide(pieces, result.moves) }
+
   // Any two leaves end at least the gap apart.
   claim if succeeds {
     diagram.leaves_end_clear(result.plan, pieces, result.moves, gap)
@@ -92,7 +95,9 @@ pub fn explode(pieces: [Polygon], directions: [Direction], gap: Gap) -> Diagram
   // No piece ever leaves the frame.
   claim if succeeds { diagram.is_framed(result.frame, result.moves, pieces) }
 
-  diagram.build(pieces, take_apart(pieces, directions), gap)
+  found = take_apart(pieces, directions)
+  proof plan.clear_parts_miss(found, pieces, directions)
+  diagram.build(pieces, found, gap)
 }
 
 // Lists which pieces would strike which others, if each slid alone and endlessly in this direction.

@@ -1,11 +1,12 @@
 // The exploded diagram of a plan.
 
-part proofs/diagram, proofs/leaves
+part proofs/diagram, proofs/leaves, proofs/collisions
 
 must only panic explicitly
 
 import ./clearance { Area, Fraction, Vector, Way, are_clear, is_clear_after, stays_clear, zero }
 import ./geometry { Coordinate, Direction, Point, Polygon, max_coordinate }
+import ./insides { Spot, is_inside }
 import ./plan as tree { Plan, Slide, holds, parts_at, turn_of }
 import ./room { DiagramTooLarge, Room, Shift, area_of, corners_of, holds_piece, no_shift }
 import ./spacing { Gap }
@@ -129,11 +130,13 @@ fn shifted_ring(ring: [Point], offset: Shift) -> List<Point> {
 // Lays out the plan that was made for these pieces.
 pub fn build(pieces: [Polygon], take plan: Plan, gap: Gap) -> Diagram fails DiagramTooLarge {
   proved require plan.is_tree_of(pieces.size)
+  proved require insides.are_apart(pieces), tree.parts_miss(plan, pieces)
   claim if succeeds {
     result.plan.groups == (old plan).groups and pieces_of(result) == pieces
   }
 
   claim if succeeds { has_each_slide(result.moves, result.plan) }
+  claim if succeeds { never_collide(pieces, result.moves) }
   claim if succeeds { leaves_end_clear(result.plan, pieces, result.moves, gap) }
 
   bounds = pieces.map(piece => Room.around(piece))
@@ -157,6 +160,7 @@ pub fn build(pieces: [Polygon], take plan: Plan, gap: Gap) -> Diagram fails Diag
   prove layout.is_sound()
   proof layout.fits(frame)
   proof layout.spreads_leaves()
+  proof layout.has_no_collisions()
   Diagram { plan, moves, frame, pieces }
 }
 
@@ -291,6 +295,49 @@ pub spec fn is_framed(frame: Rectangle?, moves: [Move], pieces: [Polygon]) -> Bo
       }
     }
   }
+}
+
+// Whether no point is ever inside two pieces, at any time during any move.
+pub spec fn never_collide(pieces: [Polygon], moves: [Move]) -> Bool {
+  every at in 0..moves.size {
+    every b in 0..pieces.size {
+      every a in 0..b {
+        every meeting: Meeting { not collide(a, b, pieces, moves, at, meeting) }
+      }
+    }
+  }
+}
+
+// A point of each of two pieces, where it began, and how far a move has got, out of their scale.
+// Any two points and any fraction of a move can be written with one scale.
+spec data Meeting { ours: Spot, theirs: Spot, progress: Int }
+
+spec fn collide(
+  a: Size,
+  b: Size,
+  pieces: [Polygon],
+  moves: [Move],
+  at: Int,
+  meeting: Meeting,
+) -> Bool {
+  require a < pieces.size, b < pieces.size, 0 <= at < moves.size
+
+  Meeting { ours, theirs, progress } = meeting
+  ours.scale == theirs.scale
+    and 0 <= progress <= ours.scale
+    and is_inside(pieces[a], ours)
+    and is_inside(pieces[b], theirs)
+    and carried(ours, a, moves, at, progress) == carried(theirs, b, moves, at, progress)
+}
+
+// Where a point of a piece is, partway through the move at `at`.
+spec fn carried(spot: Spot, piece: Size, moves: [Move], at: Int, progress: Int) -> Spot {
+  require 0 <= at < moves.size
+
+  way = offset_of(piece, moves, at)
+    .times(spot.scale)
+    .plus(shift_of(piece, moves[at]).times(progress))
+  Spot { x: spot.x + way.x, y: spot.y + way.y, scale: spot.scale }
 }
 
 // Whether the upright rectangles around any two leaves end clear of each other. They do just when

@@ -1,7 +1,7 @@
 // What the inside of a piece is, and what it means to slide through one. These are the spec's own
 // terms. They use none of the package's code, and don't depend on the definition of a strike.
 
-part proofs/rays, proofs/passing, proofs/nudges, proofs/striking, proofs/rectangles
+part proofs/rays, proofs/passing, proofs/nudges, proofs/striking, proofs/rectangles, proofs/extent
 
 import ./geometry { Direction, Point, Polygon }
 import ./meaning { Line, Side, turned_x, turned_y }

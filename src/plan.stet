@@ -4,6 +4,7 @@ part proofs/plan, proofs/nesting
 
 import ./blocking { Strike }
 import ./geometry { Direction, Polygon }
+import ./insides
 import ./meaning
 import ./ordering
 

@@ -149,3 +149,29 @@ pub proof fn holders_nest(plan: Plan, count: Int, outer: Int, inner: Int, piece:
     if parent < outer { holders_nest(plan, count, parent, outer, piece) }
   }
 }
+
+// Whether no part would pass through the inside of a later part of its separation.
+pub spec fn parts_miss(plan: Plan, pieces: [Polygon]) -> Bool {
+  opaque
+
+  every group in plan.groups {
+    if group.outcome is :separated(Separation { direction, parts }) {
+      every later in 0..parts.size {
+        every turn in 0..later {
+          every a in 0..pieces.size {
+            every b in 0..pieces.size {
+              if holds(plan, parts[turn], a) and holds(plan, parts[later], b) {
+                not insides.passes_through(pieces[a], pieces[b], direction)
+              }
+            }
+          }
+        }
+      }
+    }
+  }
+}
+
+pub proof fn clear_parts_miss(plan: Plan, pieces: [Polygon], directions: [Direction]) {
+  require plan.is_clear(pieces, directions), insides.strikes_are_real(pieces)
+  claim parts_miss(plan, pieces)
+}
