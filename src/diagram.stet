@@ -109,11 +109,6 @@ fn shifted(piece: Polygon, offset: Shift) -> Polygon {
   proved require can_shift(corners_of(piece), offset)
   claim is_shifted(result, piece, offset.vector())
 
-  prove every hole in piece.holes {
-    every corner in hole { corners_of(piece).has(corner) }
-  }
-
-  prove every corner in piece.outline { corners_of(piece).has(corner) }
   Polygon {
     outline: shifted_ring(piece.outline, offset),
     holes: piece.holes.map(hole => shifted_ring(hole, offset)),
@@ -142,22 +137,10 @@ pub fn build(pieces: [Polygon], take plan: Plan, gap: Gap) -> Diagram fails Diag
   bounds = pieces.map(piece => Room.around(piece))
   placements = place(bounds, plan, gap)
   slides = plan.disassembly()
-  prove every slide in slides {
-    plan.has_slide(slide) and slide.turn < placements[slide.group].shifts.size
-  }
-
   moves = slides.map(slide => Move { slide, shift: placements[slide.group].shifts[slide.turn] })
   frame: Rectangle? = if placements.is_empty() { none } else { frame_of(placements[0].room) }
 
   spec layout = Layout { pieces, plan, bounds, placements, moves, gap }
-  prove every slide: Slide {
-    if plan.has_slide(slide) {
-      slides.has(slide) and any move in moves { move.slide == slide }
-    }
-  }
-
-  prove has_each_slide(moves, plan)
-  prove layout.is_sound()
   proof layout.fits(frame)
   proof layout.spreads_leaves()
   proof layout.has_no_collisions()
@@ -184,11 +167,11 @@ fn place(bounds: [Room], plan: Plan, gap: Gap) -> List<Placement> fails DiagramT
     plan.groups.map(group => Placement { room: around_all(bounds, group.pieces), shifts: [] })
 
   for at, group in reverse plan.groups {
-    invariant placements.size == plan.groups.size
     invariant every other, members in plan.groups {
       holds_all(placements[other].room, bounds, members.pieces)
     }
 
+    // The later groups are done.
     invariant every done in at..placements.size { is_opened(done, placements, plan, gap) }
 
     :separated(separation) = group.outcome else continue
@@ -199,7 +182,6 @@ fn place(bounds: [Room], plan: Plan, gap: Gap) -> List<Placement> fails DiagramT
     placements[at] = Placement { room: widened(placements[at].room, rooms, shifts), shifts }
     proof later_groups_stay_opened(at, before, placements, plan, gap)
     prove rooms_of(separation.parts, placements) == rooms
-    prove is_opened(at, placements, plan, gap)
   }
 
   placements
@@ -214,15 +196,7 @@ fn widened(start: Room, rooms: [Room], shifts: [Shift]) -> Room fails DiagramToo
   }
 
   var room = start
-  for turn, part in rooms {
-    invariant room.area().holds(start.area())
-    invariant every done in 0..turn {
-      room.area().holds(rooms[done].area().plus(shifts[done].vector()))
-    }
-
-    room = room.joined(part.moved(shifts[turn]))
-  }
-
+  for turn, part in rooms { room = room.joined(part.moved(shifts[turn])) }
   room
 }
 
@@ -231,12 +205,7 @@ fn around_all(bounds: [Room], group: [Size]) -> Room {
   claim holds_all(result, bounds, group)
 
   var room = bounds[group[0]]
-  for at, piece in group {
-    invariant holds_all(room, bounds, group[..at])
-
-    room = room.joined(bounds[piece])
-  }
-
+  for piece in group { room = room.joined(bounds[piece]) }
   room
 }
 

@@ -41,7 +41,6 @@ pub fn Room.around(piece: Polygon) -> Room {
   var right = -max_coordinate, top = -max_coordinate
   for at, corner in corners {
     invariant every done in corners[..at] { left <= done.x <= right and bottom <= done.y <= top }
-    invariant at > 0 or left > right
 
     (left, bottom) = (min(left, corner.x), min(bottom, corner.y))
     (right, top) = (max(right, corner.x), max(top, corner.y))

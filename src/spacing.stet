@@ -69,10 +69,7 @@ fn count_steps(rooms: [Room], pace: Pace, gap: Gap) -> List<Int> fails DiagramTo
   var tops = Front.new(rooms.map(room => swapped(room)), pace.swapped())
   var counts = List.filled(rooms.size, 0)
   for turn, room in reverse rooms {
-    invariant counts.size == rooms.size
-    invariant sides.pace == pace and tops.pace == pace.swapped()
     invariant every other in rooms { sides.expects(other) and tops.expects(swapped(other)) }
-    invariant every steps in counts { steps >= 0 and steps * max(pace.x, pace.y) <= max_distance }
     invariant every done in turn..rooms.size { is_fewest(done, counts, rooms, pace, gap) }
     invariant every mover: Room {
       every steps: i128 {
@@ -87,10 +84,8 @@ fn count_steps(rooms: [Room], pace: Pace, gap: Gap) -> List<Int> fails DiagramTo
     if count > max_distance / max(pace.x, pace.y) { fail DiagramTooLarge {} }
     spec before = counts
     counts[turn] = Int(count)
-    proof earlier_counts_dont_matter(turn, before, counts, rooms, pace, gap)
     prove passes_all(room, count, turn + 1, before, rooms, pace, gap)
     prove count == 0 or not passes_all(room, count - 1, turn + 1, before, rooms, pace, gap)
-    prove is_fewest(turn, counts, rooms, pace, gap)
     sides.add(room, counts[turn])
     tops.add(swapped(room), counts[turn])
   }

@@ -57,8 +57,6 @@ proof fn inside_is_within(piece: Polygon, area: Area, spot: Spot) {
   require holds_piece(area, piece), is_inside(piece, spot)
   claim is_strictly_in(area.times(spot.scale), vector_to(spot))
 
-  prove spot.scale > 0
-  prove every corner in piece.outline { corners_of(piece).has(corner) }
   prove every corner in piece.outline {
     area.times(spot.scale).holds(area_of(corner).times(spot.scale))
   }
@@ -77,7 +75,6 @@ proof fn Layout.moves_within_room(self, group: Size, piece: Size, spot: Spot, no
     vector_to(spot).plus(@motion(group, piece, now)),
   )
 
-  @the_root_holds(piece)
   inside_is_within(@pieces[piece], @start(piece), spot)
   @stays_in_room(group, piece, now.at)
   @stays_in_room(group, piece, now.at + 1)
@@ -107,14 +104,11 @@ proof fn stays_above(spare: Int, change: Int, now: Instant) {
   claim spare * now.scale + change * now.progress >= 0
 }
 
-// The number of steps in a part's shift.
 proof fn Layout.a_shift_is_steps(self, group: Size, turn: Size) {
   require @is_sound(), turn < parts_at(@plan, group).size
   claim any steps: Int {
     steps >= 0 and @shift(group, turn) == @step(group).times(steps)
   }
-
-  prove is_opened(group, @placements, @plan, @gap)
 }
 
 // To a later part that's still on its way, the one that has left has only slid further on.
@@ -133,7 +127,6 @@ proof fn rooms_never_meet(
 
   rest = Fraction { numerator: steps * (scale - share), denominator: scale }
   prove is_clear_after(ahead, behind.plus(step.times(steps)), step, rest, gap)
-  prove gap * scale >= 0
 }
 
 // A slide that's clear when it's endless is clear for any number of its steps.
@@ -174,13 +167,6 @@ spec fn Layout.miss(
 
 spec fn Layout.is_safe(self) -> Bool {
   @is_sound() and @gap >= 0 and insides.are_apart(@pieces) and tree.parts_miss(@plan, @pieces)
-}
-
-proof fn Layout.begin_apart(self, a: Size, ours: Spot, b: Size, theirs: Spot, now: Instant) {
-  require insides.are_apart(@pieces), a != b, @is_in(a, ours, now), @is_in(b, theirs, now)
-  claim vector_to(ours) != vector_to(theirs)
-
-  prove not (is_inside(@pieces[min(a, b)], ours) and is_inside(@pieces[max(a, b)], ours))
 }
 
 proof fn Layout.two_parts_miss(
@@ -227,8 +213,6 @@ proof fn Layout.two_parts_miss(
       )
     }
 
-    prove are_clear(@end(group, turn).times(now.scale), behind, 0)
-    prove is_strictly_in(behind, vector_to(theirs).plus(@motion(group, b, now)))
     prove is_strictly_in(
       @end(group, turn).times(now.scale),
       vector_to(ours).plus(@motion(group, a, now)),
@@ -236,16 +220,12 @@ proof fn Layout.two_parts_miss(
   } else if @plan.groups[group].outcome is :separated(separation) {
     share = @share(group, turn, now)
     prove @motion(group, b, now) == zero()
-    prove @motion(group, a, now) == @shift(group, turn).times(share)
-    prove not insides.passes_through(@pieces[a], @pieces[b], separation.direction)
-    @begin_apart(a, ours, b, theirs, now)
     @a_shift_is_steps(group, turn)
     prove every steps: Int {
       if steps >= 0 and @shift(group, turn) == @step(group).times(steps) {
         @miss(group, a, ours, b, theirs, now)
       }
     } by {
-      prove @motion(group, a, now) == @step(group).times(steps * share)
       if steps * share > 0 {
         steps_miss(@pieces[a], @pieces[b], separation.direction, ours, theirs, steps * share)
       }
@@ -269,9 +249,9 @@ proof fn Layout.members_miss(
   claim @miss(group, a, ours, b, theirs, now)
 
   if parts_at(@plan, group).is_empty() {
+    // Neither has moved within the leaf, and they began apart.
     @a_leaf_is_still(group, a, now)
     @a_leaf_is_still(group, b, now)
-    @begin_apart(a, ours, b, theirs, now)
   } else {
     tree.one_part_holds(@plan, @pieces.size, group, a)
     tree.one_part_holds(@plan, @pieces.size, group, b)
@@ -295,9 +275,7 @@ proof fn Layout.a_leaf_is_still(self, group: Size, piece: Size, now: Instant) {
     parts_at(@plan, group).is_empty()
   claim @motion(group, piece, now) == zero()
 
-  @a_leaf_is_rigid(group, piece, now.at)
   @a_leaf_is_rigid(group, piece, now.at + 1)
-  prove @stride(group, piece, now.at) == zero()
 }
 
 proof fn Layout.has_no_collisions(self) {
@@ -313,11 +291,13 @@ proof fn Layout.has_no_collisions(self) {
   } by {
     if collide(a, b, @pieces, @moves, at, meeting) {
       now = Instant { at, progress: meeting.progress, scale: meeting.ours.scale }
+
+      // The first group holds both, and their travel within it is their whole offset.
       @the_root_holds(a)
       @the_root_holds(b)
-      @members_miss(0, a, meeting.ours, b, meeting.theirs, now)
       @travel_is_offset(a, at)
       @travel_is_offset(b, at)
+      @members_miss(0, a, meeting.ours, b, meeting.theirs, now)
     }
   }
 }

@@ -16,17 +16,11 @@ proof fn an_offset_fits(diagram: Diagram, piece: Size, count: Int) {
   spec offset = offset_of(piece, diagram.moves, count)
   claim max(offset.x, -offset.x) <= 2 * max_coordinate
     and max(offset.y, -offset.y) <= 2 * max_coordinate
-
-  corner = corners_of(diagram.pieces[piece])[0]
-  prove -max_coordinate <= area_of(corner).plus(offset).left <= max_coordinate
 }
 
 proof fn is_first_time(pieces: [Size], at: Int) {
   require 0 <= at < pieces.size, pieces.count_of(pieces[at]) == 1
   claim not pieces[..at].has(pieces[at])
-
-  prove pieces[..at].count_of(pieces[at]) + pieces[at..].count_of(pieces[at]) == 1
-  prove pieces[at..].count_of(pieces[at]) > 0
 }
 
 spec fn holds_all(room: Room, bounds: [Room], group: [Size]) -> Bool {
@@ -169,7 +163,6 @@ proof fn Layout.a_move_is_of_a_part(self, at: Int, piece: Size) {
   claim if slide.pieces.has(piece) { holds(@plan, slide.group, piece) }
   claim @moves[at].shift.vector() == @shift(slide.group, slide.turn)
 
-  prove @plan.has_slide(slide)
   tree.a_part_is_within(@plan, @pieces.size, slide.group, slide.turn)
 }
 
@@ -194,10 +187,7 @@ proof fn Layout.later_groups_wait(self, group: Int, piece: Size, count: Int) {
   decreases count
   claim @travel(group, piece, count) == zero()
 
-  if count > 0 {
-    prove @moves[count - 1].slide.group <= @moves[count].slide.group
-    @later_groups_wait(group, piece, count - 1)
-  }
+  if count > 0 { @later_groups_wait(group, piece, count - 1) }
 }
 
 // A move within a group that takes a piece is that of the piece's part, or one within that part.
@@ -261,16 +251,12 @@ proof fn Layout.travels_add_up(self, group: Size, piece: Size, count: Int) {
 proof fn Layout.a_room_holds_its_parts(self, group: Size, turn: Size) {
   require @is_sound(), turn < parts_at(@plan, group).size
   claim @room(group).holds(@room(parts_at(@plan, group)[turn]).plus(@shift(group, turn)))
-
-  prove is_opened(group, @placements, @plan, @gap)
 }
 
 proof fn Layout.stays_in_room(self, group: Size, piece: Size, count: Int) {
   require @is_sound(), holds(@plan, group, piece), 0 <= count <= @moves.size
   decreases @plan.groups.size - group
   claim @room(group).holds(@start(piece).plus(@travel(group, piece, count)))
-
-  prove @room(group).holds(@start(piece))
 
   if parts_at(@plan, group).is_empty() {
     @a_leaf_is_rigid(group, piece, count)
@@ -292,7 +278,6 @@ proof fn Layout.the_root_holds(self, piece: Size) {
   require @is_sound(), piece < @pieces.size
   claim holds(@plan, 0, piece) and holds_piece(@start(piece), @pieces[piece])
 
-  prove @plan.is_tree_of(@pieces.size)
   prove @plan.groups[0].pieces[piece] == piece
 }
 
@@ -311,7 +296,6 @@ proof fn Layout.fits(self, frame: Rectangle?) {
       piece < @pieces.size and move.slide.pieces.count_of(piece) == 1
     }
   } by {
-    prove @plan.has_slide(move.slide)
     tree.no_piece_is_repeated(
       @plan,
       @pieces.size,

@@ -41,9 +41,6 @@ proof fn rescaling_keeps_ring(ring: [Point], spot: Spot, factor: Int) {
   } by {
     rescaling_keeps_side(ring[at], next_corner(ring, at), spot, factor)
   }
-
-  prove count_sides(ring, :behind, same, geometry.up)
-    == count_sides(ring, :behind, spot, geometry.up)
 }
 
 proof fn rescaling_keeps_side(a: Point, b: Point, spot: Spot, factor: Int) {
@@ -56,8 +53,6 @@ proof fn rescaling_keeps_side(a: Point, b: Point, spot: Spot, factor: Int) {
   product = dot(spot.offset_to(a), spot.offset_to(b))
   prove turn(a, b, same) == factor * turn(a, b, spot)
   prove dot(same.offset_to(a), same.offset_to(b)) == factor * factor * product
-  geometry.product_sign(factor, turn(a, b, spot))
-  geometry.product_sign(factor * factor, product)
   prove is_left(a, same, geometry.up) == is_left(a, spot, geometry.up)
   prove is_left(b, same, geometry.up) == is_left(b, spot, geometry.up)
 }

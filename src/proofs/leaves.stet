@@ -24,7 +24,6 @@ proof fn Layout.parts_stay_clear(self, group: Size, turn: Size, later: Size) {
   claim are_clear(@end(group, turn), @end(group, later), @gap)
 
   prove is_opened(group, @placements, @plan, @gap)
-  prove stays_clear(@end(group, turn), @end(group, later), @step(group), @gap)
   prove is_clear_after(
     @end(group, turn),
     @end(group, later),
@@ -58,8 +57,6 @@ spec fn Layout.turn_of_leaf(self, leaf: Size, group: Size) -> Int {
 proof fn Layout.a_group_has_a_piece(self, group: Size) {
   require @is_sound(), group < @plan.groups.size
   claim @plan.groups[group].pieces.size > 0 and holds(@plan, group, @plan.groups[group].pieces[0])
-
-  prove @plan.is_tree_of(@pieces.size)
 }
 
 proof fn Layout.a_leaf_is_in_one_part(self, leaf: Size, group: Size, piece: Size) {
@@ -69,7 +66,6 @@ proof fn Layout.a_leaf_is_in_one_part(self, leaf: Size, group: Size, piece: Size
   claim 0 <= turn < parts.size and group < parts[turn] and @is_leaf_within(leaf, parts[turn])
 
   tree.holders_nest(@plan, @pieces.size, group, leaf, piece)
-  tree.one_part_holds(@plan, @pieces.size, group, piece)
   if parts[turn] < leaf {
     tree.holders_nest(@plan, @pieces.size, parts[turn], leaf, piece)
   }
@@ -154,20 +150,7 @@ proof fn Layout.leaves_divide(self, group: Size, first: Size, second: Size) {
     } by {
       @finishes_with_its_part(group, theirs, piece)
     }
-
-    way = way_between(@end(group, ours), @end(group, theirs), @gap)
-    prove @divides(way, group, first, second)
   }
-}
-
-spec fn way_between(a: Area, b: Area, gap: Int) -> Way {
-  opaque
-
-  claim if are_clear(a, b, gap) { result.divides(a, b, gap) }
-
-  if a.right + gap <= b.left { return :left_of }
-  if b.right + gap <= a.left { return :right_of }
-  if a.top + gap <= b.bottom { :below } else { :above }
 }
 
 proof fn Layout.two_leaves_end_clear(self, first: Size, second: Size) {
@@ -187,7 +170,6 @@ proof fn Layout.two_leaves_end_clear(self, first: Size, second: Size) {
         and @travel(0, piece, @moves.size) == offset_of(piece, @moves, @moves.size)
     }
   } by {
-    @the_root_holds(piece)
     @travel_is_offset(piece, @moves.size)
   }
 

@@ -27,14 +27,6 @@ pub proof fn a_part_is_within(plan: Plan, count: Int, at: Int, turn: Int) {
   claim every piece: Size {
     if holds(plan, part, piece) { holds(plan, at, piece) }
   }
-
-  prove every piece: Size {
-    if holds(plan, part, piece) { holds(plan, at, piece) }
-  } by {
-    parts_share_out(plan, count, at, piece)
-    prove plan.groups[part].pieces.count_of(piece) > 0
-    prove plan.groups[at].pieces.count_of(piece) > 0
-  }
 }
 
 proof fn parts_share_out(plan: Plan, count: Int, at: Int, piece: Size) {
@@ -59,26 +51,10 @@ proof fn parts_share_out(plan: Plan, count: Int, at: Int, piece: Size) {
     any part in parts { holds(plan, part, piece) }
   }
 
-  prove plan.groups[at].divides(at, plan.members())
   shares = plan.members()[parts[0]..parts[0] + parts.size]
   prove shares.size == parts.size
     and every turn, part in parts { shares[turn] == plan.groups[part].pieces }
   prove shares.sum(share => share.count_of(piece)) == plan.groups[at].pieces.count_of(piece)
-  shares_add_up(shares, piece)
-}
-
-proof fn shares_add_up(shares: [List<Size>], piece: Size) {
-  spec total = shares.sum(share => share.count_of(piece))
-  claim every share in shares { share.count_of(piece) <= total }
-  claim every later in 0..shares.size {
-    every turn in 0..later {
-      shares[turn].count_of(piece) + shares[later].count_of(piece) <= total
-    }
-  }
-
-  claim if total > 0 {
-    any share in shares { share.has(piece) }
-  }
 }
 
 spec fn parent_of(plan: Plan, count: Int, child: Size) -> Int {
@@ -103,7 +79,6 @@ pub proof fn no_piece_is_repeated(plan: Plan, count: Int, at: Size, piece: Size)
   if at > 0 {
     parent = parent_of(plan, count, at)
     no_piece_is_repeated(plan, count, parent, piece)
-    parts_share_out(plan, count, parent, piece)
   }
 }
 
@@ -123,7 +98,6 @@ pub proof fn one_part_holds(plan: Plan, count: Int, at: Int, piece: Size) {
 
   parts_share_out(plan, count, at, piece)
   no_piece_is_repeated(plan, count, at, piece)
-  prove 0 <= turn < parts.size and holds(plan, parts[turn], piece)
   prove every part in parts {
     if holds(plan, part, piece) { plan.groups[part].pieces.count_of(piece) > 0 }
   }
@@ -144,7 +118,6 @@ pub proof fn holders_nest(plan: Plan, count: Int, outer: Int, inner: Int, piece:
   if parts_at(plan, parent).find(inner) is some(place) {
     a_part_is_within(plan, count, parent, place)
     one_part_holds(plan, count, parent, piece)
-    prove turn_of(plan, parent, piece) == place
     if outer < parent { holders_nest(plan, count, outer, parent, piece) }
     if parent < outer { holders_nest(plan, count, parent, outer, piece) }
   }

@@ -46,21 +46,6 @@ spec fn is_fewest(turn: Int, counts: [Int], rooms: [Room], pace: Pace, gap: Gap)
     and (steps == 0 or not passes_all(room, steps - 1, turn + 1, counts, rooms, pace, gap))
 }
 
-proof fn earlier_counts_dont_matter(
-  turn: Int,
-  before: [Int],
-  after: [Int],
-  rooms: [Room],
-  pace: Pace,
-  gap: Gap,
-) {
-  require 0 <= turn < rooms.size, before.size == rooms.size, after.size == rooms.size
-  require every later in turn + 1..rooms.size { before[later] == after[later] }
-  claim every later in turn + 1..rooms.size {
-    is_fewest(later, after, rooms, pace, gap) == is_fewest(later, before, rooms, pace, gap)
-  }
-}
-
 proof fn fewest_are_spaced(
   rooms: [Room],
   seen: [Room],
@@ -115,8 +100,6 @@ proof fn fewest_are_spaced(
       pace,
       gap,
     )
-    prove rooms[turn].area().plus(shifts[turn].vector()).plus(way.times(-1))
-      == rooms[turn].area().plus(way.times(counts[turn] - 1))
   }
 }
 
@@ -156,11 +139,6 @@ spec fn swapped_area(area: Area) -> Area {
 proof fn side_passes_trouble(room: Room, other: Room, lead: Int, pace: Pace, gap: Gap) {
   claim pace.side_passes(room, other, lead, gap)
     == not will_leave_by_side(trouble(room, other, gap), pace.x, pace.y, lead)
-
-  if pace.x > 0 {
-    prove pace.left_shadow(room, gap).low < pace.left_shadow(room, gap).high
-    prove pace.right_shadow(other).low < pace.right_shadow(other).high
-  }
 }
 
 proof fn passing_is_staying_clear(
@@ -227,10 +205,6 @@ proof fn clear_is_not_within(
   claim is_clear_after(moving, still, way, more, gap)
     == not is_within(area, pace.x, pace.y, steps - other_steps, more)
 
-  (start, end) = (other.left - room.right - gap, other.right - room.left + gap)
-  mirroring_an_axis(start, end, step.x, area.left, area.right, pace.x, steps - other_steps, more)
-  (low, high) = (other.bottom - room.top - gap, other.top - room.bottom + gap)
-  mirroring_an_axis(low, high, step.y, area.bottom, area.top, pace.y, steps - other_steps, more)
   clear_is_out_of_trouble(room, steps, other, other_steps, way, gap, more)
 }
 
@@ -247,22 +221,6 @@ proof fn clear_is_out_of_trouble(
     (room.area().plus(step.times(steps)), other.area().plus(step.times(other_steps)))
   claim is_clear_after(moving, still, step, more, gap)
     == not is_within(trouble(room, other, gap), step.x, step.y, steps - other_steps, more)
-}
-
-proof fn mirroring_an_axis(
-  low: Int,
-  high: Int,
-  rate: Int,
-  new_low: Int,
-  new_high: Int,
-  new_rate: Int,
-  lead: Int,
-  steps: Fraction,
-) {
-  require (new_low, new_high, new_rate)
-    == if rate < 0 { (-high, -low, -rate) } else { (low, high, rate) }
-  claim is_between(low, high, rate, lead, steps)
-    == is_between(new_low, new_high, new_rate, lead, steps)
 }
 
 spec fn just_before_leaving(area: Area, x: Int, y: Int, lead: Int) -> Fraction {
@@ -285,29 +243,11 @@ proof fn leaving_is_within(area: Area, x: Int, y: Int, lead: Int, steps: Fractio
     will_leave_by_side(area, x, y, lead)
   require steps.numerator == (area.right - lead * x) * (y + 2) - 1, steps.denominator == x * (y + 2)
   claim is_within(area, x, y, lead, steps)
-
-  (scale, total) = (steps.denominator, area.right * (y + 2) - 1)
-  prove lead * scale + steps.numerator == total
-  prove area.left * (y + 2) < total
-  prove area.left * scale < total * x < area.right * scale
-  prove (area.bottom * x + 1) * (y + 2) <= area.right * y * (y + 2)
-  prove area.bottom * scale < total * y
-  if y > 0 { prove area.right * y * (y + 2) <= area.top * x * (y + 2) }
-  prove total * y < area.top * scale
 }
 
 proof fn what_is_within_leaves(area: Area, x: Int, y: Int, lead: Int, steps: Fraction) {
   require x >= 0, y >= 0, x + y > 0, steps.numerator >= 0, steps.denominator > 0
   claim if is_within(area, x, y, lead, steps) {
     will_leave_by_side(area, x, y, lead) or will_leave_by_side(swapped_area(area), y, x, lead)
-  }
-
-  if is_within(area, x, y, lead, steps) {
-    (scale, total) = (steps.denominator, lead * steps.denominator + steps.numerator)
-    prove lead * x * scale < area.right * scale and lead * y * scale < area.top * scale
-    prove lead * x < area.right and lead * y < area.top
-    prove area.bottom * x * scale < area.right * y * scale
-    prove area.left * y * scale < area.top * x * scale
-    prove area.bottom * x < area.right * y and area.left * y < area.top * x
   }
 }
