@@ -1,6 +1,8 @@
 // A height for each whole position on a line. Raising a range, or finding the highest in one, takes
 // logarithmic time however wide the range is.
 
+must only panic explicitly
+
 // The height of a position that has never been raised.
 pub const ground = i128.min_value()
 
