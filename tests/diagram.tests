@@ -147,3 +147,10 @@ test "a gap may be as large as a coordinate" {
   expect moves(explode(stack[..2], [up], most)) == [([1], 0, most)]
   expect explode(stack, [up], most) fails DiagramTooLarge {}
 }
+
+test "a room that would travel far past the limit is refused, with no panic" {
+  based = lidded_holder()[..2] + [box(0, -1, 8, 0)]
+  raised = mapped(based, corner => Point { x: corner.x, y: corner.y - 4 + most })
+  expect explode(raised, [up, slant], most) fails DiagramTooLarge {}
+  expect "{DiagramTooLarge {}}" == "the diagram would reach past the limit on coordinates"
+}
