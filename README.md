@@ -122,16 +122,26 @@ For every plan or list of strikes that's returned:
 - A locked group lists just the strikes among its pieces, and `strikes` lists just those of the assembly.
 - Each part but the last of each separation has one slide, and the assembly is those slides reversed. `standing` gives no answer for any other slide.
 
-`take_apart` is also proved never to loop forever.
-
 The code finds strikes by comparing outlines, as src/meaning.stet describes. That this gives the same answer is proved for all pieces that aren't refused.
 
+For every diagram that's returned:
+- It has `take_apart`'s plan, and one move for each slide, in order.
+- At no time during any move is a point inside two pieces. The assembly is those moves undone in the opposite order, so it passes through the same positions.
+- The upright rectangles around any two leaves end clear of each other.
+- Every corner is in the frame at the start and after each move. Moves are straight, so no piece leaves it.
+- The offsets and the placed pieces are where the moves put them, and there's an answer for just the numbers of moves from none to all.
+- Each part goes a whole number of steps, and the fewest that keep its room clear as described above. Each room holds all that it should, but that it's no larger is only tested.
+
+src/clearance.stet has the definition of clear, and the ends of src/diagram.stet and src/spacing.stet have the rest. No arithmetic can overflow in working out the distances, or in placing the pieces.
+
+`take_apart` and `explode` are also proved never to loop forever.
+
 ## What's checked as it runs
-The parts and their order come from the `graph` library. That the order is clear, and that a locked group can't be divided, is checked on every call by proved code, which would panic rather than return a wrong plan. The code also panics if it finds that two sides of an accepted outline cross, or that its sweep has lost their order.
+The parts and their order come from the `graph` library. That the order is clear, and that a locked group can't be divided, is checked on every call by proved code, which would panic rather than return a wrong plan. The code also panics if it finds that two sides of an accepted outline cross, that its sweep has lost their order, or that an accepted piece has no width or height.
 
 ## What's only tested
 - That every sound assembly gets a plan, with no panic. The proofs say nothing about a call that fails or panics.
 - That polygons which break the rules in NOTES.md are refused, and that an error names pieces that really are at fault. The proofs only show that every part of an accepted outline has some of the piece's inside next to it, which rules out spikes and holes along its edge. A separate exact model judges every small outline, and random layouts with slits, spikes, and holes and pieces that touch.
 - That the first direction that works is used, that the parts are as small as it allows, and that lists of groups, of a group's pieces and of strikes are in order. The proofs would also let a strike, or a piece from `standing`, be listed twice. Random assemblies are compared with another model, which sweeps triangles and tries every way to divide a group.
-- That the work grows as described above. tests/work.tests counts it at two sizes, for combs, racks, shelves and pinched pieces in random positions.
-- All of the diagram. Random assemblies are compared with a model that tries every two parts, at sizes up to the limit, and their moves are played to see that nothing is bumped or leaves the frame.
+- That the work grows as described above. tests/work.tests counts it at two sizes, for combs, racks, shelves and pinched pieces in random positions, and for the diagram of a pile.
+- That the rooms and the frame are the smallest that they can be, and that `explode` fails for sound pieces only when the frame doesn't fit. The proofs would let it refuse them all. Random assemblies are compared with a model that tries every two parts, with frames that touch each limit, and with steps and gaps up to the largest.

@@ -15,8 +15,6 @@ import ./src/plan
 import ./src/room
 import ./src/spacing
 
-pub type Distance = room.Distance
-
 pub type Coordinate = geometry.Coordinate
 pub type Point = geometry.Point
 pub type Polygon = geometry.Polygon
@@ -31,6 +29,7 @@ pub type Slide = plan.Slide
 pub type Gap = spacing.Gap
 pub type Diagram = diagram.Diagram
 pub type Move = diagram.Move
+pub type Distance = room.Distance
 pub type Shift = room.Shift
 pub type Rectangle = diagram.Rectangle
 pub type DiagramTooLarge = room.DiagramTooLarge
