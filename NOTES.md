@@ -1,7 +1,7 @@
 # Notes
 
 ## Open questions about the spec
-None.
+What should happen when a group can only come apart by moving the base? An example is a box in a cup, with the box as the base and only up allowed. The base is meant to stay, but rule 4 forbids calling that group locked, and the cup may not go down. Rule 4 wins for now: such a group is separated as if it had no base, so the base moves. Refusing the call would also keep the rule, if you'd rather have no plan than that one.
 
 ## Rules that must always hold
 1. No slide in my plan takes a piece through the inside of another piece of its subassembly.
@@ -14,17 +14,21 @@ None.
 8. When I play a diagram's moves in order, or the assembly's moves from the finished diagram, no piece ever passes through the inside of any other, including those already moved aside and those of other subassemblies.
 9. In the finished diagram, the upright rectangles around any two leaves are clear of each other.
 10. No piece ever leaves the frame.
+11. When I name no base, every answer is just what it was before there were bases, and comes no slower.
+12. A base that isn't one of my pieces never gets a plan or a diagram.
 
 ## Other rules
 - Any number of pieces may lie in line. Every strike among them is worked out, whatever that costs.
 - The directions are those in which pieces may leave. They come back the way that they went, so assembly doesn't need the opposite directions to be allowed.
 - A group's pieces, and those that `standing` returns, are in ascending order.
-- A separation's parts are as small as its direction allows, so pieces only move together when they have to. A locked group can be one of the parts.
+- A separation's parts are as small as its direction allows, so pieces only move together when they have to. The exception is the part that stays with a base. A locked group can be one of the parts.
+- A group that has the base is separated in the first direction that lets some part go without it. Every piece that can go that way without the base does, and the rest stay with it as the last part.
+- The parts that leave a base go in the order that they'd have in that direction with no base.
 - A piece that's far from the others still gets a slide, and with no directions, any two or more pieces are locked.
 - An assembly with no pieces has a plan with no groups.
 - A ring may repeat a corner, touch itself at a point, or have a slit of no width, which may lead to a hole or nowhere. One with sides that cross, a spike of no width or no area is refused.
 - A hole may touch its outline or another hole at points, but not along an edge, and has neither slits nor spikes.
 - Pieces overlap only if they share some area. So two may cross at a point where each touches itself.
-- Of several faults, one is reported, and a bad polygon comes before an overlap.
+- Of several faults, one is reported, and a bad polygon comes before an overlap. Both come before a bad base, and that comes before a frame that doesn't fit.
 - A direction that's listed twice has its strikes listed twice in a locked group.
 - `standing` takes only a slide from the same plan. It panics for one that the plan doesn't list.
