@@ -7,9 +7,11 @@
 import graph
 
 // `obstacles` has, for each member of the group, the positions of the members that it would strike.
-// The parts are returned in an order in which each strikes none of the later ones.
-pub fn parts(group: [Size], obstacles: [List<Size>]) -> List<List<Size>> {
+// The parts are returned in an order in which each strikes none of the later ones. If `base` is a
+// member's position, that member and all those that can't go without it are together the last part.
+pub fn parts(group: [Size], obstacles: [List<Size>], base: Size? = none) -> List<List<Size>> {
   require obstacles.size == group.size
+  require if base is some(member) { member < group.size }
   proved require is_graph(obstacles)
   claim every part in result {
     not part.is_empty() and every piece in part { group.has(piece) }
@@ -28,20 +30,23 @@ pub fn parts(group: [Size], obstacles: [List<Size>]) -> List<List<Size>> {
     }
   }
 
-  claim if result.size < 2 { is_tangled(obstacles) }
+  claim if base is none and result.size < 2 { is_tangled(obstacles) }
 
   components = graph.Graph
     .of(obstacles, (edit edges, struck) => for other in struck { edges.add(other) })
     .strongly_connected_components()
-  turns = components.labels
-  if not is_clear(turns, obstacles) { panic("a component comes after all that it leads to") }
-  if components.count < 2 and not is_strongly_connected(obstacles) {
+  var turns = copy components.labels, count = components.count
+  if base is some(member) {
+    (turns, count) = held_to_last(components, reached_from(member, reversed(obstacles)))
+  } else if count < 2 and not is_strongly_connected(obstacles) {
     panic("a graph with one component is strongly connected")
   }
 
-  var found = List.filled(components.count, List<Size>())
+  if not is_clear(turns, obstacles) { panic("a component comes after all that it leads to") }
+
+  var found = List.filled(count, List<Size>())
   for at, piece in group {
-    invariant found.size == components.count
+    invariant found.size == count
     invariant found.sum(part => part.size) == at
     invariant every any_piece: Size {
       found.sum(part => part.count_of(any_piece)) == group[..at].count_of(any_piece)
@@ -60,6 +65,29 @@ pub fn parts(group: [Size], obstacles: [List<Size>]) -> List<List<Size>> {
   found
 }
 
+// Gives the members that are held one last turn between them, and closes up the other components'
+// turns in the same order. Returns each member's turn, and the number of turns.
+fn held_to_last(components: graph.Components, is_held: [Bool]) -> (List<u32>, Size) {
+  require is_held.size == components.labels.size
+
+  var goes = List.filled(components.count, false)
+  for member, label in components.labels {
+    if not is_held[member] { goes[label] = true }
+  }
+
+  var turn_of = List.filled(components.count, u32(0)), last = u32(0)
+  for label in 0..components.count {
+    turn_of[label] = last
+    if goes[label] { last += 1 }
+  }
+
+  turns = List.filled_by(is_held.size, member => {
+    if is_held[member] { last } else { turn_of[components.labels[member]] }
+  })
+
+  (turns, Size(last) + 1)
+}
+
 // Whether each member's turn is no earlier than those of its obstacles.
 fn is_clear(turns: [u32], obstacles: [List<Size>]) -> Bool {
   every member in 0..obstacles.size {
@@ -73,7 +101,7 @@ fn is_strongly_connected(edges: [List<Size>]) -> Bool {
 
   if edges.is_empty() { return true }
   backward = reversed(edges)
-  first_reaches_all(edges) and first_reaches_all(backward)
+  not reached_from(0, edges).has(false) and not reached_from(0, backward).has(false)
 }
 
 fn reversed(edges: [List<Size>]) -> List<List<Size>> {
@@ -91,24 +119,19 @@ fn reversed(edges: [List<Size>]) -> List<List<Size>> {
   backward
 }
 
-fn first_reaches_all(edges: [List<Size>]) -> Bool {
-  proved require is_graph(edges), edges.size > 0
-  claim if result {
-    every sides: List<Bool> {
-      if keeps_first_side(sides, edges) {
-        every side in sides { side == sides[0] }
-      }
-    }
-  }
+// Marks the start, and each node that it leads to.
+fn reached_from(start: Size, edges: [List<Size>]) -> List<Bool> {
+  proved require is_graph(edges), start < edges.size
+  claim are_on_side_of(start, result, edges) and result[start]
 
-  var is_reached = List.filled(edges.size, false), waiting: List<Size> = [0]
-  is_reached[0] = true
+  var is_reached = List.filled(edges.size, false), waiting: List<Size> = [start]
+  is_reached[start] = true
   while waiting.pop() is some(from) {
     decreases waiting.size + is_reached.count(reached => not reached)
-    invariant are_on_first_side(is_reached, edges)
+    invariant are_on_side_of(start, is_reached, edges) and is_reached[start]
 
     for to in edges[from] {
-      invariant is_reached.size == edges.size and is_reached[from]
+      invariant is_reached.size == edges.size and is_reached[from] and is_reached[start]
       invariant every node in waiting { node < edges.size and is_reached[node] }
 
       if not is_reached[to] {
@@ -118,7 +141,7 @@ fn first_reaches_all(edges: [List<Size>]) -> Bool {
     }
   }
 
-  not is_reached.has(false)
+  is_reached
 }
 
 // The claims are written in these terms.
@@ -154,20 +177,20 @@ pub spec fn is_blocked(moves: [Bool], obstacles: [List<Size>]) -> Bool {
   }
 }
 
-// Whether the nodes are put on two sides so that no edge leads away from the first node's side.
-spec fn keeps_first_side(sides: [Bool], edges: [List<Size>]) -> Bool {
-  sides.size == edges.size and every a in 0..sides.size {
+// Whether the nodes are put on two sides so that no edge leads away from the start's side.
+spec fn keeps_side_of(start: Size, sides: [Bool], edges: [List<Size>]) -> Bool {
+  sides.size == edges.size and start < sides.size and every a in 0..sides.size {
     every b in 0..sides.size {
-      if sides[a] == sides[0] and edges[a].has(b) { sides[b] == sides[0] }
+      if sides[a] == sides[start] and edges[a].has(b) { sides[b] == sides[start] }
     }
   }
 }
 
-spec fn are_on_first_side(is_reached: [Bool], edges: [List<Size>]) -> Bool {
+spec fn are_on_side_of(start: Size, is_reached: [Bool], edges: [List<Size>]) -> Bool {
   is_reached.size == edges.size and every sides: List<Bool> {
-    if keeps_first_side(sides, edges) {
+    if keeps_side_of(start, sides, edges) {
       every node in 0..sides.size {
-        if is_reached[node] { sides[node] == sides[0] }
+        if is_reached[node] { sides[node] == sides[start] }
       }
     }
   }
