@@ -20,6 +20,7 @@ pub type Point = geometry.Point
 pub type Polygon = geometry.Polygon
 pub type Direction = geometry.Direction
 pub type LayoutError = layout.LayoutError
+pub type BadBase = plan.BadBase
 pub type Strike = blocking.Strike
 pub type Plan = plan.Plan
 pub type Group = plan.Group
@@ -67,6 +68,35 @@ pub fn take_apart(pieces: [Polygon], directions: [Direction]) -> Plan fails Layo
 
   layout.check(pieces)
   plan.build(pieces, directions)
+}
+
+// Like `take_apart`, but the piece at position `base` stays where it is, and the others slide away
+// from it. It only moves where nothing can leave its group without it, and yet the group isn't
+// locked.
+pub fn take_apart_with_base(pieces: [Polygon], directions: [Direction], base: Int) -> Plan
+    fails LayoutError | BadBase {
+  claim terminates
+
+  // A base that isn't one of the pieces gets no plan.
+  claim if succeeds { 0 <= base < pieces.size }
+
+  // These are the claims of `take_apart`.
+  claim if succeeds {
+    insides.are_apart(pieces) and insides.strikes_are_real(pieces)
+  }
+
+  claim if succeeds { result.is_tree_of(pieces.size) }
+  claim if succeeds {
+    every piece in 0..pieces.size { result.times_in_leaves(piece) == 1 }
+  }
+
+  claim if succeeds {
+    result.is_clear(pieces, directions) and result.is_stuck(pieces, directions)
+  }
+
+  layout.check(pieces)
+  if not (0 <= base < pieces.size) { fail BadBase { base } }
+  plan.build(pieces, directions, Size(base))
 }
 
 // Makes the same plan as `take_apart`, and lays out its exploded diagram. Each part goes just far

@@ -22,9 +22,17 @@ pub type Outcome = single | locked(List<Strike>) | separated(Separation)
 // is a position in the plan's groups.
 pub data Separation { direction: Direction, parts: List<Size> }
 
-// Separates each group in the first of the directions that lets any part of it go. Removing pieces
-// never blocks others, so that choice doesn't affect which groups end up locked.
-pub fn build(pieces: [Polygon], directions: [Direction]) -> Plan {
+// The base that was named isn't the position of a piece.
+pub data BadBase { base: Int }
+
+pub BadBase is Shown {
+  fn text(self) -> Text { "the base, {@base}, isn't the position of a piece" }
+}
+
+// Separates each group in the first of the directions that lets any part of it go, and if it can,
+// without the base. Removing pieces never blocks others, so that choice doesn't affect which groups
+// end up locked.
+pub fn build(pieces: [Polygon], directions: [Direction], base: Size? = none) -> Plan {
   claim terminates
   claim result.is_tree_of(pieces.size)
   claim every piece in 0..pieces.size { result.times_in_leaves(piece) == 1 }
@@ -58,7 +66,7 @@ pub fn build(pieces: [Polygon], directions: [Direction]) -> Plan {
 
     spec before = found
     members = copy found[groups.size]
-    outcome = settle(pieces, members, directions, edit found)
+    outcome = settle(pieces, members, directions, base, edit found)
     prove every piece: Size {
       found[groups.size + 1..].sum(part => part.count_of(piece)) + members.count_of(piece)
         == before[groups.size..].sum(part => part.count_of(piece))
@@ -79,6 +87,7 @@ fn settle(
   pieces: [Polygon],
   group: [Size],
   directions: [Direction],
+  base: Size?,
   edit found: List<List<Size>>,
 ) -> Outcome {
   proved require is_group(group, pieces.size)
@@ -98,20 +107,41 @@ fn settle(
   }
 
   if group.size == 1 { return :single }
-  for direction in directions {
-    parts = parts_along(pieces, group, direction)
-    if parts.size > 1 {
-      positions = List.filled_by(parts.size, turn => Size(found.size + turn))
-      found.append(parts)
-      return :separated(Separation { direction, parts: positions })
+  if base is some(piece) and group.find(piece) is some(member) {
+    for direction in directions {
+      parts = parts_along(pieces, group, direction, base: member)
+      if parts.size > 1 { return separate(direction, parts, edit found) }
     }
+  }
+
+  // A group that has the base gets here if nothing can leave without it. It isn't locked while the
+  // base's own part can leave, so it's separated like any other.
+  for direction in directions {
+    parts = parts_along(pieces, group, direction, base: none)
+    if parts.size > 1 { return separate(direction, parts, edit found) }
   }
 
   :locked(directions.flat_map(direction => blocking.strikes(pieces, group, direction)))
 }
 
-// The group's parts in the order that they can leave. It's all one part if none can.
-fn parts_along(pieces: [Polygon], group: [Size], direction: Direction) -> List<List<Size>> {
+fn separate(
+  direction: Direction,
+  take parts: List<List<Size>>,
+  edit found: List<List<Size>>,
+) -> Outcome {
+  positions = List.filled_by(parts.size, turn => Size(found.size + turn))
+  found.append(parts)
+  :separated(Separation { direction, parts: positions })
+}
+
+// The group's parts in the order that they can leave. It's all one part if none can. If `base` is a
+// position in the group, that member stays.
+fn parts_along(
+  pieces: [Polygon],
+  group: [Size],
+  direction: Direction,
+  base: Size?,
+) -> List<List<Size>> {
   proved require is_group(group, pieces.size)
   claim every part in result { is_group(part, pieces.size) }
   claim most_groups(result) == 2 * group.size - result.size
@@ -125,11 +155,11 @@ fn parts_along(pieces: [Polygon], group: [Size], direction: Direction) -> List<L
     }
   }
 
-  claim if result.size < 2 { meaning.is_locked(pieces, group, direction) }
+  claim if base is none and result.size < 2 { meaning.is_locked(pieces, group, direction) }
 
   obstacles = blocking.obstacles(pieces, group, direction)
   proof tangled_is_locked(obstacles, pieces, group, direction)
-  ordering.parts(group, obstacles)
+  ordering.parts(group, obstacles, base)
 }
 
 // The groups that come apart no further, which are the single pieces and the locked groups.

@@ -4,31 +4,16 @@ import ../slideapart {
   Diagram, DiagramTooLarge, Direction, Point, Polygon, Rectangle, Shift, down, explode, left,
   max_coordinate, right, up,
 }
-import ./shapes { cup, mapped }
+import ./shapes { box, cabinet, cup, mapped }
 
 const most = max_coordinate
 const slant = Direction { x: 1, y: 1 }
-
-fn box(x: Int, y: Int, to_x: Int, to_y: Int) -> Polygon {
-  Polygon.of([(x, y), (to_x, y), (to_x, to_y), (x, to_y)])
-}
 
 fn moves(diagram: Diagram) -> List<(List<Size>, Int, Int)> {
   diagram.moves.map(move => (move.slide.pieces, move.shift.x, move.shift.y))
 }
 
 fn pairs(shifts: [Shift]) -> List<(Int, Int)> { shifts.map(shift => (shift.x, shift.y)) }
-
-// The case, drawer, key, ring and pin of the demo.
-fn cabinet() -> List<Polygon> {
-  [
-    Polygon.of([(0, 0), (8, 0), (8, 8), (7, 8), (7, 1), (1, 1), (1, 8), (0, 8)]),
-    Polygon.of([(1, 4), (7, 4), (7, 5), (3, 5), (3, 6), (7, 6), (7, 7), (1, 7)]),
-    box(3, 5, 7, 6),
-    box(1, 1, 7, 4).with_hole([(3, 2), (5, 2), (5, 3), (3, 3)]),
-    box(3, 2, 5, 3),
-  ]
-}
 
 // A holder, a peg that leans along `slant`, and a lid.
 fn lidded_holder() -> List<Polygon> {

@@ -6,6 +6,10 @@ pub fn block(x: Int, y: Int, width: Int = 2, height: Int = 2) -> Polygon {
   Polygon.of([(x, y), (x + width, y), (x + width, y + height), (x, y + height)])
 }
 
+pub fn box(x: Int, y: Int, to_x: Int, to_y: Int) -> Polygon {
+  Polygon.of([(x, y), (to_x, y), (to_x, to_y), (x, to_y)])
+}
+
 // A square of side 6 with a hole that `block(x + 2, y + 2)` fills.
 pub fn frame(x: Int, y: Int) -> Polygon {
   block(x, y, 6, 6).with_hole([(x + 2, y + 2), (x + 4, y + 2), (x + 4, y + 4), (x + 2, y + 4)])
@@ -15,6 +19,17 @@ pub fn frame(x: Int, y: Int) -> Polygon {
 pub fn cup(x: Int, y: Int) -> Polygon {
   corners = [(0, 0), (6, 0), (6, 4), (4, 4), (4, 2), (2, 2), (2, 4), (0, 4)]
   Polygon.of(corners.map(((dx, dy)) => (Coordinate(x + dx), Coordinate(y + dy))))
+}
+
+// The case, drawer, key, ring and pin of the demo.
+pub fn cabinet() -> List<Polygon> {
+  [
+    Polygon.of([(0, 0), (8, 0), (8, 8), (7, 8), (7, 1), (1, 1), (1, 8), (0, 8)]),
+    Polygon.of([(1, 4), (7, 4), (7, 5), (3, 5), (3, 6), (7, 6), (7, 7), (1, 7)]),
+    box(3, 5, 7, 6),
+    box(1, 1, 7, 4).with_hole([(3, 2), (5, 2), (5, 3), (3, 3)]),
+    box(3, 2, 5, 3),
+  ]
 }
 
 // Teeth of these heights, on a bar that's 1 thick. Each tooth is 1 wide, and has a gap of 1 to its
