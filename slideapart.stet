@@ -129,6 +129,34 @@ pub fn explode(pieces: [Polygon], directions: [Direction], gap: Gap) -> Diagram
   diagram.build(pieces, found, gap)
 }
 
+// Like `explode`, but with the plan of `take_apart_with_base`.
+pub fn explode_with_base(pieces: [Polygon], directions: [Direction], gap: Gap, base: Int) -> Diagram
+    fails LayoutError | BadBase | DiagramTooLarge {
+  claim terminates
+
+  // A base that isn't one of the pieces gets no diagram.
+  claim if succeeds { 0 <= base < pieces.size }
+
+  // These are the claims of `explode`, for the plan with this base.
+  claim if succeeds {
+    take_apart_with_base(pieces, directions, base) returns same
+      and result.plan.groups == same.groups
+  }
+
+  claim if succeeds { diagram.has_each_slide(result.moves, result.plan) }
+  claim if succeeds { diagram.pieces_of(result) == pieces }
+  claim if succeeds { diagram.never_collide(pieces, result.moves) }
+  claim if succeeds {
+    diagram.leaves_end_clear(result.plan, pieces, result.moves, gap)
+  }
+
+  claim if succeeds { diagram.is_framed(result.frame, result.moves, pieces) }
+
+  found = take_apart_with_base(pieces, directions, base)
+  proof plan.clear_parts_miss(found, pieces, directions)
+  diagram.build(pieces, found, gap)
+}
+
 // Lists which pieces would strike which others, if each slid alone and endlessly in this direction.
 // The list is ordered by piece, and then by obstacle.
 pub fn strikes(pieces: [Polygon], direction: Direction) -> List<Strike> fails LayoutError {

@@ -1,8 +1,9 @@
 // Plans and diagrams with a base, which were worked out by hand.
 
 import ../slideapart {
-  BadBase, Direction, Group, LayoutError, Plan, Polygon, down, left, right, take_apart,
-  take_apart_with_base, up,
+  BadBase, DiagramTooLarge, Direction, Group, LayoutError, Move, Plan, Polygon, Rectangle, Shift,
+  down, explode, explode_with_base, left, max_coordinate, right, take_apart, take_apart_with_base,
+  up,
 }
 import ./shapes { block, box, cabinet, cup }
 
@@ -83,4 +84,77 @@ fn first_bad_piece(pieces: [Polygon]) -> Size? {
 
 test "a program that names no base has no new failure to handle" {
   expect first_bad_piece(filled_cup() + [box(2, 2, 4, 4)]) == 1
+}
+
+const unmoved = Shift { x: 0, y: 0 }
+
+fn shifts(moves: [Move]) -> List<(List<Size>, Int, Int)> {
+  moves.map(move => (move.slide.pieces, move.shift.x, move.shift.y))
+}
+
+test "a chassis stays on the bench only if it's the base" {
+  diagram = explode_with_base(chassis(), [right, up], gap: 1, base: 0)
+  expect shifts(diagram.moves) == [([3], 9, 0), ([2], 10, 0), ([1], 11, 0)]
+  expect diagram.offsets()[0] == unmoved
+  expect diagram.frame == Rectangle { left: 0, bottom: 0, right: 19, top: 3 }
+  expect shifts(explode(chassis(), [right, up], gap: 1).moves)[0] == ([0], 11, 0)
+}
+
+test "a stack opens both ways from a base in its middle, and closes on it again" {
+  diagram = explode_with_base(stack(), [up, down], gap: 1, base: 1)
+  expect shifts(diagram.moves) == [([2], 0, 1), ([0], 0, -1)]
+  expect diagram.frame == Rectangle { left: 0, bottom: -1, right: 4, top: 4 }
+  expect diagram.assembly().map(move => {
+    (move.slide.pieces, move.slide.direction, diagram.plan.standing(move.slide))
+  }) == [([0], up, [1]), ([2], down, [0, 1])]
+}
+
+test "a cup drops away from a box that's the base" {
+  diagram = explode_with_base(filled_cup(), [up, down], gap: 1, base: 1)
+  expect shifts(diagram.moves) == [([0], 0, -3)]
+  expect diagram.frame == Rectangle { left: 0, bottom: -3, right: 6, top: 4 }
+  expect shifts(explode_with_base(filled_cup(), [up, down], gap: 1, base: 0).moves) == [([1], 0, 3)]
+}
+
+test "the cabinet's case stays anyway, so naming it changes nothing" {
+  expect explode_with_base(cabinet(), [up, right], gap: 1, base: 0)
+    == explode(cabinet(), [up, right], gap: 1)
+}
+
+test "the cabinet comes off its key" {
+  diagram = explode_with_base(cabinet(), [up, right, down, left], gap: 1, base: 2)
+  expect shifts(diagram.moves) == [([0], 0, -9), ([3, 4], 0, -1), ([1], -5, 0)]
+  expect diagram.plan.locked_groups().map(group => group.pieces) == [[3, 4]]
+  expect diagram.frame == Rectangle { left: -4, bottom: -9, right: 8, top: 8 }
+}
+
+test "the cabinet comes off its pin, and the ring that's locked to it stays too" {
+  diagram = explode_with_base(cabinet(), [up, right, down], gap: 1, base: 4)
+  expect shifts(diagram.moves) == [([1, 2], 0, 5), ([2], 5, 0), ([0], 0, -8)]
+  expect diagram.plan.locked_groups().map(group => group.pieces) == [[3, 4]]
+  expect diagram.offsets()[3..] == [unmoved, unmoved]
+  expect diagram.frame == Rectangle { left: 0, bottom: -8, right: 12, top: 12 }
+}
+
+test "one box as its own base has no moves" {
+  expect explode_with_base([block(0, 0)], [up], gap: 1, base: 0).moves == []
+}
+
+test "a base that has to move does so in the diagram too" {
+  diagram = explode_with_base(filled_cup(), [up], gap: 1, base: 1)
+  expect shifts(diagram.moves) == [([1], 0, 3)] and diagram.plan.locked_groups() == []
+}
+
+test "a diagram is refused for its pieces, then for its base, and then for its size" {
+  expect explode_with_base(
+    filled_cup() + [box(2, 2, 4, 4)],
+    [up, down],
+    gap: 1,
+    base: 3,
+  ) fails LayoutError.overlap(1, 2)
+  expect explode_with_base([], [up], gap: 1, base: 0) fails BadBase { base: 0 }
+
+  (gap, bad) = (each(1, max_coordinate), each(2, -1, Int.max_value(), Int.min_value()))
+  expect explode_with_base(filled_cup(), [up, down], gap, bad) fails BadBase { .. }
+  expect explode_with_base(filled_cup(), [up], max_coordinate, base: 0) fails DiagramTooLarge {}
 }
