@@ -1,36 +1,45 @@
-// Holds the diagrams of random assemblies to the rules in NOTES.md, by brute force.
+// Holds the diagrams of random assemblies to the rules in NOTES.md, by brute force. Each is tried
+// with a base and without.
 
 import random
 
 import ../slideapart { Diagram, DiagramTooLarge, Direction, Point, Polygon, max_coordinate }
+import ./calls { diagram_of, plan_of }
 import ./draftsman { Bounds }
 import ./mosaic { Piece }
 import ./shapes { mapped }
 
-data Case { pieces: List<Piece>, directions: List<Direction>, gap: Int }
+data Case { pieces: List<Piece>, directions: List<Direction>, gap: Int, base: Size? }
 
 // A mosaic's cells are 8 wide, so gaps near 0 and 8 make for ties.
-fn Case.of(edit rng: random.Rng) -> Case {
+fn Case.of(edit rng: random.Rng, has_base: Bool) -> Case {
   loop {
     pieces = mosaic.pieces(edit rng, rng.between(3, 5), rng.between(4, 14))
     directions = List.filled_by(rng.between(1, 5), _ => mosaic.direction(edit rng))
     gap = rng.choice([0, 0, 1, 2, 7, 8, 9, 50]) else panic("there are some")
-    if not pieces.is_empty() { return Case { pieces, directions, gap } }
+    if pieces.is_empty() { continue }
+    base: Size? = if has_base { rng.below(pieces.size) } else { none }
+    return Case { pieces, directions, gap, base }
   }
 }
 
 fn Case.polygons(self) -> List<Polygon> { @pieces.map(piece => piece.polygon) }
 
 // Returns whether the frame fits.
-fn expect_to_match_model(pieces: [Polygon], directions: [Direction], gap: Int) -> Bool {
-  drawing = draftsman.draw(pieces, slideapart.take_apart(pieces, directions), gap)
+fn expect_to_match_model(
+  pieces: [Polygon],
+  directions: [Direction],
+  gap: Int,
+  base: Size?,
+) -> Bool {
+  drawing = draftsman.draw(pieces, plan_of(pieces, directions, base), gap)
   Bounds { left, bottom, right, top } = drawing.frame
   if [left, bottom, right, top].any(side => side.abs() > max_coordinate) {
-    expect slideapart.explode(pieces, directions, gap) fails DiagramTooLarge {}
+    expect diagram_of(pieces, directions, gap, base) fails DiagramTooLarge {}
     return false
   }
 
-  diagram = slideapart.explode(pieces, directions, gap)
+  diagram = diagram_of(pieces, directions, gap, base)
   expect frame_of(diagram) == drawing.frame
   expect drawing.moves == diagram.moves.map(move => draftsman.Move {
     group: move.slide.group,
@@ -52,16 +61,16 @@ fn frame_of(diagram: Diagram) -> Bounds {
 
 test "the moves and the frame are the model's" (seed: u32) {
   var rng = random.new(seed)
-  case = Case.of(edit rng)
-  expect expect_to_match_model(case.polygons(), case.directions, case.gap)
+  case = Case.of(edit rng, has_base: each(false, true))
+  expect expect_to_match_model(case.polygons(), case.directions, case.gap, case.base)
 }
 
 test "a frame that touches any of the limits fits, and one that's a unit further doesn't" (
   seed: u32,
 ) {
   var rng = random.new(seed)
-  case = Case.of(edit rng)
-  frame = frame_of(slideapart.explode(case.polygons(), case.directions, case.gap))
+  case = Case.of(edit rng, has_base: each(false, true))
+  frame = frame_of(diagram_of(case.polygons(), case.directions, case.gap, case.base))
   start = draftsman.bounds_of(case.polygons())
   for (x, y, outer, inner) in [
     (1, 0, frame.right, start.right),
@@ -72,21 +81,22 @@ test "a frame that touches any of the limits fits, and one that's a unit further
     for excess in 0..=Int(outer > inner) {
       by = max_coordinate - Int(outer) + excess
       pushed = mapped(case.polygons(), p => Point { x: p.x + x * by, y: p.y + y * by })
-      expect expect_to_match_model(pushed, case.directions, case.gap) == (excess == 0)
+      expect expect_to_match_model(pushed, case.directions, case.gap, case.base) == (excess == 0)
     }
   }
 }
 
 // Stretches x and y by different amounts, which gives the directions large terms too.
-fn expect_stretched_to_match_model(seed: Int) -> Bool {
+fn expect_stretched_to_match_model(seed: Int, has_base: Bool) -> Bool {
   var rng = random.new(seed)
-  case = Case.of(edit rng)
+  case = Case.of(edit rng, has_base)
   (wide, high) = (large(edit rng, max_coordinate / 21), large(edit rng, max_coordinate / 21))
   expect_to_match_model(
     // A mosaic's coordinates are from -1 to 41.
     mapped(case.polygons(), p => Point { x: (p.x - 20) * wide, y: (p.y - 20) * high }),
     case.directions.map(d => Direction { x: d.x * wide, y: d.y * high }),
     if rng.chance(0.5) { case.gap } else { large(edit rng, max_coordinate) },
+    case.base,
   )
 }
 
@@ -95,11 +105,13 @@ fn large(edit rng: random.Rng, most: Int) -> Int {
 }
 
 test "huge pieces, steps and gaps get the model's diagram, unless it doesn't fit" (seed: u32) {
-  _ = expect_stretched_to_match_model(seed)
+  _ = expect_stretched_to_match_model(seed, has_base: each(false, true))
 }
 
 test "the huge diagrams often fit, and often don't" {
-  fitting = List.filled_by(40, seed => expect_stretched_to_match_model(seed)).count(fits => fits)
+  has_base = each(false, true)
+  fitting =
+    List.filled_by(40, seed => expect_stretched_to_match_model(seed, has_base)).count(fits => fits)
   expect 10 <= fitting <= 30
 }
 
@@ -120,8 +132,8 @@ fn play(edit pieces: List<Piece>, move: slideapart.Move, frame: Bounds) {
 
 test "playing the moves, and then the assembly, bumps nothing and stays in the frame" (seed: u32) {
   var rng = random.new(seed)
-  case = Case.of(edit rng)
-  diagram = slideapart.explode(case.polygons(), case.directions, case.gap)
+  case = Case.of(edit rng, has_base: each(false, true))
+  diagram = diagram_of(case.polygons(), case.directions, case.gap, case.base)
   var pieces = copy case.pieces
   for count, move in diagram.moves {
     expect diagram.placed_after(count) == pieces.map(piece => piece.polygon)
@@ -139,8 +151,8 @@ test "playing the moves, and then the assembly, bumps nothing and stays in the f
 
 test "any two leaves end at least the gap apart" (seed: u32) {
   var rng = random.new(seed)
-  case = Case.of(edit rng)
-  diagram = slideapart.explode(case.polygons(), case.directions, case.gap)
+  case = Case.of(edit rng, has_base: each(false, true))
+  diagram = diagram_of(case.polygons(), case.directions, case.gap, case.base)
   placed = diagram.placed()
   leaves = diagram.plan.leaves().map(leaf => draftsman.bounds_of(leaf.pieces.map(at => placed[at])))
   for at, a in leaves {
