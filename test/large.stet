@@ -1,7 +1,7 @@
 // Takes apart and explodes assemblies that are large in different ways, and prints how long each
 // took.
 
-import slideapart { Coordinate, Direction, Gap, Polygon, right, up }
+import slideapart { Coordinate, Direction, Gap, Polygon, down, right, up }
 
 type Corner = (Coordinate, Coordinate)
 
@@ -116,6 +116,26 @@ fn explode_all() {
   if explode(title, bricks, [up], wide) != 90_000 + 89_999 * wide { fail WrongDiagram { title } }
 }
 
+// With up and down allowed, the wall comes wholly apart, and its base stays where it is.
+fn explode_around(title: Str, bricks: [Polygon], directions: [Direction], base: Size) {
+  start = Clock.monotonic()
+  diagram = slideapart.explode_with_base(bricks, directions, gap: 1, base: base)
+  placed = diagram.placed()
+  Console.print("the diagram of the wall, {title}: {(Clock.monotonic() - start).ms()} ms")
+  if diagram.moves.size != bricks.size - 1 or placed[base] != bricks[base] {
+    fail WrongDiagram { title }
+  }
+}
+
+// A brick at the far end holds back the most, since those behind it spread out with each row.
+fn explode_around_bases() {
+  bricks = wall(300)
+  explode_around("based at its first corner", bricks, [up, down], 0)
+  explode_around("based in its middle", bricks, [right, up, down], 45_150)
+  explode_around("based in its top row", bricks, [up, down], 89_850)
+  explode_around("based in its bottom row, downward first", bricks, [down, up], 150)
+}
+
 fn main() {
   run("a wall of 90,000 bricks", wall(300), [up, right], 90_000)
   run("a stack of 5,000 plates", stack(5_000), [up], 5_000)
@@ -128,4 +148,5 @@ fn main() {
   run("16,000 pairs that cross at a pinch", threaded(16_000), [up], 16_000)
   run("300 nested cups", nest(300), [up, right], 300)
   explode_all()
+  explode_around_bases()
 }

@@ -56,6 +56,19 @@ fn diagram_work(count: Size, direction: Direction, gap: Int) -> Int {
   steps_so_far() - before
 }
 
+test "finding what a base holds back doesn't compare every two pieces" {
+  direction = each(up, up.opposite())
+  expect based_work(32 * 64, direction) <= 2 * 32 * based_work(64, direction)
+}
+
+// The base is the rack's first peg.
+fn based_work(count: Size, direction: Direction) -> Int {
+  pieces = rack(List.filled(count, 3))
+  before = steps_so_far()
+  _ = slideapart.take_apart_with_base(pieces, [direction], base: 1)
+  steps_so_far() - before
+}
+
 type Kind = lapped | meshed | rack | shelves | threaded
 
 fn Kind.assembly(self, heights: [Int]) -> List<Polygon> {
