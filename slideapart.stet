@@ -77,8 +77,12 @@ pub fn take_apart_with_base(pieces: [Polygon], directions: [Direction], base: In
     fails LayoutError | BadBase {
   claim terminates
 
-  // A base that isn't one of the pieces gets no plan.
+  // A base that isn't one of the pieces gets no plan, and no other is called bad.
   claim if succeeds { 0 <= base < pieces.size }
+  claim if fails BadBase(_) { not (0 <= base < pieces.size) }
+
+  // Every piece that can go without the base does, in the first direction that lets any.
+  claim if succeeds { result.keeps_base(pieces, directions, Size(base)) }
 
   // These are the claims of `take_apart`.
   claim if succeeds {
@@ -134,8 +138,9 @@ pub fn explode_with_base(pieces: [Polygon], directions: [Direction], gap: Gap, b
     fails LayoutError | BadBase | DiagramTooLarge {
   claim terminates
 
-  // A base that isn't one of the pieces gets no diagram.
+  // A base that isn't one of the pieces gets no diagram, and no other is called bad.
   claim if succeeds { 0 <= base < pieces.size }
+  claim if fails BadBase(_) { not (0 <= base < pieces.size) }
 
   // These are the claims of `explode`, for the plan with this base.
   claim if succeeds {

@@ -30,6 +30,28 @@ pub spec fn is_locked(pieces: [Polygon], group: [Size], direction: Direction) ->
   every leaving: Set<Size> { not can_leave(pieces, leaving, group, direction) }
 }
 
+// Whether no part that can leave the group without the base has any of the pieces in `held`.
+pub spec fn are_held(
+  pieces: [Polygon],
+  held: [Size],
+  base: Size,
+  group: [Size],
+  direction: Direction,
+) -> Bool {
+  opaque
+
+  every leaving: Set<Size> {
+    if can_leave(pieces, leaving, group, direction) and not leaving.has(base) {
+      every piece in held { not leaving.has(piece) }
+    }
+  }
+}
+
+// Whether no part of the group can leave without the base.
+pub spec fn needs_base(pieces: [Polygon], group: [Size], base: Size, direction: Direction) -> Bool {
+  are_held(pieces, group, base, group, direction)
+}
+
 // Whether this is some of the group but not all of it, and strikes none of the rest.
 pub spec fn can_leave(
   pieces: [Polygon],

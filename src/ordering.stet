@@ -31,13 +31,18 @@ pub fn parts(group: [Size], obstacles: [List<Size>], base: Size? = none) -> List
   }
 
   claim if base is none and result.size < 2 { is_tangled(obstacles) }
+  claim if base is some(member) {
+    result.last() is some(last) and last.has(group[member]) and every piece in last {
+      any at in 0..group.size { group[at] == piece and is_held(at, member, obstacles) }
+    }
+  }
 
   components = graph.Graph
     .of(obstacles, (edit edges, struck) => for other in struck { edges.add(other) })
     .strongly_connected_components()
   var turns = copy components.labels, count = components.count
   if base is some(member) {
-    (turns, count) = held_to_last(components, reached_from(member, reversed(obstacles)))
+    (turns, count) = held_to_last(components, held_by(member, obstacles))
   } else if count < 2 and not is_strongly_connected(obstacles) {
     panic("a graph with one component is strongly connected")
   }
@@ -58,6 +63,8 @@ pub fn parts(group: [Size], obstacles: [List<Size>], base: Size? = none) -> List
       }
     }
 
+    invariant every done in 0..at { found[turns[done]].has(group[done]) }
+
     found[turns[at]].push(piece)
   }
 
@@ -65,24 +72,43 @@ pub fn parts(group: [Size], obstacles: [List<Size>], base: Size? = none) -> List
   found
 }
 
+// Marks the base, and each member that would strike one that's marked.
+fn held_by(base: Size, obstacles: [List<Size>]) -> List<Bool> {
+  proved require is_graph(obstacles), base < obstacles.size
+  claim result.size == obstacles.size and result[base]
+  claim every member in 0..result.size {
+    if result[member] { is_held(member, base, obstacles) }
+  }
+
+  reached_from(base, reversed(obstacles))
+}
+
 // Gives the members that are held one last turn between them, and closes up the other components'
 // turns in the same order. Returns each member's turn, and the number of turns.
-fn held_to_last(components: graph.Components, is_held: [Bool]) -> (List<u32>, Size) {
-  require is_held.size == components.labels.size
+fn held_to_last(components: graph.Components, stays: [Bool]) -> (List<u32>, Size) {
+  require stays.size == components.labels.size
+  claim result.0.size == stays.size
+  claim every member, turn in result.0 { (turn == result.1 - 1) == stays[member] }
 
   var goes = List.filled(components.count, false)
   for member, label in components.labels {
-    if not is_held[member] { goes[label] = true }
+    invariant every done in 0..member { stays[done] or goes[components.labels[done]] }
+
+    if not stays[member] { goes[label] = true }
   }
 
   var turn_of = List.filled(components.count, u32(0)), last = u32(0)
   for label in 0..components.count {
+    invariant every done in 0..label {
+      if goes[done] { turn_of[done] < last }
+    }
+
     turn_of[label] = last
     if goes[label] { last += 1 }
   }
 
-  turns = List.filled_by(is_held.size, member => {
-    if is_held[member] { last } else { turn_of[components.labels[member]] }
+  turns = List.filled_by(stays.size, member => {
+    if stays[member] { last } else { turn_of[components.labels[member]] }
   })
 
   (turns, Size(last) + 1)
@@ -166,6 +192,15 @@ pub spec fn passes(first: Size, second: Size, group: [Size], obstacles: [List<Si
 pub spec fn is_tangled(obstacles: [List<Size>]) -> Bool {
   every moves: List<Bool> {
     if moves.size == obstacles.size and moves.has(true) and moves.has(false) {
+      is_blocked(moves, obstacles)
+    }
+  }
+}
+
+// Whether any choice of members to move that has this one, but not the base, is blocked.
+pub spec fn is_held(member: Int, base: Int, obstacles: [List<Size>]) -> Bool {
+  0 <= member < obstacles.size and 0 <= base < obstacles.size and every moves: List<Bool> {
+    if moves.size == obstacles.size and moves[member] and not moves[base] {
       is_blocked(moves, obstacles)
     }
   }

@@ -38,6 +38,7 @@ pub fn build(pieces: [Polygon], directions: [Direction], base: Size? = none) -> 
   claim every piece in 0..pieces.size { result.times_in_leaves(piece) == 1 }
   claim result.is_clear(pieces, directions)
   claim result.is_stuck(pieces, directions)
+  claim if base is some(piece) { result.keeps_base(pieces, directions, piece) }
 
   if pieces.is_empty() { return Plan { groups: [] } }
 
@@ -54,6 +55,10 @@ pub fn build(pieces: [Polygon], directions: [Direction], base: Size? = none) -> 
     invariant every at, group in groups { group.divides(at, found) }
     invariant every group in groups { group.is_clear(found, pieces, directions) }
     invariant every group in groups { group.is_stuck(pieces, directions) }
+    invariant if base is some(piece) {
+      every group in groups { group.keeps_base(found, pieces, directions, piece) }
+    }
+
     invariant every child: Size {
       groups.count(group => group.has_part(child)) == Int(1 <= child < found.size)
     }
@@ -101,6 +106,7 @@ fn settle(
   }
 
   claim settled.is_clear(found, pieces, directions) and settled.is_stuck(pieces, directions)
+  claim if base is some(piece) { settled.keeps_base(found, pieces, directions, piece) }
   claim every piece: Size {
     settled.times_in_leaf(piece) + found[old found.size..].sum(members => members.count_of(piece))
       == group.count_of(piece)
@@ -108,7 +114,11 @@ fn settle(
 
   if group.size == 1 { return :single }
   if base is some(piece) and group.find(piece) is some(member) {
-    for direction in directions {
+    for tried, direction in directions {
+      invariant every earlier in directions[..tried] {
+        meaning.needs_base(pieces, group, piece, earlier)
+      }
+
       parts = parts_along(pieces, group, direction, base: member)
       if parts.size > 1 { return separate(direction, parts, edit found) }
     }
@@ -143,6 +153,7 @@ fn parts_along(
   base: Size?,
 ) -> List<List<Size>> {
   proved require is_group(group, pieces.size)
+  proved require if base is some(member) { member < group.size }
   claim every part in result { is_group(part, pieces.size) }
   claim most_groups(result) == 2 * group.size - result.size
   claim every piece: Size {
@@ -156,10 +167,24 @@ fn parts_along(
   }
 
   claim if base is none and result.size < 2 { meaning.is_locked(pieces, group, direction) }
+  claim if base is some(member) {
+    result.last() is some(last)
+      and last.has(group[member])
+      and meaning.are_held(pieces, last, group[member], group, direction)
+  }
+
+  claim if base is some(member) and result.size < 2 {
+    meaning.needs_base(pieces, group, group[member], direction)
+  }
 
   obstacles = blocking.obstacles(pieces, group, direction)
   proof tangled_is_locked(obstacles, pieces, group, direction)
-  ordering.parts(group, obstacles, base)
+  parts = ordering.parts(group, obstacles, base)
+  if base is some(member) {
+    proof held_members_stay(obstacles, pieces, parts[parts.size - 1], member, group, direction)
+  }
+
+  parts
 }
 
 // The groups that come apart no further, which are the single pieces and the locked groups.
@@ -280,6 +305,12 @@ pub spec fn Plan.is_stuck(self, pieces: [Polygon], directions: [Direction]) -> B
   every group in @groups { group.is_stuck(pieces, directions) }
 }
 
+// A group that has the base is separated in the first direction that lets some part go without it,
+// if there is one. The last part then has the base, and only pieces that can't go without it.
+pub spec fn Plan.keeps_base(self, pieces: [Polygon], directions: [Direction], base: Size) -> Bool {
+  every group in @groups { group.keeps_base(@members(), pieces, directions, base) }
+}
+
 // Whether this slide is that of one of a separation's parts, other than the last.
 pub spec fn Plan.has_slide(self, slide: Slide) -> Bool {
   @groups.get(slide.group)?.outcome is some(:separated(Separation { direction, parts }))
@@ -352,5 +383,27 @@ spec fn Group.is_stuck(self, pieces: [Polygon], directions: [Direction]) -> Bool
   (every direction in directions { meaning.is_locked(pieces, @pieces, direction) })
     and every strike: Strike {
       strikes.has(strike) == (directions.has(strike.direction) and strike.is_among(pieces, @pieces))
+    }
+}
+
+spec fn Group.keeps_base(
+  self,
+  members: [List<Size>],
+  pieces: [Polygon],
+  directions: [Direction],
+  base: Size,
+) -> Bool {
+  :separated(Separation { direction, parts }) = @outcome else return true
+  if not @pieces.has(base) { return true }
+  if every way in directions { meaning.needs_base(pieces, @pieces, base, way) } { return true }
+
+  parts.last() is some(last)
+    and last < members.size
+    and members[last].has(base)
+    and meaning.are_held(pieces, members[last], base, @pieces, direction)
+    and any first in 0..directions.size {
+      directions[first] == direction and every earlier in directions[..first] {
+        meaning.needs_base(pieces, @pieces, base, earlier)
+      }
     }
 }
