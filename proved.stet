@@ -1,21 +1,32 @@
 // Laws that take several calls to state. This file is only here for its proofs.
 
-import ./slideapart { Direction, Group, Point, Polygon, Slide, Strike }
+import ./slideapart { Direction, Group, Plan, Point, Polygon, Slide, Strike }
 import ./src/geometry
 import ./src/insides { passes_through }
 import ./src/meaning { can_slide, side_at, turned_x, turned_y }
 import ./src/plan as tree { slide_is_clear }
 
+// Makes either of the package's calls, so that each law covers plans with a base and without.
+pub fn plan_for(pieces: [Polygon], directions: [Direction], base: Int?) -> Plan {
+  piece = base else return slideapart.take_apart(pieces, directions)
+  slideapart.take_apart_with_base(pieces, directions, piece)
+}
+
 // No slide that's listed strikes a piece that it leaves behind.
-pub proof fn disassembly_is_clear(pieces: [Polygon], directions: [Direction], slide: Slide) {
-  claim if slideapart.take_apart(pieces, directions) returns plan
+pub proof fn disassembly_is_clear(
+  pieces: [Polygon],
+  directions: [Direction],
+  base: Int?,
+  slide: Slide,
+) {
+  claim if plan_for(pieces, directions, base) returns plan
       and plan.disassembly() returns slides
       and slides.has(slide)
       and plan.standing(slide) returns standing {
     directions.has(slide.direction) and can_slide(pieces, slide.pieces, standing, slide.direction)
   }
 
-  if slideapart.take_apart(pieces, directions) returns plan
+  if plan_for(pieces, directions, base) returns plan
       and plan.disassembly() returns slides
       and slides.has(slide)
       and plan.standing(slide) returns standing {
@@ -24,15 +35,20 @@ pub proof fn disassembly_is_clear(pieces: [Polygon], directions: [Direction], sl
 }
 
 // Each part comes in by a path that's clear of the pieces that it joins.
-pub proof fn assembly_is_clear(pieces: [Polygon], directions: [Direction], slide: Slide) {
-  claim if slideapart.take_apart(pieces, directions) returns plan
+pub proof fn assembly_is_clear(
+  pieces: [Polygon],
+  directions: [Direction],
+  base: Int?,
+  slide: Slide,
+) {
+  claim if plan_for(pieces, directions, base) returns plan
       and plan.assembly() returns slides
       and slides.has(slide)
       and plan.standing(slide) returns standing {
     can_slide(pieces, slide.pieces, standing, slide.direction.opposite())
   }
 
-  if slideapart.take_apart(pieces, directions) returns plan
+  if plan_for(pieces, directions, base) returns plan
       and plan.assembly() returns slides
       and slides.has(slide)
       and plan.standing(slide) returns standing {
@@ -42,23 +58,28 @@ pub proof fn assembly_is_clear(pieces: [Polygon], directions: [Direction], slide
 
 // No listed slide carries a point inside its part to a point inside a piece that it leaves behind.
 // In assembly, the same goes for the path that a part comes in by, and the pieces that it joins.
-pub proof fn no_slide_enters_a_piece(pieces: [Polygon], directions: [Direction], slide: Slide) {
-  claim if slideapart.take_apart(pieces, directions) returns plan
+pub proof fn no_slide_enters_a_piece(
+  pieces: [Polygon],
+  directions: [Direction],
+  base: Int?,
+  slide: Slide,
+) {
+  claim if plan_for(pieces, directions, base) returns plan
       and plan.disassembly() returns slides
       and slides.has(slide)
       and plan.standing(slide) returns standing {
     stays_outside(pieces, slide.pieces, standing, slide.direction)
   }
 
-  claim if slideapart.take_apart(pieces, directions) returns plan
+  claim if plan_for(pieces, directions, base) returns plan
       and plan.assembly() returns slides
       and slides.has(slide)
       and plan.standing(slide) returns standing {
     stays_outside(pieces, slide.pieces, standing, slide.direction.opposite())
   }
 
-  disassembly_is_clear(pieces, directions, slide)
-  assembly_is_clear(pieces, directions, slide)
+  disassembly_is_clear(pieces, directions, base, slide)
+  assembly_is_clear(pieces, directions, base, slide)
 }
 
 pub spec fn stays_outside(
@@ -75,9 +96,14 @@ pub spec fn stays_outside(
 }
 
 // Each piece is in exactly one of the leaves that are listed.
-pub proof fn each_piece_is_in_one_leaf(pieces: [Polygon], directions: [Direction], piece: Size) {
+pub proof fn each_piece_is_in_one_leaf(
+  pieces: [Polygon],
+  directions: [Direction],
+  base: Int?,
+  piece: Size,
+) {
   require piece < pieces.size
-  claim if slideapart.take_apart(pieces, directions) returns plan and plan.leaves() returns leaves {
+  claim if plan_for(pieces, directions, base) returns plan and plan.leaves() returns leaves {
     leaves.sum(leaf => leaf.pieces.count_of(piece)) == 1
   }
 }
@@ -87,9 +113,10 @@ pub proof fn each_piece_is_in_one_leaf(pieces: [Polygon], directions: [Direction
 pub proof fn locked_groups_are_what_is_left(
   pieces: [Polygon],
   directions: [Direction],
+  base: Int?,
   group: Group,
 ) {
-  claim if slideapart.take_apart(pieces, directions) returns plan
+  claim if plan_for(pieces, directions, base) returns plan
       and plan.leaves() returns leaves
       and plan.locked_groups() returns locked {
     locked.count_of(group) == if group.pieces.size > 1 { leaves.count_of(group) } else { 0 }
@@ -98,8 +125,13 @@ pub proof fn locked_groups_are_what_is_left(
 
 // No part of a group that's listed as locked can leave, and it shows just the strikes among its
 // pieces.
-pub proof fn locked_groups_are_stuck(pieces: [Polygon], directions: [Direction], group: Group) {
-  claim if slideapart.take_apart(pieces, directions) returns plan
+pub proof fn locked_groups_are_stuck(
+  pieces: [Polygon],
+  directions: [Direction],
+  base: Int?,
+  group: Group,
+) {
+  claim if plan_for(pieces, directions, base) returns plan
       and plan.locked_groups() returns locked
       and locked.has(group) {
     (every direction in directions { meaning.is_locked(pieces, group.pieces, direction) })
@@ -116,6 +148,7 @@ pub proof fn locked_groups_are_stuck(pieces: [Polygon], directions: [Direction],
 pub proof fn a_lock_is_real(
   pieces: [Polygon],
   directions: [Direction],
+  base: Int?,
   group: Group,
   leaving: Set<Size>,
   direction: Direction,
@@ -123,7 +156,7 @@ pub proof fn a_lock_is_real(
   require directions.has(direction)
   require any piece in group.pieces { leaving.has(piece) }
   require any piece in group.pieces { not leaving.has(piece) }
-  claim if slideapart.take_apart(pieces, directions) returns plan
+  claim if plan_for(pieces, directions, base) returns plan
       and plan.locked_groups() returns locked
       and locked.has(group) {
     any a in group.pieces {
@@ -134,7 +167,7 @@ pub proof fn a_lock_is_real(
   }
 
   // The group is locked in terms of strikes, and `take_apart` claims that those are real.
-  locked_groups_are_stuck(pieces, directions, group)
+  locked_groups_are_stuck(pieces, directions, base, group)
   prove if meaning.is_locked(pieces, group.pieces, direction) {
     not meaning.can_leave(pieces, leaving, group.pieces, direction)
   }
