@@ -173,6 +173,53 @@ pub proof fn a_lock_is_real(
   }
 }
 
+// The base is only in a slide if no part of its group could leave without it, in any allowed
+// direction.
+pub proof fn a_base_only_moves_if_it_must(
+  pieces: [Polygon],
+  directions: [Direction],
+  base: Size,
+  slide: Slide,
+) {
+  require slide.pieces.has(base)
+  claim if slideapart.take_apart_with_base(pieces, directions, base) returns plan
+      and plan.disassembly() returns slides
+      and slides.has(slide) {
+    every direction in directions {
+      meaning.needs_base(pieces, plan.groups[slide.group].pieces, base, direction)
+    }
+  }
+
+  if slideapart.take_apart_with_base(pieces, directions, base) returns plan
+      and plan.disassembly() returns slides
+      and slides.has(slide) {
+    tree.a_moving_base_is_needed(plan, slide, pieces, directions, base)
+  }
+}
+
+// If each direction's opposite is allowed too, the base is in no slide.
+pub proof fn opposites_keep_the_base_still(
+  pieces: [Polygon],
+  directions: [Direction],
+  base: Size,
+  slide: Slide,
+) {
+  require every direction in directions { directions.has(direction.opposite()) }
+  claim if slideapart.take_apart_with_base(pieces, directions, base) returns plan
+      and plan.disassembly() returns slides
+      and slides.has(slide) {
+    not slide.pieces.has(base)
+  }
+
+  if slideapart.take_apart_with_base(pieces, directions, base) returns plan
+      and plan.disassembly() returns slides
+      and slides.has(slide)
+      and slide.pieces.has(base) {
+    tree.a_moving_base_is_needed(plan, slide, pieces, directions, base)
+    tree.the_last_part_could_go_back(plan, slide, pieces, directions, base)
+  }
+}
+
 // A piece is listed as striking another just when it would pass through its inside. So one that
 // only slides along edges or past corners isn't, whatever the shapes are.
 pub proof fn only_insides_block(pieces: [Polygon], strike: Strike) {

@@ -40,9 +40,23 @@ pub spec fn are_held(
 ) -> Bool {
   opaque
 
-  every leaving: Set<Size> {
-    if can_leave(pieces, leaving, group, direction) and not leaving.has(base) {
-      every piece in held { not leaving.has(piece) }
+  every going: List<Size> {
+    if is_unblocked(pieces, going, group, direction) and not going.has(base) {
+      every piece in held { not going.has(piece) }
+    }
+  }
+}
+
+// Whether the members of the group that are going strike none of the rest.
+pub spec fn is_unblocked(
+  pieces: [Polygon],
+  going: [Size],
+  group: [Size],
+  direction: Direction,
+) -> Bool {
+  every a in group {
+    every b in group {
+      if going.has(a) and not going.has(b) { not strikes(pieces, a, b, direction) }
     }
   }
 }

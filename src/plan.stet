@@ -1,6 +1,6 @@
 // The tree of separations.
 
-part proofs/plan, proofs/nesting
+part proofs/plan, proofs/nesting, proofs/base
 
 import ./blocking { Strike }
 import ./geometry { Direction, Polygon }
@@ -184,6 +184,11 @@ fn parts_along(
     proof held_members_stay(obstacles, pieces, parts[parts.size - 1], member, group, direction)
   }
 
+  prove every piece in group {
+    parts.size > 1 or parts[0].count_of(piece) == group.count_of(piece)
+  }
+
+  prove every piece in group { parts.size > 1 or parts[0].has(piece) }
   parts
 }
 

@@ -19,34 +19,6 @@ proof fn tangled_is_locked(
   }
 }
 
-proof fn held_members_stay(
-  obstacles: [List<Size>],
-  pieces: [Polygon],
-  held: [Size],
-  base: Size,
-  group: [Size],
-  direction: Direction,
-) {
-  require blocking.are_obstacles(obstacles, pieces, group, direction), base < group.size <= 1 << 48
-  require every piece in held {
-    any at in 0..group.size { group[at] == piece and ordering.is_held(at, base, obstacles) }
-  }
-
-  claim meaning.are_held(pieces, held, group[base], group, direction)
-
-  prove every leaving: Set<Size> {
-    if meaning.can_leave(pieces, leaving, group, direction) and not leaving.has(group[base]) {
-      every piece in held { not leaving.has(piece) }
-    }
-  } by {
-    moves = group.map(piece => leaving.has(piece))
-    prove not ordering.is_blocked(moves, obstacles)
-    prove every at in 0..group.size {
-      if ordering.is_held(at, base, obstacles) { not moves[at] }
-    }
-  }
-}
-
 // The most groups that the trees of these ones could have between them.
 spec fn most_groups(roots: [List<Size>]) -> Int {
   2 * roots.sum(members => members.size) - roots.size
