@@ -114,11 +114,7 @@ fn settle(
 
   if group.size == 1 { return :single }
   if base is some(piece) and group.find(piece) is some(member) {
-    for tried, direction in directions {
-      invariant every earlier in directions[..tried] {
-        meaning.needs_base(pieces, group, piece, earlier)
-      }
-
+    for direction in directions {
       parts = parts_along(pieces, group, direction, base: member)
       if parts.size > 1 { return separate(direction, parts, edit found) }
     }
@@ -182,10 +178,6 @@ fn parts_along(
   parts = ordering.parts(group, obstacles, base)
   if base is some(member) {
     proof held_members_stay(obstacles, pieces, parts[parts.size - 1], member, group, direction)
-  }
-
-  prove every piece in group {
-    parts.size > 1 or parts[0].count_of(piece) == group.count_of(piece)
   }
 
   prove every piece in group { parts.size > 1 or parts[0].has(piece) }

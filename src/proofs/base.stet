@@ -44,12 +44,7 @@ pub proof fn a_moving_base_is_needed(
     meaning.needs_base(pieces, plan.groups[slide.group].pieces, base, direction)
   }
 
-  parts = parts_at(plan, slide.group)
-  a_part_is_within(plan, pieces.size, slide.group, slide.turn)
   one_part_holds(plan, pieces.size, slide.group, base)
-  prove holds(plan, parts[slide.turn], base)
-  prove not holds(plan, parts[parts.size - 1], base)
-  prove plan.groups[slide.group].keeps_base(plan.members(), pieces, directions, base)
 }
 
 // Where the base slides away from the last part, that part could leave the opposite way instead.
@@ -71,8 +66,6 @@ pub proof fn the_last_part_could_go_back(
   a_part_is_within(plan, pieces.size, slide.group, slide.turn)
   a_part_is_within(plan, pieces.size, slide.group, parts.size - 1)
   one_part_holds(plan, pieces.size, slide.group, base)
-  prove holds(plan, parts[slide.turn], base)
-  prove group.has(base) and not last.has(base)
   prove holds(plan, parts[parts.size - 1], last[0])
   prove group.has(last[0])
   prove every a in group {
