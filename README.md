@@ -39,6 +39,7 @@ Each number is a `Coordinate`, which lies within `max_coordinate` (2^62 - 1) of 
 | `take_apart(pieces, directions)` | A `Plan` |
 | `strikes(pieces, direction)` | Each `Strike { piece, obstacle, direction }` in that direction, with no plan |
 | `explode(pieces, directions, gap)` | A `Diagram`, as described below |
+| `take_apart_with_base(pieces, directions, base)`, `explode_with_base(pieces, directions, gap, base)` | A `Plan` or a `Diagram` that keeps one piece on the bench, as described below |
 | `plan.groups` | The tree, as a list of `Group { pieces, outcome }`. The first is the whole assembly |
 | `plan.leaves()` | The single pieces and the locked groups |
 | `plan.locked_groups()` | Just the locked groups |
@@ -99,6 +100,36 @@ How far a part goes:
 
 `explode` refuses bad pieces with the same `LayoutError`. Otherwise it fails just when the frame would reach past `max_coordinate`, with `DiagramTooLarge`. A shift or an offset may be up to twice as large as a coordinate.
 
+## Keeping a base on the bench
+To have one piece stay where it is while the others slide away from it, name it as the *base*, by its position in your list.
+
+```stet
+import local/slideapart { Polygon, right, up }
+
+fn main() {
+  chassis = Polygon.of([(0, 0), (10, 0), (10, 1), (0, 1)])
+  blocks = [0, 4, 8].map(x => Polygon.of([(x, 1), (x + 2, 1), (x + 2, 3), (x, 3)]))
+  pieces = [chassis] + blocks
+
+  // This prints "shift [3] by (9, 0)", "shift [2] by (10, 0)" and "shift [1] by (11, 0)". With no
+  // base, the first move would pull the chassis out from under the blocks.
+  diagram = slideapart.explode_with_base(pieces, [right, up], gap: 1, base: 0)
+  for move in diagram.moves {
+    Console.print("shift {move.slide.pieces} by {(move.shift.x, move.shift.y)}")
+  }
+
+  // This prints "the chassis is in 0 slides".
+  plan = slideapart.take_apart_with_base(pieces, [right, up], base: 0)
+  Console.print("the chassis is in {plan.disassembly().count(slide => slide.pieces.has(0))} slides")
+}
+```
+
+- A group that has the base is separated in the first direction that lets some part go without it. Every piece that can go that way without the base does, in parts as small as usual. The base and the pieces that can't are the last part, which stays, and is taken apart in its turn.
+- Other groups are separated as usual, and the distances and the frame follow from the plan by the same rules. A base doesn't change what ends up locked.
+- **The base does move if there's no other way to take its group apart.** A box that's the base still has to come up out of its cup, if the cup may not go down. Such a group isn't locked, so it's separated as if it had no base. To be sure that the base stays, allow the opposite of each of your directions too.
+
+A base that isn't the position of one of your pieces fails with `BadBase { base }`. Bad pieces are reported first, with the usual `LayoutError`.
+
 ## Speed
 The work grows in two ways:
 - **With the corners,** as n log n, whatever the shapes are.
@@ -106,14 +137,16 @@ The work grows in two ways:
 
 Both are paid again for each direction that's tried, and at each level of subassemblies. So a stack's time and memory grow as the square of its size, and a nest's time as the cube. A stack of 20,000 plates takes about 5 seconds and 3 GB, and 1,000 cups nested in each other take about 8 seconds.
 
+A base adds a pass over the strikes of each group that has it. It can also add levels, since the pieces that stay with it are looked at again.
+
 A diagram adds n log n for a separation of n parts, whatever the gap is. Each call for offsets or placed pieces plays the moves from the start, so to show every stage of a large diagram, apply the moves yourself.
 
-test/large.stet takes about a second or less for each of its assemblies. They include a wall of 90,000 bricks, a stack of 5,000 plates, two combs of 200,000 corners, a rack of 50,000 pegs, and 300 nested cups. The wall's diagram takes about a second too, upright or on a slant.
+test/large.stet takes about a second or less for each of its assemblies. They include a wall of 90,000 bricks, a stack of 5,000 plates, two combs of 200,000 corners, a rack of 50,000 pegs, and 300 nested cups. The wall's diagram takes about a second too, upright or on a slant. With a base, and up and down allowed, it takes one to three seconds.
 
 ## What's proved
 One piece *strikes* another when an endless slide would carry some point inside it to a point inside the other. A point is inside a piece if it's within the outline and in no hole, by the even-odd rule, and isn't on a side. src/insides.stet has those definitions, for all points with rational coordinates, and proved.stet has the rules that take several calls to state.
 
-For every plan or list of strikes that's returned:
+For every plan or list of strikes that's returned, with a base or without:
 - No two of the pieces overlap.
 - No listed slide strikes a piece that it leaves behind, and each is in an allowed direction. In assembly, no part strikes a piece that it joins.
 - Only strikes block. A piece that just slides along edges or past corners is never listed as striking, and no lock depends on such a touch, whatever the shapes are.
@@ -122,10 +155,15 @@ For every plan or list of strikes that's returned:
 - A locked group lists just the strikes among its pieces, and `strikes` lists just those of the assembly.
 - Each part but the last of each separation has one slide, and the assembly is those slides reversed. `standing` gives no answer for any other slide.
 
+For every plan that has a base:
+- The base is one of the pieces. No other base gets a plan or a diagram, and one that is a piece never gets `BadBase`.
+- If some part can leave the base's group without it, the group is separated in the first direction that allows that. The last part then has the base, and only pieces that can't go that way without it.
+- The base is only in a slide if no part of its group could leave without it, in any allowed direction. If each direction's opposite is allowed too, it's in no slide.
+
 The code finds strikes by comparing outlines, as src/meaning.stet describes. That this gives the same answer is proved for all pieces that aren't refused.
 
-For every diagram that's returned:
-- It has `take_apart`'s plan, and one move for each slide, in order.
+For every diagram that's returned, with a base or without:
+- It has the plan that `take_apart` or `take_apart_with_base` gives, and one move for each slide, in order.
 - At no time during any move is a point inside two pieces. The assembly is those moves undone in the opposite order, so it passes through the same positions.
 - The upright rectangles around any two leaves end clear of each other.
 - Every corner is in the frame at the start and after each move. Moves are straight, so no piece leaves it.
@@ -134,7 +172,7 @@ For every diagram that's returned:
 
 src/clearance.stet has the definition of clear, and the ends of src/diagram.stet and src/spacing.stet have the rest. No arithmetic can overflow in working out the distances, or in placing the pieces.
 
-`take_apart` and `explode` are also proved never to loop forever.
+`take_apart` and `explode`, and their forms with a base, are also proved never to loop forever.
 
 ## What's checked as it runs
 The parts and their order come from the `graph` library. That the order is clear, and that a locked group can't be divided, is checked on every call by proved code, which would panic rather than return a wrong plan. The code also panics if it finds that two sides of an accepted outline cross, that its sweep has lost their order, or that an accepted piece has no width or height.
@@ -142,6 +180,7 @@ The parts and their order come from the `graph` library. That the order is clear
 ## What's only tested
 - That every sound assembly gets a plan, with no panic. The proofs say nothing about a call that fails or panics.
 - That polygons which break the rules in NOTES.md are refused, and that an error names pieces that really are at fault. The proofs only show that every part of an accepted outline has some of the piece's inside next to it, which rules out spikes and holes along its edge. A separate exact model judges every small outline, and random layouts with slits, spikes, and holes and pieces that touch.
-- That the first direction that works is used, that the parts are as small as it allows, and that lists of groups, of a group's pieces and of strikes are in order. The proofs would also let a strike, or a piece from `standing`, be listed twice. Random assemblies are compared with another model, which sweeps triangles and tries every way to divide a group.
-- That the work grows as described above. tests/work.tests counts it at two sizes, for combs, racks, shelves and pinched pieces in random positions, and for the diagram of a pile.
+- That the first direction that works is used where no base is kept, that the parts other than a base's are as small as it allows, and that lists of groups, of a group's pieces and of strikes are in order. The proofs would also let a strike, or a piece from `standing`, be listed twice. Random assemblies are compared with another model, which sweeps triangles and tries every way to divide a group.
+- That a base doesn't change what ends up locked, and that bad pieces are reported before a bad base.
+- That the work grows as described above. tests/work.tests counts it at two sizes, for combs, racks, shelves and pinched pieces in random positions, for the diagram of a pile, and for a rack with a base.
 - That the rooms and the frame are the smallest that they can be, and that `explode` fails for sound pieces only when the frame doesn't fit. The proofs would let it refuse them all. Random assemblies are compared with a model that tries every two parts, with frames that touch each limit, and with steps and gaps up to the largest.
