@@ -144,6 +144,8 @@ A diagram adds n log n for a separation of n parts, whatever the gap is. Each ca
 test/large.stet takes about a second or less for each of its assemblies. They include a wall of 90,000 bricks, a stack of 5,000 plates, two combs of 200,000 corners, a rack of 50,000 pegs, and 300 nested cups. The wall's diagram takes about a second too, upright or on a slant. With a base, and up and down allowed, it takes one to three seconds.
 
 ## What's proved
+These rules hold for every answer that you get, but don't rule out a wrong refusal or a panic. Two of them are checked on every call, as the next section says: that a slide is clear, and that a lock is real.
+
 One piece *strikes* another when an endless slide would carry some point inside it to a point inside the other. A point is inside a piece if it's within the outline and in no hole, by the even-odd rule, and isn't on a side. src/insides.stet has those definitions, for all points with rational coordinates, and proved.stet has the rules that take several calls to state.
 
 For every plan or list of strikes that's returned, with a base or without:
@@ -153,12 +155,12 @@ For every plan or list of strikes that's returned, with a base or without:
 - The groups form a tree, and each piece is in exactly one leaf.
 - `locked_groups` lists just the leaves that have more than one piece. Any part of one that tried to leave, in any allowed direction, would strike a piece that stays.
 - A locked group lists just the strikes among its pieces, and `strikes` lists just those of the assembly.
-- Each part but the last of each separation has one slide, and the assembly is those slides reversed. `standing` gives no answer for any other slide.
+- In each separation, every part but the last has one slide. The assembly is those slides reversed, and `standing` panics for any other slide.
 
 For every plan that has a base:
-- The base is one of the pieces. No other base gets a plan or a diagram, and one that is a piece never gets `BadBase`.
-- If some part can leave the base's group without it, the group is separated in the first direction that allows that. The last part then has the base, and only pieces that can't go that way without it.
-- The base is only in a slide if no part of its group could leave without it, in any allowed direction. If each direction's opposite is allowed too, it's in no slide.
+- The base is one of your pieces. `BadBase` is only ever reported for a base that isn't.
+- If some part can leave the base's group without it, the group is separated in the first direction that allows that. Every piece that can go that way without the base does, and the rest stay with it.
+- The base only slides if no part of its group could leave without it, in any allowed direction. If each direction's opposite is allowed too, it never slides.
 
 The code finds strikes by comparing outlines, as src/meaning.stet describes. That this gives the same answer is proved for all pieces that aren't refused.
 
@@ -168,9 +170,9 @@ For every diagram that's returned, with a base or without:
 - The upright rectangles around any two leaves end clear of each other.
 - Every corner is in the frame at the start and after each move. Moves are straight, so no piece leaves it.
 - The offsets and the placed pieces are where the moves put them, and there's an answer for just the numbers of moves from none to all.
-- Each part goes a whole number of steps, and the fewest that keep its room clear as described above. Each room holds all that it should, but that it's no larger is only tested.
+- Each part goes a whole number of steps, and far enough to keep its room clear as described above. That it goes no further is only tested. The proof shows that the steps are the fewest for the rooms and the gap that the code uses, but those could be too large.
 
-src/clearance.stet has the definition of clear, and the ends of src/diagram.stet and src/spacing.stet have the rest. No arithmetic can overflow in working out the distances, or in placing the pieces.
+src/clearance.stet has the definition of clear, and the ends of src/diagram.stet and src/spacing.stet have the rest. Placing the pieces can't overflow. Nor can working out the distances, apart from one addition that's checked on every call.
 
 `take_apart` and `explode`, and their forms with a base, are also proved never to loop forever.
 
@@ -178,9 +180,10 @@ src/clearance.stet has the definition of clear, and the ends of src/diagram.stet
 The parts and their order come from the `graph` library. That the order is clear, and that a locked group can't be divided, is checked on every call by proved code, which would panic rather than return a wrong plan. The code also panics if it finds that two sides of an accepted outline cross, that its sweep has lost their order, or that an accepted piece has no width or height.
 
 ## What's only tested
-- That every sound assembly gets a plan, with no panic. The proofs say nothing about a call that fails or panics.
-- That polygons which break the rules in NOTES.md are refused, and that an error names pieces that really are at fault. The proofs only show that every part of an accepted outline has some of the piece's inside next to it, which rules out spikes and holes along its edge. A separate exact model judges every small outline, and random layouts with slits, spikes, and holes and pieces that touch.
-- That the first direction that works is used where no base is kept, that the parts other than a base's are as small as it allows, and that lists of groups, of a group's pieces and of strikes are in order. The proofs would also let a strike, or a piece from `standing`, be listed twice. Random assemblies are compared with another model, which sweeps triangles and tries every way to divide a group.
+- That every sound assembly gets a plan, and gets a diagram unless its frame doesn't fit.
+- That polygons which break the rules in NOTES.md are refused, and that an error names pieces that really are at fault. The proofs do show that an accepted outline has no spike, and no hole along its edge. A separate exact model judges every small outline, and random layouts with slits, spikes, and holes and pieces that touch.
+- That a group with no base to keep is separated in the first direction that works, and that the parts which leave are as small as they can be. Random assemblies are compared with another model, which sweeps triangles and tries every way to divide a group.
+- That groups, their pieces and strikes are listed in order, and that no strike, or piece from `standing`, is listed twice by mistake.
 - That a base doesn't change what ends up locked, and that bad pieces are reported before a bad base.
 - That the work grows as described above. tests/work.tests counts it at two sizes, for combs, racks, shelves and pinched pieces in random positions, for the diagram of a pile, and for a rack with a base.
-- That the rooms and the frame are the smallest that they can be, and that `explode` fails for sound pieces only when the frame doesn't fit. The proofs would let it refuse them all. Random assemblies are compared with a model that tries every two parts, with frames that touch each limit, and with steps and gaps up to the largest.
+- That the moves, the rooms and the frame are no larger than they need to be. Random assemblies are compared with a model that tries every two parts, with frames that touch each limit, and with steps and gaps up to the largest.
