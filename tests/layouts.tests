@@ -1,9 +1,11 @@
-// Holds the layout check to the model in survey.tests, on slits, spikes, holes and pieces that
-// touch.
+// Holds the layout check to the model in survey.tests, on slits, spikes, and holes and pieces that
+// touch or cross at a point. Also checks that a needless corner changes no answer.
 
 import random
 
 import ../slideapart { LayoutError, Point, Polygon }
+import ./calls { diagram_of }
+import ./mosaic
 import ./shapes { mapped, threaded }
 import ./survey
 
@@ -236,4 +238,149 @@ fn share_a_corner(rings: [List<Point>]) -> Bool {
   }
 
   false
+}
+
+// In a star, holes and pieces meet at the middle of a square of side 12. Each is added at random,
+// and kept if it leaves the layout sound. The star then wanders like any other layout.
+fn wander_from_star(seed: Int, look: fn([Polygon], LayoutError?)) {
+  var rng = random.new(seed)
+  var pieces: List<Polygon> = [star_host(edit rng)]
+  for _ in 0..20 {
+    var next = copy pieces
+    ring = star_ring(edit rng)
+    match rng.below(4) {
+      0 => next.push(Polygon { outline: rng.choice(pieces[0].holes) else ring })
+      1 => next.push(Polygon { outline: ring })
+      else => next[0].holes.insert(rng.between(0, pieces[0].holes.size), ring)
+    }
+
+    refusal = checked_refusal(next)
+    look(next, refusal)
+    if refusal is none { pieces = next }
+  }
+
+  wander(edit rng, pieces, 12, look)
+}
+
+// The square is whole at its middle, or has a slit through it, or is pinched there.
+fn star_host(edit rng: random.Rng) -> Polygon {
+  inlet = match rng.below(4) {
+    0 => Polygon.of([])
+    1 => Polygon.of([(0, 6), (11, 6), (0, 6)])
+    2 => Polygon.of([(0, 0), (11, 11)])
+    else => Polygon.of([(0, 8), (6, 6), (11, 7), (11, 6), (0, 6)])
+  }
+
+  outline = Polygon.of([(0, 0), (12, 0), (12, 12), (0, 12)]).outline + inlet.outline
+  is_mirrored = rng.chance(0.5)
+  Polygon { outline: outline.map(p => if is_mirrored { Point { x: p.y, y: p.x } } else { p }) }
+}
+
+// The ways out from a star's middle, counterclockwise, for half a turn.
+const rays = [(1, 0), (2, 1), (1, 1), (1, 2), (0, 1), (-1, 2), (-1, 1), (-2, 1)]
+
+// A wedge with its tip at the middle, or a bow of two such wedges on a side that runs through it.
+fn star_ring(edit rng: random.Rng) -> List<Point> {
+  (first, width) = (rng.below(16), if rng.chance(0.8) { 1 } else { 2 })
+  var ring: List<Point> = [
+    on_ray(edit rng, first),
+    on_ray(edit rng, first + width),
+    Point { x: 6, y: 6 },
+  ]
+  if rng.chance(0.8) {
+    ring.extend([on_ray(edit rng, first + 7), on_ray(edit rng, first + 8)])
+  }
+
+  if rng.chance(0.5) { ring.reverse() }
+  start = rng.below(ring.size)
+  ring[start..] + ring[..start]
+}
+
+fn on_ray(edit rng: random.Rng, ray: Int) -> Point {
+  (x, y) = rays[ray % 8]
+  reach = rng.between(1, 2) * if ray % 16 < 8 { 1 } else { -1 }
+  Point { x: 6 + reach * x, y: 6 + reach * y }
+}
+
+test "holes and pieces that meet at a point are judged as the model judges them" (seed: u32) {
+  wander_from_star(seed, (_, _) => {})
+}
+
+test "the stars often have rings whose sides cross, both allowed and refused" {
+  var seen = Map<Text, Int>()
+  for seed in 0..30 {
+    wander_from_star(seed, (pieces, refusal) => {
+      verdict = if refusal is none { "allowed" } else { "refused" }
+      for kind in crossings(pieces) { seen.increment("{kind}, {verdict}") }
+    })
+  }
+
+  expect seen.size == 6 and seen.all((_, times) => times >= 20)
+}
+
+fn crossings(pieces: [Polygon]) -> List<Text> {
+  var found = List<Text>()
+  for piece in pieces {
+    if survey.sides_cross(piece.holes) {
+      found.push("two holes")
+      if pieces.size > 1 { found.push("two holes, among other pieces") }
+    }
+
+    if piece.holes.any(hole => survey.sides_cross([piece.outline, hole])) {
+      found.push("a hole and its outline")
+    }
+  }
+
+  found
+}
+
+test "if each ring is sound, extra corners along its sides change no answer" (seed: u32) {
+  var rng = random.new(seed)
+  wander_from_square(seed, (pieces, _) => expect_extra_corners_to_change_nothing(edit rng, pieces))
+}
+
+test "nor do they in a star" (seed: u32) {
+  var rng = random.new(seed)
+  wander_from_star(seed, (pieces, _) => expect_extra_corners_to_change_nothing(edit rng, pieces))
+}
+
+fn expect_extra_corners_to_change_nothing(edit rng: random.Rng, small: [Polygon]) {
+  if small.any(piece => survey.rings(piece).any(ring => not survey.is_sound_ring(ring))) { return }
+
+  // At twice the size, every side has a whole point partway along it.
+  plain = mapped(small, p => Point { x: 2 * p.x, y: 2 * p.y })
+  share = if rng.chance(0.5) { 1.0 } else { 0.3 }
+  cornered = plain.map(piece => Polygon {
+    outline: with_extra_corners(edit rng, piece.outline, share),
+    holes: piece.holes.map(hole => with_extra_corners(edit rng, hole, share)),
+  })
+
+  is_accepted = refusal_of(plain) is none
+  expect is_accepted == (refusal_of(cornered) is none)
+  if not is_accepted { return }
+
+  directions = List.filled_by(3, _ => mosaic.direction(edit rng))
+  base: Size? = if rng.chance(0.5) { rng.below(plain.size) } else { none }
+  (ours, theirs) =
+    (diagram_of(plain, directions, 1, base), diagram_of(cornered, directions, 1, base))
+  expect ours.plan.groups == theirs.plan.groups
+  expect ours.moves == theirs.moves and ours.frame == theirs.frame
+}
+
+// Makes corners of about this share of the whole points that are partway along the ring's sides.
+fn with_extra_corners(edit rng: random.Rng, ring: [Point], share: F64) -> List<Point> {
+  var corners = List<Point>()
+  for at, from in ring {
+    to = ring[(at + 1) % ring.size]
+    (x, y) = (to.x - from.x, to.y - from.y)
+    steps = x.gcd(y)
+    corners.push(from)
+    for step in 1..steps {
+      if rng.chance(share) {
+        corners.push(Point { x: from.x + x * step / steps, y: from.y + y * step / steps })
+      }
+    }
+  }
+
+  corners
 }

@@ -19,16 +19,17 @@ pub fn is_sound_ring(ring: [Point]) -> Bool {
   found = stretches([ring])
   windings = found.flat_map(stretch => stretch.beside().map(probe => winding(ring, probe)))
   not found.is_empty()
-    and not any_cross(sides_of(ring))
+    and not sides_cross([ring])
     and (windings.all(turns => turns is 0 | 1) or windings.all(turns => turns is 0 | -1))
     and found.all(stretch => stretch.is_border_or_slit(Polygon { outline: ring }))
 }
 
-// Whether the holes are sound, lie within the outline and apart, and have the piece all around.
+// Whether the holes are sound, lie within the outline and apart, and have the piece all around. The
+// sides of two rings can cross without any area being shared, but only at a corner.
 pub fn has_sound_holes(polygon: Polygon) -> Bool {
   found = stretches(rings(polygon))
   polygon.holes.all(hole => is_sound_ring(hole))
-    and not any_cross(rings(polygon).flat_map(ring => sides_of(ring)))
+    and not any_cross(found.map(stretch => stretch.ends))
     and found.all(stretch => stretch.is_border_or_slit(polygon))
     and found.all(stretch => stretch.beside().all(probe => {
       polygon.holes.count(hole => encloses(hole, probe)) <= Int(encloses(polygon.outline, probe))
@@ -45,6 +46,11 @@ pub fn overlap(a: Polygon, b: Polygon) -> Bool {
 // Whether two sides of these rings run along each other.
 pub fn doubles_back(among: [List<Point>]) -> Bool {
   stretches(among).any(stretch => stretch.sides > 1)
+}
+
+// Whether two sides of these rings cross, partway along both.
+pub fn sides_cross(among: [List<Point>]) -> Bool {
+  any_cross(among.flat_map(ring => sides_of(ring)))
 }
 
 pub fn rings(polygon: Polygon) -> List<List<Point>> { [polygon.outline] + polygon.holes }
