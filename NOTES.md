@@ -14,8 +14,9 @@ What should happen when a group can only come apart by moving the base? An examp
 8. When I play a diagram's moves in order, or the assembly's moves from the finished diagram, no piece ever passes through the inside of any other, including those already moved aside and those of other subassemblies.
 9. In the finished diagram, the upright rectangles around any two leaves are clear of each other.
 10. No piece ever leaves the frame.
-11. When I name no base, every answer is just what it was before there were bases, and comes no slower.
+11. When I name no base, every assembly that was accepted before there were bases gets just the answers that it got then, and no slower.
 12. A base that isn't one of my pieces never gets a plan or a diagram.
+13. If each ring of a piece is sound by itself, an extra corner partway along a side never changes whether the piece is accepted, or my plan, moves or frame.
 
 ## Other rules
 - Any number of pieces may lie in line. Every strike among them is worked out, whatever that costs.
@@ -26,8 +27,8 @@ What should happen when a group can only come apart by moving the base? An examp
 - The parts that leave a base go in the order that they'd have in that direction with no base.
 - A piece that's far from the others still gets a slide, and with no directions, any two or more pieces are locked.
 - An assembly with no pieces has a plan with no groups.
-- A ring may repeat a corner, touch itself at a point, or have a slit of no width, which may lead to a hole or nowhere. One with sides that cross, a spike of no width or no area is refused.
-- A hole may touch its outline or another hole at points, but not along an edge, and has neither slits nor spikes.
+- A ring may repeat a corner, touch itself at a point, or have a slit of no width, which may lead to a hole or nowhere. One whose own sides cross is refused, even if it has another corner there. So is one with a spike of no width, or with no area.
+- A hole may meet its outline or another hole at points, even if their sides cross there. It may not share area with another hole, reach outside the outline or run along another ring, and has neither slits nor spikes.
 - Pieces overlap only if they share some area. So two may cross at a point where each touches itself.
 - Of several faults, one is reported, and a bad polygon comes before an overlap. Both come before a bad base, and that comes before a frame that doesn't fit.
 - A direction that's listed twice has its strikes listed twice in a locked group.

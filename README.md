@@ -28,7 +28,7 @@ fn main() {
 demo/main.stet is a longer example, with subassemblies, the reasons for a lock, and a drawing of the exploded diagram.
 
 ## What you pass
-- **Pieces.** `Polygon.of(corners)` makes one, and `.with_hole(corners)` cuts a hole in it. Corners may run either way round. Pieces may touch, and may lie in each other's holes. A piece is known by its position in your list.
+- **Pieces.** `Polygon.of(corners)` makes one, and `.with_hole(corners)` cuts a hole in it. Corners may run either way round. A hole may meet the outline or another hole at points, even if their sides cross there. Pieces may touch, and may lie in each other's holes. A piece is known by its position in your list.
 - **Directions.** Any `Direction { x, y }` but (0, 0), or `up`, `down`, `left` and `right`, where y grows upward. Each group is separated in the first direction that lets any part of it go, so list them in the order that you prefer. The order doesn't change what ends up locked.
 
 Each number is a `Coordinate`, which lies within `max_coordinate` (2^62 - 1) of 0. To check one from outside, use `Coordinate.of(n)`.
@@ -181,7 +181,8 @@ The parts and their order come from the `graph` library. That the order is clear
 
 ## What's only tested
 - That every sound assembly gets a plan, and gets a diagram unless its frame doesn't fit.
-- That polygons which break the rules in NOTES.md are refused, and that an error names pieces that really are at fault. The proofs do show that an accepted outline has no spike, and no hole along its edge. A separate exact model judges every small outline, and random layouts with slits, spikes, and holes and pieces that touch.
+- That polygons which break the rules in NOTES.md are refused, and that an error names pieces that really are at fault. The proofs do show that an accepted outline has no spike, and no hole along its edge. A separate exact model judges every small outline, and random layouts with slits, spikes, and holes and pieces that touch or cross at a point.
+- That an extra corner partway along a side of a sound ring changes neither whether the pieces are accepted, nor the plan, the moves or the frame.
 - That a group with no base to keep is separated in the first direction that works, and that the parts which leave are as small as they can be. Random assemblies are compared with another model, which sweeps triangles and tries every way to divide a group.
 - That groups, their pieces and strikes are listed in order, and that no strike, or piece from `standing`, is listed twice by mistake.
 - That a base doesn't change what ends up locked, and that bad pieces are reported before a bad base.

@@ -35,10 +35,10 @@ pub fn check(pieces: [Polygon]) fails LayoutError {
   for piece, polygon in pieces {
     invariant all_face(walls, geometry.up) and are_walls_of(walls, pieces[..piece])
 
-    if not is_sound(Polygon { outline: polygon.outline }) { fail :bad_outline(piece) }
-    if not has_sound_holes(polygon) { fail :bad_hole(piece) }
+    var own = sound_walls(Polygon { outline: polygon.outline }, piece) else fail :bad_outline(piece)
+    if not polygon.holes.is_empty() { own = sound_walls(polygon, piece) else fail :bad_hole(piece) }
     proof insides.two_directions_show_solid(polygon)
-    walls.append(cut_at_pinches(walls_of(polygon, piece, geometry.up)))
+    walls.append(own)
   }
 
   proof insides.solid_strikes_are_real(pieces)
@@ -59,80 +59,107 @@ fn check_overlaps(take walls: List<Wall>) fails LayoutError {
   proof swept_is_disjoint(walls)
 }
 
-// Two pieces can cross without overlapping, at a point where both are pinched. The sweep can only
-// follow that if their walls end there. So a piece's walls are cut wherever it touches itself.
-fn cut_at_pinches(take walls: List<Wall>) -> List<Wall> {
-  proved require all_face(walls, geometry.up)
-  claim all_face(result, geometry.up) and count_alike(result, old walls)
+// The polygon's walls as an upward slide sees them, or none if it isn't sound. A sweep can't see an
+// edge that's parallel to its line. Of three sweeps, one sees any two edges.
+fn sound_walls(polygon: Polygon, piece: Size) -> List<Wall>? {
+  claim if result is some(walls) {
+    stand_for(walls, polygon, piece, geometry.up)
+      and is_shown_sound(polygon, piece, geometry.up)
+      and is_shown_sound(polygon, piece, geometry.right)
+  }
 
-  touches = sweep(edit walls) catch _ { panic("a sound piece's walls don't clash") }
+  _ = try swept_walls(polygon, piece, geometry.right)
+  _ = try swept_walls(polygon, piece, Direction { x: 1, y: 1 })
+  swept_walls(polygon, piece, geometry.up)
+}
+
+// Each hole is swept by itself, and then with the other rings. Where the sides of two rings cross,
+// one is a hole's, and that hole has to be pinched there. So the outline needn't be cut first.
+fn swept_walls(polygon: Polygon, piece: Size, direction: Direction) -> List<Wall>? {
+  claim if result is some(walls) {
+    stand_for(walls, polygon, piece, direction) and is_shown_sound(polygon, piece, direction)
+  }
+
+  var walls = ring_walls(polygon.outline, piece, direction)
+  for at, hole in polygon.holes {
+    invariant are_of_piece(walls, piece, direction)
+    invariant count_as_rings(walls, piece, polygon.outline, polygon.holes[..at], direction)
+    invariant if at == 0 { walls == ring_walls(polygon.outline, piece, direction) }
+
+    // Each hole takes its own inside away from the piece.
+    invariant if winds_once(polygon.outline, piece, direction) {
+      keeps_out_of(walls, piece, polygon.outline, polygon.holes[..at], direction)
+    }
+
+    spec before = walls
+    added = try cut_at_pinches(ring_walls(hole, piece, direction), direction)
+    walls.append(added.map(wall => wall.flipped()))
+    proof swept_is_wound(ring_walls(hole, piece, direction), piece, hole, direction)
+    proof counts_add_up(before, added, walls, piece, direction)
+    proof if winds_once(polygon.outline, piece, direction) {
+      a_hole_is_kept_out(before, added, walls, piece, polygon.outline, polygon.holes, at, direction)
+    }
+  }
+
+  spec all = walls
+  swept = try cut_at_pinches(walls, direction)
+  proof if polygon.holes.is_empty() { swept_is_wound(all, piece, polygon.outline, direction) }
+  proof if winds_once(polygon.outline, piece, direction) {
+    swept_is_solid(all, piece, polygon, direction)
+  }
+
+  swept
+}
+
+// Sweeps the walls of one ring or piece, and returns none if they clash or enclose nothing.
+//
+// Two rings or pieces can cross without sharing any area, at a point where they're pinched. A later
+// sweep can only follow that if the walls end there. So they're cut wherever they touch each other.
+fn cut_at_pinches(take walls: List<Wall>, direction: Direction) -> List<Wall>? {
+  proved require all_face(walls, direction)
+  claim if result is some(parts) {
+    can_be_swept(old walls)
+      and all_face(parts, direction)
+      and are_alike(parts, old walls, direction)
+  }
+
+  if walls.is_empty() { return none }
+  spec unsorted = walls
+  touches = sweep(edit walls) catch _ { return none }
+  prove Sorting { walls }.sweeps(unsorted)
 
   // A wall keeps the part to the left of a cut, so the cuts go from right to left. Several touches
   // can be at one corner.
   for Touch { wall, corner } in reverse touches {
-    if walls[wall].edge.runs_through(corner, geometry.up) { cut(edit walls, wall, corner) }
+    invariant all_face(walls, direction) and are_alike(walls, unsorted, direction)
+
+    if walls[wall].edge.runs_through(corner, direction) { cut(edit walls, wall, corner, direction) }
   }
 
   walls
 }
 
-fn cut(edit walls: List<Wall>, at: Size, point: Point) {
-  proved require all_face(walls, geometry.up), at < walls.size
-  proved require walls[at].edge.runs_through(point, geometry.up)
-  claim all_face(walls, geometry.up) and count_alike(walls, old walls)
+fn cut(edit walls: List<Wall>, at: Size, point: Point, direction: Direction) {
+  proved require all_face(walls, direction), at < walls.size
+  proved require walls[at].edge.runs_through(point, direction)
+  claim all_face(walls, direction) and are_alike(walls, old walls, direction)
 
   wall = walls[at]
-  (start, rest) = wall.edge.cut(point, geometry.up)
+  (start, rest) = wall.edge.cut(point, direction)
   prove every spot: Spot {
-    if spot.scale > 0 {
-      Int(wall.place(spot, geometry.up) == :behind)
-        == Int(start.place(spot, geometry.up) == :behind)
-          + Int(rest.place(spot, geometry.up) == :behind)
+    every wanted: Place {
+      if spot.scale > 0 and wanted != :aside {
+        Int(wall.place(spot, direction) == wanted)
+          == Int(start.place(spot, direction) == wanted)
+            + Int(rest.place(spot, direction) == wanted)
+      }
     }
   } by {
-    insides.cutting_keeps_places(wall.edge.left, point, wall.edge.right, spot, geometry.up)
+    insides.cutting_keeps_places(wall.edge.left, point, wall.edge.right, wanted, spot, direction)
   }
 
   walls[at] = Wall { ..wall, edge: start }
   walls.push(Wall { ..wall, edge: rest })
-}
-
-fn has_sound_holes(polygon: Polygon) -> Bool {
-  claim every direction in [geometry.up, geometry.right] {
-    if result and not polygon.holes.is_empty() and winds_once(polygon.outline, direction) {
-      insides.is_solid_along(polygon, direction)
-    }
-  }
-
-  polygon.holes.is_empty()
-    or (polygon.holes.all(hole => is_sound(Polygon { outline: hole })) and is_sound(polygon))
-}
-
-// A sweep can't see an edge that's parallel to its line. Of three sweeps, one sees any two edges.
-fn is_sound(polygon: Polygon) -> Bool {
-  claim if result {
-    is_shown_sound(polygon, geometry.up) and is_shown_sound(polygon, geometry.right)
-  }
-
-  looks_sound(polygon, geometry.up)
-    and looks_sound(polygon, geometry.right)
-    and looks_sound(polygon, Direction { x: 1, y: 1 })
-}
-
-fn looks_sound(polygon: Polygon, direction: Direction) -> Bool {
-  claim if result { is_shown_sound(polygon, direction) }
-
-  var walls = walls_of(polygon, 0, direction)
-  spec unsorted = walls
-  if walls.is_empty() { return false }
-  _ = sweep(edit walls) catch _ { return false }
-
-  proof if polygon.holes.is_empty() { swept_is_wound(walls, unsorted, polygon.outline, direction) }
-  proof if rings_wind_once(polygon, direction) {
-    swept_is_solid(walls, unsorted, polygon, direction)
-  }
-
-  true
 }
 
 // An edge of a piece. It's an entry if the piece lies just ahead of it, and an exit otherwise.
@@ -140,57 +167,8 @@ type Wall { edge: Edge, piece: Size, is_entry: Bool }
 
 fn Wall.flipped(self) -> Wall { Wall { ..self, is_entry: not @is_entry } }
 
-fn walls_of(polygon: Polygon, piece: Size, direction: Direction) -> List<Wall> {
-  claim all_face(result, direction) and every wall in result { wall.piece == piece }
-  claim every spot: Spot {
-    every wanted: Place {
-      if wanted != :aside {
-        count_walls(result, piece, wanted, spot, direction)
-          == count_all_sides(polygon, wanted, spot, direction)
-      }
-    }
-  }
-
-  claim if polygon.holes.is_empty() {
-    ring_walls(polygon.outline, piece, direction) returns _
-      and result == ring_walls(polygon.outline, piece, direction)
-  }
-
-  claim if piece == 0 and rings_wind_once(polygon, direction) {
-    keeps_out_of(result, polygon.outline, polygon.holes, direction)
-  }
-
-  var walls = ring_walls(polygon.outline, piece, direction)
-  for at, hole in polygon.holes {
-    invariant every spot: Spot {
-      every wanted: Place {
-        if wanted != :aside {
-          count_walls(walls, piece, wanted, spot, direction)
-            == count_sides(polygon.outline, wanted, spot, direction)
-              + polygon.holes[..at].sum(ring => count_sides(ring, wanted, spot, direction))
-        }
-      }
-    }
-
-    // Each hole takes its own inside away from the piece.
-    invariant if piece == 0 and rings_wind_once(polygon, direction) {
-      keeps_out_of(walls, polygon.outline, polygon.holes[..at], direction)
-    }
-
-    spec before = walls
-    added = ring_walls(hole, piece, direction)
-    walls.append(added.map(wall => wall.flipped()))
-    proof counts_add_up(before, added, walls, piece, direction)
-    proof if piece == 0 and rings_wind_once(polygon, direction) {
-      a_hole_is_kept_out(before, added, walls, polygon.outline, polygon.holes, at, direction)
-    }
-  }
-
-  walls
-}
-
 fn ring_walls(ring: [Point], piece: Size, direction: Direction) -> List<Wall> {
-  claim all_face(result, direction) and every wall in result { wall.piece == piece }
+  claim are_of_piece(result, piece, direction)
   claim every spot: Spot {
     every wanted: Place {
       if wanted != :aside {

@@ -119,7 +119,7 @@ test "a scribble is accepted just when it winds once around all that it encloses
     // A ring that doubles back has a slit or a spike, and tests/layouts.tests tries those.
     if any_pair(sides, lie_along) { continue }
     is_polygon = not any_pair(sides, cross) and windings(sides) is [-1, 0] | [0, 1]
-    expect is_sound(Polygon { outline: ring }) == is_polygon
+    expect (sound_walls(Polygon { outline: ring }, 0) is not none) == is_polygon
   }
 }
 

@@ -19,16 +19,52 @@ spec fn count_all_sides(polygon: Polygon, wanted: Place, spot: Spot, direction: 
     + polygon.holes.sum(ring => count_sides(ring, wanted, spot, direction))
 }
 
-// Whether each piece has as many walls behind each point in one list as in the other.
-spec fn count_alike(ours: [Wall], theirs: [Wall]) -> Bool {
+spec fn are_of_piece(walls: [Wall], piece: Size, direction: Direction) -> Bool {
+  all_face(walls, direction) and every wall in walls { wall.piece == piece }
+}
+
+// Whether these are the polygon's walls, as far as counting the ones in line with a point can tell.
+spec fn stand_for(walls: [Wall], polygon: Polygon, piece: Size, direction: Direction) -> Bool {
+  are_of_piece(walls, piece, direction)
+    and count_as_rings(walls, piece, polygon.outline, polygon.holes, direction)
+}
+
+spec fn count_as_rings(
+  walls: [Wall],
+  piece: Size,
+  outline: [Point],
+  holes: [List<Point>],
+  direction: Direction,
+) -> Bool {
   every spot: Spot {
-    every piece: Size {
-      if spot.scale > 0 {
-        count_walls(ours, piece, :behind, spot, geometry.up)
-          == count_walls(theirs, piece, :behind, spot, geometry.up)
+    every wanted: Place {
+      if spot.scale > 0 and wanted != :aside {
+        count_walls(walls, piece, wanted, spot, direction)
+          == count_sides(outline, wanted, spot, direction)
+            + holes.sum(ring => count_sides(ring, wanted, spot, direction))
       }
     }
   }
+}
+
+// Whether a line through any point meets the same walls in both lists, however they're cut up.
+spec fn are_alike(ours: [Wall], theirs: [Wall], direction: Direction) -> Bool {
+  (every piece: Size {
+    if are_of_piece(theirs, piece, direction) { are_of_piece(ours, piece, direction) }
+  })
+    and every spot: Spot {
+      every piece: Size {
+        if spot.scale > 0 {
+          depth(ours, piece, spot, direction) == depth(theirs, piece, spot, direction)
+            and every wanted: Place {
+              if wanted != :aside {
+                count_walls(ours, piece, wanted, spot, direction)
+                  == count_walls(theirs, piece, wanted, spot, direction)
+              }
+            }
+        }
+      }
+    }
 }
 
 // Whether a point is in a piece, as far as its walls can tell.

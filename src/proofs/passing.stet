@@ -127,19 +127,21 @@ proof fn trip_strikes(moving: [Point], still: [Point], trip: Trip, direction: Di
   }
 }
 
-// A side that's cut in two is behind a point just when one of its parts is.
+// A side that's cut in two is behind a point just when one of its parts is, and likewise for a side
+// that's through it or ahead of it.
 pub proof fn cutting_keeps_places(
   left: Point,
   middle: Point,
   right: Point,
+  wanted: Place,
   spot: Spot,
   direction: Direction,
 ) {
   require turned_x(left, direction) < turned_x(middle, direction) < turned_x(right, direction)
-  require turn(left, right, Spot.of(middle)) == 0, spot.scale > 0
-  claim Int(place(left, right, spot, direction) == :behind)
-    == Int(place(left, middle, spot, direction) == :behind)
-      + Int(place(middle, right, spot, direction) == :behind)
+  require turn(left, right, Spot.of(middle)) == 0, spot.scale > 0, wanted != :aside
+  claim Int(place(left, right, spot, direction) == wanted)
+    == Int(place(left, middle, spot, direction) == wanted)
+      + Int(place(middle, right, spot, direction) == wanted)
 
   (start, rest) = (
     turned_x(middle, direction) - turned_x(left, direction),
@@ -152,6 +154,8 @@ pub proof fn cutting_keeps_places(
     == bend * (spot.across(direction) - turned_x(right, direction) * spot.scale)
   geometry.product_sign(start, turn(left, right, spot))
   geometry.product_sign(rest, turn(left, right, spot))
+  geometry.product_sign(start + rest, turn(left, middle, spot))
+  geometry.product_sign(start + rest, turn(middle, right, spot))
   prove (turn(middle, right, spot) > 0) == (turn(left, right, spot) > 0)
 }
 

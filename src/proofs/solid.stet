@@ -3,64 +3,63 @@
 part of layout
 
 // Whether a line is in the ring, by its walls, just where it has crossed an odd number of sides.
-spec fn is_wound(walls: [Wall], ring: [Point], direction: Direction) -> Bool {
+spec fn is_wound(walls: [Wall], piece: Size, ring: [Point], direction: Direction) -> Bool {
   every spot: Spot {
     if spot.scale > 0 {
-      depth(walls, 0, spot, direction) == count_sides(ring, :behind, spot, direction) % 2
+      depth(walls, piece, spot, direction) == count_sides(ring, :behind, spot, direction) % 2
     }
   }
 }
 
 // Whether that holds of the walls that the check makes for the ring.
-spec fn winds_once(ring: [Point], direction: Direction) -> Bool {
-  ring_walls(ring, 0, direction) returns _
-    and is_wound(ring_walls(ring, 0, direction), ring, direction)
-}
-
-spec fn rings_wind_once(polygon: Polygon, direction: Direction) -> Bool {
-  winds_once(polygon.outline, direction)
-    and every hole in polygon.holes { winds_once(hole, direction) }
+spec fn winds_once(ring: [Point], piece: Size, direction: Direction) -> Bool {
+  ring_walls(ring, piece, direction) returns _
+    and is_wound(ring_walls(ring, piece, direction), piece, ring, direction)
 }
 
 // Whether a line is only in the piece, by its walls, where it's in the outline and in no hole.
 spec fn keeps_out_of(
   walls: [Wall],
+  piece: Size,
   outline: [Point],
   holes: [List<Point>],
   direction: Direction,
 ) -> Bool {
   every spot: Spot {
-    if spot.scale > 0 and depth(walls, 0, spot, direction) > 0 {
-      depth(walls, 0, spot, direction) == 1
+    if spot.scale > 0 and depth(walls, piece, spot, direction) > 0 {
+      depth(walls, piece, spot, direction) == 1
         and count_sides(outline, :behind, spot, direction) % 2 == 1
         and every hole in holes { count_sides(hole, :behind, spot, direction) % 2 == 0 }
     }
   }
 }
 
-// What a sweep of one polygon shows. With holes, that depends on the sweeps of its rings.
-spec fn is_shown_sound(polygon: Polygon, direction: Direction) -> Bool {
-  (if polygon.holes.is_empty() { winds_once(polygon.outline, direction) })
-    and if rings_wind_once(polygon, direction) { insides.is_solid_along(polygon, direction) }
+// What a sweep of one polygon shows. With holes, that depends on the sweep of its outline alone.
+spec fn is_shown_sound(polygon: Polygon, piece: Size, direction: Direction) -> Bool {
+  (if polygon.holes.is_empty() { winds_once(polygon.outline, piece, direction) })
+    and if winds_once(polygon.outline, piece, direction) {
+      insides.is_solid_along(polygon, direction)
+    }
 }
 
 proof fn a_hole_is_kept_out(
   before: [Wall],
   added: [Wall],
   after: [Wall],
+  piece: Size,
   outline: [Point],
   holes: [List<Point>],
   at: Int,
   direction: Direction,
 ) {
   require 0 <= at < holes.size, after == before + added.map(wall => wall.flipped())
-  require keeps_out_of(before, outline, holes[..at], direction),
-    is_wound(added, holes[at], direction)
-  claim keeps_out_of(after, outline, holes[..at + 1], direction)
+  require keeps_out_of(before, piece, outline, holes[..at], direction),
+    is_wound(added, piece, holes[at], direction)
+  claim keeps_out_of(after, piece, outline, holes[..at + 1], direction)
 
   prove every spot: Spot {
-    depth(after, 0, spot, direction)
-      == depth(before, 0, spot, direction) - depth(added, 0, spot, direction)
+    depth(after, piece, spot, direction)
+      == depth(before, piece, spot, direction) - depth(added, piece, spot, direction)
   }
 }
 
@@ -81,38 +80,57 @@ proof fn counts_add_up(
   }
 }
 
-proof fn swept_is_wound(swept: [Wall], walls: [Wall], ring: [Point], direction: Direction) {
-  require all_face(walls, direction), is_permutation(swept, walls), is_swept(swept)
+// Whether the walls pass the sweep, once they're sorted.
+spec fn can_be_swept(walls: [Wall]) -> Bool {
+  opaque
+
+  any sorting: Sorting { sorting.sweeps(walls) }
+}
+
+spec data Sorting { walls: List<Wall> }
+
+spec fn Sorting.sweeps(self, unsorted: [Wall]) -> Bool {
+  is_permutation(@walls, unsorted) and is_swept(@walls)
+}
+
+proof fn swept_is_wound(walls: [Wall], piece: Size, ring: [Point], direction: Direction) {
+  require all_face(walls, direction), can_be_swept(walls)
   require every spot: Spot {
-    count_walls(walls, 0, :behind, spot, direction) == count_sides(ring, :behind, spot, direction)
+    count_walls(walls, piece, :behind, spot, direction)
+      == count_sides(ring, :behind, spot, direction)
   }
 
-  claim is_wound(walls, ring, direction)
+  claim is_wound(walls, piece, ring, direction)
 
-  prove every spot: Spot {
-    if spot.scale > 0 {
-      depth(walls, 0, spot, direction) == count_sides(ring, :behind, spot, direction) % 2
+  prove every sorting: Sorting {
+    every spot: Spot {
+      if sorting.sweeps(walls) and spot.scale > 0 {
+        depth(walls, piece, spot, direction) == count_sides(ring, :behind, spot, direction) % 2
+      }
     }
   } by {
-    swept_is_shallow(swept, 0, 0, spot, direction)
-    depth_is_as_odd_as_count(walls, 0, spot, direction)
+    swept_is_shallow(sorting.walls, piece, piece, spot, direction)
+    depth_is_as_odd_as_count(walls, piece, spot, direction)
   }
 }
 
 // Whether a point is in the piece, by its walls, and on none of them.
-spec fn is_filled(walls: [Wall], spot: Spot, direction: Direction) -> Bool {
+spec fn is_filled(walls: [Wall], piece: Size, spot: Spot, direction: Direction) -> Bool {
   spot.is_off_grid(direction)
-    and depth(walls, 0, spot, direction) == 1
-    and count_walls(walls, 0, :through, spot, direction) == 0
+    and depth(walls, piece, spot, direction) == 1
+    and count_walls(walls, piece, :through, spot, direction) == 0
 }
 
-spec fn fills_some_of(walls: [Wall], region: Region, direction: Direction) -> Bool {
-  any spot: Spot { region.has(spot) and is_filled(walls, spot, direction) }
+spec fn fills_some_of(walls: [Wall], piece: Size, region: Region, direction: Direction) -> Bool {
+  any spot: Spot {
+    region.has(spot) and is_filled(walls, piece, spot, direction)
+  }
 }
 
 // A wall is an entry or an exit of a pair, and the piece lies strictly between those two.
 proof fn pair_is_filled(
   walls: [Wall],
+  piece: Size,
   crossed: [Size],
   at: Int,
   spot: Spot,
@@ -121,9 +139,9 @@ proof fn pair_is_filled(
 ) {
   require region.has(spot), spot.is_off_grid(direction), all_face(walls, direction)
   require is_section(walls, crossed, spot.strip(direction).x),
-    every wall in walls { wall.piece == 0 }
+    every wall in walls { wall.piece == piece }
   require 0 <= at < crossed.size, walls[crossed[at]].place(spot, direction) == :through
-  claim fills_some_of(walls, region, direction)
+  claim fills_some_of(walls, piece, region, direction)
 
   first = at - at % 2
   (entry, exit) = (walls[crossed[first]], walls[crossed[first + 1]])
@@ -138,7 +156,7 @@ proof fn pair_is_filled(
 
   near = insides.step_between(lower, upper, spot, region, direction)
   place_of_wall(entry, near, direction)
-  between_is_filled(walls, crossed, first, near, direction)
+  between_is_filled(walls, piece, crossed, first, near, direction)
 }
 
 proof fn is_crossed_off_grid(wall: Wall, spot: Spot, direction: Direction) {
@@ -150,6 +168,7 @@ proof fn is_crossed_off_grid(wall: Wall, spot: Spot, direction: Direction) {
 
 proof fn between_is_filled(
   walls: [Wall],
+  piece: Size,
   crossed: [Size],
   first: Int,
   spot: Spot,
@@ -157,11 +176,11 @@ proof fn between_is_filled(
 ) {
   require spot.is_off_grid(direction), all_face(walls, direction)
   require is_section(walls, crossed, spot.strip(direction).x),
-    every wall in walls { wall.piece == 0 }
+    every wall in walls { wall.piece == piece }
   require 0 <= first < crossed.size - 1, first % 2 == 0
   require walls[crossed[first]].place(spot, direction) == :behind
   require walls[crossed[first + 1]].place(spot, direction) == :ahead
-  claim is_filled(walls, spot, direction)
+  claim is_filled(walls, piece, spot, direction)
 
   prove every at in 0..crossed.size {
     walls[crossed[at]].place(spot, direction)
@@ -174,36 +193,48 @@ proof fn between_is_filled(
     }
   }
 
-  last_wall_decides(walls, crossed, first + 1, 0, spot, direction)
+  last_wall_decides(walls, crossed, first + 1, piece, spot, direction)
   prove every wall in walls { wall.place(spot, direction) != :through } by {
     place_of_wall(wall, spot, direction)
   }
 }
 
-proof fn walls_are_filled(walls: [Wall], spot: Spot, region: Region, direction: Direction) {
+proof fn walls_are_filled(
+  walls: [Wall],
+  piece: Size,
+  spot: Spot,
+  region: Region,
+  direction: Direction,
+) {
   require region.has(spot), spot.is_off_grid(direction), all_face(walls, direction), is_swept(walls)
-  require count_walls(walls, 0, :through, spot, direction) > 0,
-    every wall in walls { wall.piece == 0 }
-  claim fills_some_of(walls, region, direction)
+  require count_walls(walls, piece, :through, spot, direction) > 0,
+    every wall in walls { wall.piece == piece }
+  claim fills_some_of(walls, piece, region, direction)
 
   x = spot.strip(direction).x
   prove every row: Row {
-    if is_section(walls, row.crossed, x) { fills_some_of(walls, region, direction) }
+    if is_section(walls, row.crossed, x) { fills_some_of(walls, piece, region, direction) }
   } by {
     crossed = row.crossed
     if walls.find_where(wall => wall.place(spot, direction) == :through) is some(wall) {
       place_of_wall(walls[wall], spot, direction)
       if crossed.find_where(other => other == wall) is some(at) {
-        pair_is_filled(walls, crossed, at, spot, region, direction)
+        pair_is_filled(walls, piece, crossed, at, spot, region, direction)
       }
     }
   }
 }
 
-proof fn filled_is_inside(walls: [Wall], polygon: Polygon, spot: Spot, direction: Direction) {
-  require is_filled(walls, spot, direction),
-    keeps_out_of(walls, polygon.outline, polygon.holes, direction)
-  require count_walls(walls, 0, :through, spot, direction)
+proof fn filled_is_inside(
+  walls: [Wall],
+  piece: Size,
+  polygon: Polygon,
+  spot: Spot,
+  direction: Direction,
+) {
+  require is_filled(walls, piece, spot, direction),
+    keeps_out_of(walls, piece, polygon.outline, polygon.holes, direction)
+  require count_walls(walls, piece, :through, spot, direction)
     == count_all_sides(polygon, :through, spot, direction)
   claim insides.is_inside(polygon, spot)
 
@@ -215,33 +246,32 @@ proof fn filled_is_inside(walls: [Wall], polygon: Polygon, spot: Spot, direction
   }
 }
 
-proof fn swept_is_solid(swept: [Wall], walls: [Wall], polygon: Polygon, direction: Direction) {
-  require all_face(walls, direction), every wall in walls { wall.piece == 0 }
-  require is_permutation(swept, walls), is_swept(swept)
-  require keeps_out_of(walls, polygon.outline, polygon.holes, direction)
-  require every spot: Spot {
-    count_walls(walls, 0, :through, spot, direction)
-      == count_all_sides(polygon, :through, spot, direction)
-  }
-
+proof fn swept_is_solid(walls: [Wall], piece: Size, polygon: Polygon, direction: Direction) {
+  require stand_for(walls, polygon, piece, direction), can_be_swept(walls)
+  require keeps_out_of(walls, piece, polygon.outline, polygon.holes, direction)
   claim insides.is_solid_along(polygon, direction)
 
-  prove every spot: Spot {
-    if is_filled(swept, spot, direction) { insides.is_inside(polygon, spot) }
+  prove every sorting: Sorting {
+    if sorting.sweeps(walls) { insides.is_solid_along(polygon, direction) }
   } by {
-    filled_is_inside(walls, polygon, spot, direction)
-  }
-
-  prove every spot: Spot {
-    every region: Region {
-      if region.has(spot)
-          and spot.is_off_grid(direction)
-          and count_sides(polygon.outline, :through, spot, direction) > 0 {
-        insides.reaches(polygon, region)
-      }
+    swept = sorting.walls
+    prove every spot: Spot {
+      if is_filled(swept, piece, spot, direction) { insides.is_inside(polygon, spot) }
+    } by {
+      filled_is_inside(walls, piece, polygon, spot, direction)
     }
-  } by {
-    prove count_all_sides(polygon, :through, spot, direction) > 0
-    walls_are_filled(swept, spot, region, direction)
+
+    prove every spot: Spot {
+      every region: Region {
+        if region.has(spot)
+            and spot.is_off_grid(direction)
+            and count_sides(polygon.outline, :through, spot, direction) > 0 {
+          insides.reaches(polygon, region)
+        }
+      }
+    } by {
+      prove count_all_sides(polygon, :through, spot, direction) > 0
+      walls_are_filled(swept, piece, spot, region, direction)
+    }
   }
 }
