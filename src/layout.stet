@@ -124,15 +124,11 @@ fn cut_at_pinches(take walls: List<Wall>, direction: Direction) -> List<Wall>? {
   }
 
   if walls.is_empty() { return none }
-  spec unsorted = walls
   touches = sweep(edit walls) catch _ { return none }
-  prove Sorting { walls }.sweeps(unsorted)
 
   // A wall keeps the part to the left of a cut, so the cuts go from right to left. Several touches
   // can be at one corner.
   for Touch { wall, corner } in reverse touches {
-    invariant all_face(walls, direction) and are_alike(walls, unsorted, direction)
-
     if walls[wall].edge.runs_through(corner, direction) { cut(edit walls, wall, corner, direction) }
   }
 

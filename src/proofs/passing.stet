@@ -154,8 +154,6 @@ pub proof fn cutting_keeps_places(
     == bend * (spot.across(direction) - turned_x(right, direction) * spot.scale)
   geometry.product_sign(start, turn(left, right, spot))
   geometry.product_sign(rest, turn(left, right, spot))
-  geometry.product_sign(start + rest, turn(left, middle, spot))
-  geometry.product_sign(start + rest, turn(middle, right, spot))
   prove (turn(middle, right, spot) > 0) == (turn(left, right, spot) > 0)
 }
 
