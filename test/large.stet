@@ -66,6 +66,17 @@ fn leaning(place: Int, corners: [Corner]) -> List<Corner> {
   corners.map(((x, y)) => corner(x + 2 * y + 20 * place, y))
 }
 
+// A plate whose holes all cross each other at one point, where each is pinched.
+fn starburst(holes: Size) -> Polygon {
+  x = 4 * holes
+  bows = List.filled_by(holes, at => {
+    y = 3 * at
+    Polygon.of([(-x, -y), (x, y), (x, y + 1), (0, 0), (-x, 1 - y)]).outline
+  })
+
+  Polygon { ..block(-2 * x, -2 * x, 4 * x, 4 * x), holes: bows }
+}
+
 fn rack(pegs: Size) -> List<Polygon> {
   [comb(0, pegs, _ => 3)] + List.filled_by(pegs, at => block(2 * at + 1, 0, 1, 3))
 }
@@ -146,6 +157,7 @@ fn main() {
   run("a comb of 200,000 corners, with long teeth", [comb(0, 50_000, at => at + 1)], [up], 1)
   run("50,000 shelves", shelves(50_000), [right], 50_000)
   run("16,000 pairs that cross at a pinch", threaded(16_000), [up], 16_000)
+  run("a plate with 40,000 holes that cross at one point", [starburst(40_000)], [up], 1)
   run("300 nested cups", nest(300), [up, right], 300)
   explode_all()
   explode_around_bases()

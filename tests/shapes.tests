@@ -79,6 +79,18 @@ pub fn threaded_row(count: Size) -> List<Polygon> {
     .flat_map(pair => pair)
 }
 
+// A plate with a slit through a row of pinched holes, each of which crosses the slit and one other.
+pub fn laced_plate(pairs: Size) -> Polygon {
+  end = 10 * pairs
+  var plate = Polygon.of([(-9, -9), (end, -9), (end, 9), (-9, 9), (-9, 0), (end - 1, 0), (-9, 0)])
+  for x in 0..end by 10 {
+    plate.holes.push(points([(x - 4, -4), (x + 4, 4), (x + 4, 3), (x, 0), (x - 3, -4)]))
+    plate.holes.push(points([(x - 4, 4), (x + 4, -4), (x + 3, -4), (x, 0), (x - 4, 3)]))
+  }
+
+  plate
+}
+
 pub fn mapped(pieces: [Polygon], image: fn(Point) -> Point) -> List<Polygon> {
   pieces.map(piece => Polygon {
     outline: piece.outline.map(corner => image(corner)),

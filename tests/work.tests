@@ -6,7 +6,9 @@ import runtime
 
 import ../slideapart { Direction, Point, Polygon, right, up }
 import ./mosaic
-import ./shapes { comb, lapped_combs, mapped, meshed_combs, rack, shelves, threaded_row }
+import ./shapes {
+  comb, laced_plate, lapped_combs, mapped, meshed_combs, rack, shelves, threaded_row,
+}
 
 fn work(pieces: [Polygon], direction: Direction) -> Int {
   before = steps_so_far()
@@ -42,6 +44,10 @@ test "nor are shelves at the end of each shelf" {
 
 test "nor is the whole assembly at each point where two pinched pieces cross" {
   expect_to_scale(up, count => threaded_row(count / 8))
+}
+
+test "nor is a piece at each point where its holes cross" {
+  expect_to_scale(up, count => [laced_plate(count / 4)])
 }
 
 test "a diagram doesn't compare every two parts, even if the gap puts them all in line" {
