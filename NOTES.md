@@ -1,7 +1,7 @@
 # Notes
 
 ## Open questions about the spec
-What should happen when a group can only come apart by moving the base? An example is a box in a cup, with the box as the base and only up allowed. The base is meant to stay, but rule 4 forbids calling that group locked, and the cup may not go down. Rule 4 wins for now: such a group is separated as if it had no base, so the base moves. Refusing the call would also keep the rule, if you'd rather have no plan than that one.
+None.
 
 ## Rules that must always hold
 1. No slide in my plan takes a piece through the inside of another piece of its subassembly.
@@ -17,6 +17,7 @@ What should happen when a group can only come apart by moving the base? An examp
 11. When I name no base, every assembly that was accepted before there were bases gets just the answers that it got then, and no slower.
 12. A base that isn't one of my pieces never gets a plan or a diagram.
 13. If each ring of a piece is sound by itself, an extra corner partway along a side never changes whether the piece is accepted, or my plan, moves or frame.
+14. A group that can only come apart by moving the base is separated as if it had no base. It isn't called locked, and the call isn't refused.
 
 ## Other rules
 - Any number of pieces may lie in line. Every strike among them is worked out, whatever that costs.

@@ -145,6 +145,13 @@ test "a base that has to move does so in the diagram too" {
   expect shifts(diagram.moves) == [([1], 0, 3)] and diagram.plan.locked_groups() == []
 }
 
+test "a base in the middle of a stack that may only go up moves last" {
+  plates = [box(0, 0, 10, 1), box(0, 1, 10, 2), box(0, 2, 10, 3)]
+  diagram = explode_with_base(plates, [up], gap: 1, base: 1)
+  expect shifts(diagram.moves) == [([2], 0, 2), ([1], 0, 1)]
+  expect diagram.frame == Rectangle { left: 0, bottom: 0, right: 10, top: 5 }
+}
+
 test "a diagram is refused for its pieces, then for its base, and then for its size" {
   expect explode_with_base(
     filled_cup() + [box(2, 2, 4, 4)],
