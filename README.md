@@ -29,7 +29,7 @@ demo/main.stet is a longer example, with subassemblies, the reasons for a lock, 
 
 ## What you pass
 - **Pieces.** `Polygon.of(corners)` makes one, and `.with_hole(corners)` cuts a hole in it. Corners may run either way round. A hole may meet the outline or another hole at points, even if their sides cross there. Pieces may touch, and may lie in each other's holes. A piece is known by its position in your list.
-- **Directions.** Any `Direction { x, y }` but (0, 0), or `up`, `down`, `left` and `right`, where y grows upward. Each group is separated in the first direction that lets any part of it go, so list them in the order that you prefer. The order doesn't change what ends up locked.
+- **Directions.** Any `Direction { x, y }` but (0, 0), or `up`, `down`, `left` and `right`, where y grows upward. Each group is separated in the first direction that lets any part of it go, so list them in the order that you prefer. The order doesn't change what ends up locked, but it can change the time a great deal, as [Speed](#speed) shows.
 
 Each number is a `Coordinate`, which lies within `max_coordinate` (2^62 - 1) of 0. To check one from outside, use `Coordinate.of(n)`.
 
@@ -135,13 +135,43 @@ The work grows in two ways:
 - **With the corners,** as n log n, whatever the shapes are.
 - **With the pairs of pieces that lie in line with each other.** A pair costs at most one pass over the sides of the two that are in line.
 
-Both are paid again for each direction that's tried, and at each level of subassemblies. So a stack's time and memory grow as the square of its size, and a nest's time as the cube. A stack of 20,000 plates takes about 5 seconds and 3 GB, and 1,000 cups nested in each other take about 8 seconds.
-
-A base adds a pass over the strikes of each group that has it. It can also add levels, since the pieces that stay with it are looked at again. So with a base in its middle, the stack takes about half as much again in time and in memory.
+Both are paid again for each direction that's tried, and at each level of subassemblies. So a stack's time and memory grow as the square of its size, and a nest's time as the cube. There's no limit on either.
 
 A diagram adds n log n for a separation of n parts, whatever the gap is. Each call for offsets or placed pieces plays the moves from the start, so to show every stage of a large diagram, apply the moves yourself.
 
-test/large.stet takes about a second or less for each of its assemblies. They include a wall of 90,000 bricks, a stack of 5,000 plates, two combs of 200,000 corners, a rack of 50,000 pegs, and 300 nested cups. The wall's diagram takes about a second too, upright or on a slant. With a base, and up and down allowed, it takes one to three seconds.
+### What directions and a base cost
+- **Their number.** Each group tries your directions in order until one works, and one that fails costs about as much as one that works. Those after it cost nothing. A locked group pays for all of them twice.
+- **Their order.** A direction that runs along a row of pieces puts every two of them in line. Trying it costs time and memory as the square of the row's length, even if nothing can leave that way.
+- **A base.** Its cost isn't a fixed share. A group that has the base passes over each direction in which nothing can leave without it, so it can get much further down your list. If the base has to move or is locked in, the group tries the whole list and then starts again. The pieces that stay with the base are also looked at again, as one more level.
+
+These times are rough, and hold only for the directions shown, in that order. The wall's are for a diagram, and the others are for a plan.
+
+| Assembly | Directions | Base | Time |
+|-|-|-|-|
+| A wall of 90,000 bricks | Up first, then any others | None | 1 to 2 s |
+| | Up, down | In the middle of the top row | 3 s |
+| | Every 10 degrees, clockwise from up | The same | 10 s |
+| | Every degree, clockwise from up | The same | **60 to 100 s** |
+| | Every degree, with down moved to second place | The same | 3 s |
+| A rack of 10,000 pegs in a level row | Up, right | None | 0.1 s |
+| | Right, up | None | **6 s, and over 1 GB** |
+| A rack of 20,000 pegs | Right, up | None | **20 s, and 4.5 GB** |
+| A rack of 50,000 pegs | Up, right | None | 0.3 s |
+| A stack of 20,000 plates | Right, up | None | 0.1 s |
+| | Up | None | **10 s, and 3 GB** |
+| | Up | The middle plate | **16 s, and 4.5 GB** |
+| 1,000 nested cups, which open up and right in turn | Up, right | None, or the outermost | 14 s |
+| | Up, right | The innermost | **38 s** |
+| | Down, left, up, right | The innermost | 16 s |
+
+### If it's too slow
+- List only the directions that you need. A few are much cheaper than a fine fan.
+- Put the directions that are likely to work first, and last any that run along a long row or stack.
+- With a base, start with the directions in which the other pieces can leave it. If some lie behind it, as in the wall, put your first direction's opposite second. Or choose a base that would stay anyway, such as the outermost cup.
+
+Another order can give another plan, but the same groups end up locked. Leaving a direction out can lock more.
+
+test/large.stet times other large assemblies too. Two combs of 200,000 corners that part to the right, and a plate with 40,000 holes that cross, each take about a second or less.
 
 ## What's proved
 These rules hold for every answer that you get, but don't rule out a wrong refusal or a panic. Two of them are checked on every call, as the next section says: that a slide is clear, and that a lock is real.

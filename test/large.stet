@@ -138,6 +138,18 @@ fn explode_around(title: Str, bricks: [Polygon], directions: [Direction], base: 
   }
 }
 
+// Clockwise from up.
+fn every_degree() -> List<Direction> {
+  List.filled_by(360, degrees => {
+    angle = F64(degrees).to_radians()
+    Direction { x: thousandths(angle.sin()), y: thousandths(angle.cos()) }
+  })
+}
+
+fn thousandths(share: F64) -> Int {
+  (1000.0 * share).round().to_int() else panic("it's at most 1")
+}
+
 // A brick at the far end holds back the most, since those behind it spread out with each row.
 fn explode_around_bases() {
   bricks = wall(300)
@@ -145,6 +157,10 @@ fn explode_around_bases() {
   explode_around("based in its middle", bricks, [right, up, down], 45_150)
   explode_around("based in its top row", bricks, [up, down], 89_850)
   explode_around("based in its bottom row, downward first", bricks, [down, up], 150)
+
+  // README.md advises this order. With down left in its place, this takes over a minute.
+  fan = [up, down] + every_degree().filter(direction => direction.x != 0)
+  explode_around("based in its top row, with 360 directions", bricks, fan, 89_850)
 }
 
 fn main() {
@@ -153,7 +169,7 @@ fn main() {
   run("two pieces of 200,000 corners, which part", zipper(100_000), [right, up], 2)
   run("the same two, locked", zipper(100_000), [right, Direction { x: 1, y: 1 }], 1)
   run("two combs of 200,000 corners, end to end", lapped_combs(50_000), [right], 2)
-  run("a rack of 50,000 pegs", rack(50_000), [up], 50_001)
+  run("a rack of 50,000 pegs", rack(50_000), [up, right], 50_001)
   run("a comb of 200,000 corners, with long teeth", [comb(0, 50_000, at => at + 1)], [up], 1)
   run("50,000 shelves", shelves(50_000), [right], 50_000)
   run("16,000 pairs that cross at a pinch", threaded(16_000), [up], 16_000)
