@@ -87,7 +87,8 @@ spec fn can_be_swept(walls: [Wall]) -> Bool {
   any sorting: Sorting { sorting.sweeps(walls) }
 }
 
-spec data Sorting { walls: List<Wall> }
+// It isn't `spec data`, since a list with no limit on its size makes the proofs below slow.
+data Sorting { walls: List<Wall> }
 
 spec fn Sorting.sweeps(self, unsorted: [Wall]) -> Bool {
   is_permutation(@walls, unsorted) and is_swept(@walls)
