@@ -87,6 +87,26 @@ test "a locked group shows what blocks it in each direction, and only within the
   ])
 }
 
+test "a direction that's listed twice has its strikes listed twice" {
+  once: List<Strike> = [
+    Strike { piece: 0, obstacle: 1, direction: right },
+    Strike { piece: 1, obstacle: 0, direction: right },
+  ]
+  expect take_apart([cup(0, 0), block(2, 2)], [right, right]).groups
+    == [Group { pieces: [0, 1], outcome: :locked(once + once) }]
+}
+
+test "a piece can't leave a hole along the slit that leads to it" {
+  keyhole = Polygon.of([(0, 0), (9, 0), (0, 9), (0, 0), (2, 2), (2, 4), (4, 2), (2, 2)])
+  direction = Direction { x: -1, y: -1 }
+  outcome: Outcome = :locked([
+    Strike { piece: 0, obstacle: 1, direction },
+    Strike { piece: 1, obstacle: 0, direction },
+  ])
+  expect take_apart([keyhole, Polygon.of([(2, 2), (4, 2), (2, 4)])], [direction]).groups
+    == [Group { pieces: [0, 1], outcome }]
+}
+
 test "locked groups are listed from every level of the tree" {
   rings = [frame(0, 0), block(2, 2), frame(20, 0), block(22, 2)]
   tray = Polygon.of([(19, -1), (27, -1), (27, 6), (26, 6), (26, 0), (20, 0), (20, 6), (19, 6)])
@@ -107,4 +127,15 @@ test "with no directions, nothing can leave" {
 
 test "overlapping pieces get no plan" {
   expect take_apart([block(0, 0), block(1, 1)], [up]) fails :overlap(0, 1)
+}
+
+test "a gap is from 0 to the limit on coordinates" {
+  expect Gap.of(0) == 0 and Gap.of(max_coordinate) == max_coordinate
+  expect Gap.of(-1) is none and Gap.of(max_coordinate + 1) is none
+}
+
+test "a coordinate may reach the limit on either side of 0, but not pass it" {
+  sign = each(1, -1)
+  expect Coordinate.of(sign * max_coordinate) == sign * max_coordinate
+  expect Coordinate.of(sign * (max_coordinate + 1)) is none
 }

@@ -152,6 +152,35 @@ test "a base in the middle of a stack that may only go up moves last" {
   expect diagram.frame == Rectangle { left: 0, bottom: 0, right: 10, top: 5 }
 }
 
+test "a move off a base is in lowest terms, but its slide keeps the direction as it was given" {
+  slant = Direction { x: 866, y: 500 }
+  diagram = explode_with_base(stack()[..2], [slant], gap: 1, base: 0)
+  expect shifts(diagram.moves) == [([1], 433, 250)] and diagram.moves[0].slide.direction == slant
+  expect shifts(diagram.assembly()) == [([1], -433, -250)]
+  expect diagram.assembly()[0].slide.direction == Direction { x: -866, y: -500 }
+  expect diagram.frame == Rectangle { left: 0, bottom: 0, right: 437, top: 252 }
+}
+
+test "a piece that's far from the base still gets a slide, and a move of no steps" {
+  diagram = explode_with_base([box(0, 0, 1, 1), box(100, 100, 101, 101)], [up], gap: 1, base: 0)
+  expect slides(diagram.plan) == [([1], up, [0])]
+  expect shifts(diagram.moves) == [([1], 0, 0)]
+  expect diagram.frame == Rectangle { left: 0, bottom: 0, right: 101, top: 101 }
+}
+
+test "with no directions, a base is locked to its neighbor by no strikes, and nothing moves" {
+  diagram = explode_with_base([box(0, 0, 1, 1), box(1, 0, 2, 1)], [], gap: 5, base: 1)
+  expect diagram.plan.groups == [Group { pieces: [0, 1], outcome: :locked([]) }]
+  expect diagram.moves == []
+  expect diagram.frame == Rectangle { left: 0, bottom: 0, right: 2, top: 1 }
+}
+
+test "a diagram is refused for a bad outline before an overlap, and for either before a base" {
+  pieces: List<Polygon> = [box(0, 0, 2, 2), box(1, 1, 3, 3), Polygon.of([(5, 0), (6, 0), (7, 0)])]
+  expect explode_with_base(pieces, [up], gap: 1, base: 9) fails LayoutError.bad_outline(2)
+  expect explode_with_base(pieces[..2], [up], gap: 1, base: 9) fails LayoutError.overlap(0, 1)
+}
+
 test "a diagram is refused for its pieces, then for its base, and then for its size" {
   expect explode_with_base(
     filled_cup() + [box(2, 2, 4, 4)],

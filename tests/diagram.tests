@@ -89,6 +89,14 @@ test "a part takes a whole step where half would do" {
   expect diagram.frame == Rectangle { left: -4, bottom: 0, right: 4, top: 5 }
 }
 
+test "a placed piece keeps its needless corners, and the way that it runs" {
+  clockwise = Polygon.of([(0, 1), (0, 3), (0, 3), (2, 3), (4, 3), (4, 1)])
+  diagram = explode([box(0, 0, 4, 1), clockwise], [up], 2)
+  expect moves(diagram) == [([1], 0, 2)]
+  expect diagram.placed()[1] == Polygon.of([(0, 3), (0, 5), (0, 5), (2, 5), (4, 5), (4, 3)])
+  expect diagram.frame == Rectangle { left: 0, bottom: 0, right: 4, top: 5 }
+}
+
 test "a frame may reach the limit on coordinates, but not pass it" {
   (lower, upper) = (box(0, most - 2, 1, most - 1), box(0, most - 1, 1, most))
   expect moves(explode([lower, upper], [up], 0)) == [([1], 0, 0)]
