@@ -8,16 +8,16 @@ test "pieces that block each other in a ring leave together" {
 }
 
 test "a base stays to the last, with all that it blocks, directly or through others" {
-  expect parts([10, 11, 12], [[], [], []], base: 0) == [[11], [12], [10]]
-  expect parts([10, 11, 12, 13], [[1], [2], [3], []], base: 2) == [[13], [10, 11, 12]]
-  expect parts([10, 11, 12], [[1], [2], []], base: 2) == [[10, 11, 12]]
+  expect parts([10, 11, 12], [[], [], []], base: 10) == [[11], [12], [10]]
+  expect parts([10, 11, 12, 13], [[1], [2], [3], []], base: 12) == [[13], [10, 11, 12]]
+  expect parts([10, 11, 12], [[1], [2], []], base: 12) == [[10, 11, 12]]
 }
 
 test "the parts that leave a base are the same as without it, and in the same order" {
   (group, obstacles): (List<Size>, List<List<Size>>) =
     ([10, 11, 12, 13, 14], [[1, 4], [], [3], [2], []])
   expect parts(group, obstacles) == [[11], [14], [10], [12, 13]]
-  expect parts(group, obstacles, base: 1) == [[14], [12, 13], [10, 11]]
+  expect parts(group, obstacles, base: 11) == [[14], [12, 13], [10, 11]]
 }
 
 test "the checks refuse a wrong order, and a graph that only leads one way" {

@@ -1,4 +1,5 @@
-// The tree of separations.
+// The tree of separations. Each piece, including the base, is known by its number in the caller's
+// list.
 
 part proofs/plan, proofs/nesting, proofs/base
 
@@ -113,71 +114,88 @@ fn settle(
   }
 
   if group.size == 1 { return :single }
-  if base is some(piece) and group.find(piece) is some(member) {
-    for direction in directions {
-      parts = parts_along(pieces, group, direction, base: member)
-      if parts.size > 1 { return separate(direction, parts, edit found) }
-    }
-  }
+  division = divide(pieces, group, directions, base) else return locked(pieces, group, directions)
+  positions = List.filled_by(division.parts.size, turn => Size(found.size + turn))
+  found.append(take division.parts)
+  :separated(Separation { direction: division.direction, parts: positions })
+}
 
-  // A group that has the base gets here if nothing can leave without it. It isn't locked while the
-  // base's own part can leave, so it's separated like any other.
-  for direction in directions {
-    parts = parts_along(pieces, group, direction, base: none)
-    if parts.size > 1 { return separate(direction, parts, edit found) }
-  }
+fn locked(pieces: [Polygon], group: [Size], directions: [Direction]) -> Outcome {
+  proved require is_group(group, pieces.size)
 
   :locked(directions.flat_map(direction => blocking.strikes(pieces, group, direction)))
 }
 
-fn separate(
-  direction: Direction,
-  take parts: List<List<Size>>,
-  edit found: List<List<Size>>,
-) -> Outcome {
-  positions = List.filled_by(parts.size, turn => Size(found.size + turn))
-  found.append(parts)
-  :separated(Separation { direction, parts: positions })
+// Like a separation, but with the pieces of each part, since the parts aren't in the plan yet.
+data Division { direction: Direction, parts: List<List<Size>> }
+
+// Divides the group around the base if it can. A group isn't locked while the base's own part can
+// leave, so otherwise it's divided as if it had no base. Returns none if it's locked.
+fn divide(pieces: [Polygon], group: [Size], directions: [Direction], base: Size?) -> Division? {
+  proved require is_group(group, pieces.size)
+  claim if result is some(division) { division.is_way_apart(pieces, group, directions) }
+  claim if result is none {
+    every direction in directions { meaning.is_locked(pieces, group, direction) }
+  }
+
+  claim if result is some(division) and base is some(piece) and group.has(piece) {
+    (every way in directions { meaning.needs_base(pieces, group, piece, way) })
+      or division.is_first_around(piece, pieces, group, directions)
+  }
+
+  if base is some(piece)
+      and group.has(piece)
+      and first_division(pieces, group, directions, base) is some(division) {
+    return division
+  }
+
+  first_division(pieces, group, directions, base: none)
 }
 
-// The group's parts in the order that they can leave. It's all one part if none can. If `base` is a
-// position in the group, that member stays.
+// Divides the group in the first direction that lets any part go, with the base, if there's one,
+// staying where it is.
+fn first_division(
+  pieces: [Polygon],
+  group: [Size],
+  directions: [Direction],
+  base: Size?,
+) -> Division? {
+  proved require is_group(group, pieces.size), if base is some(piece) { group.has(piece) }
+  claim if result is some(division) { division.is_way_apart(pieces, group, directions) }
+  claim if result is some(division) and base is some(piece) {
+    division.is_first_around(piece, pieces, group, directions)
+  }
+
+  claim if result is none {
+    every direction in directions { is_stuck_along(pieces, group, direction, base) }
+  }
+
+  for direction in directions {
+    parts = parts_along(pieces, group, direction, base)
+    if parts.size > 1 { return Division { direction, parts } }
+  }
+
+  none
+}
+
+// The group's parts in the order that they can leave, with the base, if there's one, in the last.
+// It's all one part if none can.
 fn parts_along(
   pieces: [Polygon],
   group: [Size],
   direction: Direction,
   base: Size?,
 ) -> List<List<Size>> {
-  proved require is_group(group, pieces.size)
-  proved require if base is some(member) { member < group.size }
-  claim every part in result { is_group(part, pieces.size) }
-  claim most_groups(result) == 2 * group.size - result.size
-  claim every piece: Size {
-    result.sum(part => part.count_of(piece)) == group.count_of(piece)
-  }
-
-  claim every later in 0..result.size {
-    every turn in 0..later {
-      meaning.can_slide(pieces, result[turn], result[later], direction)
-    }
-  }
-
-  claim if base is none and result.size < 2 { meaning.is_locked(pieces, group, direction) }
-  claim if base is some(member) {
-    result.last() is some(last)
-      and last.has(group[member])
-      and meaning.are_held(pieces, last, group[member], group, direction)
-  }
-
-  claim if base is some(member) and result.size < 2 {
-    meaning.needs_base(pieces, group, group[member], direction)
-  }
+  proved require is_group(group, pieces.size), if base is some(piece) { group.has(piece) }
+  claim are_parts_along(result, pieces, group, direction)
+  claim if base is some(piece) { ends_with_base(result, piece, pieces, group, direction) }
+  claim if result.size < 2 { is_stuck_along(pieces, group, direction, base) }
 
   obstacles = blocking.obstacles(pieces, group, direction)
-  proof tangled_is_locked(obstacles, pieces, group, direction)
   parts = ordering.parts(group, obstacles, base)
-  if base is some(member) {
-    proof held_members_stay(obstacles, pieces, parts[parts.size - 1], member, group, direction)
+  proof tangled_is_locked(obstacles, pieces, group, direction)
+  proof if base is some(piece) {
+    held_members_stay(obstacles, pieces, parts[parts.size - 1], piece, group, direction)
   }
 
   prove every piece in group { parts.size > 1 or parts[0].has(piece) }
@@ -403,4 +421,75 @@ spec fn Group.keeps_base(
         meaning.needs_base(pieces, @pieces, base, earlier)
       }
     }
+}
+
+// Whether there are several parts, and they can leave in an allowed direction.
+spec fn Division.is_way_apart(
+  self,
+  pieces: [Polygon],
+  group: [Size],
+  directions: [Direction],
+) -> Bool {
+  @parts.size > 1
+    and directions.has(@direction)
+    and are_parts_along(@parts, pieces, group, @direction)
+}
+
+// Whether the base stays, and nothing could have left it in an earlier direction.
+spec fn Division.is_first_around(
+  self,
+  base: Size,
+  pieces: [Polygon],
+  group: [Size],
+  directions: [Direction],
+) -> Bool {
+  ends_with_base(@parts, base, pieces, group, @direction) and any first in 0..directions.size {
+    directions[first] == @direction
+      and every earlier in directions[..first] { meaning.needs_base(pieces, group, base, earlier) }
+  }
+}
+
+// Whether the parts share out the group's pieces, and each can slide away from the later ones.
+spec fn are_parts_along(
+  parts: [List<Size>],
+  pieces: [Polygon],
+  group: [Size],
+  direction: Direction,
+) -> Bool {
+  (every part in parts { is_group(part, pieces.size) })
+    and most_groups(parts) == 2 * group.size - parts.size
+    and (every piece: Size {
+      parts.sum(part => part.count_of(piece)) == group.count_of(piece)
+    })
+    and every later in 0..parts.size {
+      every turn in 0..later {
+        meaning.can_slide(pieces, parts[turn], parts[later], direction)
+      }
+    }
+}
+
+// Whether the last part has the base, and only pieces that can't go without it.
+spec fn ends_with_base(
+  parts: [List<Size>],
+  base: Size,
+  pieces: [Polygon],
+  group: [Size],
+  direction: Direction,
+) -> Bool {
+  parts.last() is some(last)
+    and last.has(base)
+    and meaning.are_held(pieces, last, base, group, direction)
+}
+
+// Whether no part of the group can leave, or with a base, none can leave without it.
+spec fn is_stuck_along(
+  pieces: [Polygon],
+  group: [Size],
+  direction: Direction,
+  base: Size?,
+) -> Bool {
+  match base {
+    none => meaning.is_locked(pieces, group, direction)
+    some(piece) => meaning.needs_base(pieces, group, piece, direction)
+  }
 }

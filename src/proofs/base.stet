@@ -10,22 +10,23 @@ proof fn held_members_stay(
   group: [Size],
   direction: Direction,
 ) {
-  require blocking.are_obstacles(obstacles, pieces, group, direction), base < group.size <= 1 << 48
-  require every piece in held {
-    any at in 0..group.size { group[at] == piece and ordering.is_held(at, base, obstacles) }
-  }
-
-  claim meaning.are_held(pieces, held, group[base], group, direction)
+  require blocking.are_obstacles(obstacles, pieces, group, direction), group.size <= 1 << 48
+  require every piece in held { ordering.stays_with(piece, base, group, obstacles) }
+  claim meaning.are_held(pieces, held, base, group, direction)
 
   prove every going: List<Size> {
-    if meaning.is_unblocked(pieces, going, group, direction) and not going.has(group[base]) {
+    if meaning.is_unblocked(pieces, going, group, direction) and not going.has(base) {
       every piece in held { not going.has(piece) }
     }
   } by {
     moves = group.map(piece => going.has(piece))
     prove not ordering.is_blocked(moves, obstacles)
-    prove every at in 0..group.size {
-      if ordering.is_held(at, base, obstacles) { not moves[at] }
+    prove every member in 0..group.size {
+      every holder in 0..group.size {
+        if group[holder] == base and ordering.is_held(member, holder, obstacles) {
+          not moves[member]
+        }
+      }
     }
   }
 }
