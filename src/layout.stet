@@ -1,7 +1,8 @@
 // Checks that the pieces are polygons, and that they don't overlap.
 //
 // A line sweeps across the plane. Wherever it stands, the edges that it crosses have to enter a
-// piece, leave that same piece, enter the next, and so on.
+// piece, leave that same piece, enter the next, and so on. Each polygon is judged alone by that
+// rule, and is *sound* if it passes. One last sweep, of all the pieces together, finds any overlap.
 
 part sweep, proofs/sweep, proofs/layout, proofs/solid
 
@@ -35,10 +36,7 @@ pub fn check(pieces: [Polygon]) fails LayoutError {
   for piece, polygon in pieces {
     invariant all_face(walls, geometry.up) and are_walls_of(walls, pieces[..piece])
 
-    var own = sound_walls(Polygon { outline: polygon.outline }, piece) else fail :bad_outline(piece)
-    if not polygon.holes.is_empty() { own = sound_walls(polygon, piece) else fail :bad_hole(piece) }
-    proof insides.two_directions_show_solid(polygon)
-    walls.append(own)
+    walls.append(check_piece(polygon, piece))
   }
 
   proof insides.solid_strikes_are_real(pieces)
@@ -59,77 +57,101 @@ fn check_overlaps(take walls: List<Wall>) fails LayoutError {
   proof swept_is_disjoint(walls)
 }
 
-// The polygon's walls as an upward slide sees them, or none if it isn't sound. A sweep can't see an
-// edge that's parallel to its line. Of three sweeps, one sees any two edges.
-fn sound_walls(polygon: Polygon, piece: Size) -> List<Wall>? {
-  claim if result is some(walls) {
-    stand_for(walls, polygon, piece, geometry.up)
+// Refuses a piece that isn't sound. Returns its walls, for the sweep of all the pieces.
+fn check_piece(polygon: Polygon, piece: Size) -> List<Wall> fails LayoutError {
+  claim if succeeds {
+    insides.is_solid(polygon) and stand_for(result, polygon, piece, geometry.up)
+  }
+
+  // The outline is judged alone first. Otherwise a hole would be blamed for its faults, or could
+  // hide one, as by taking away an area that the outline winds around twice.
+  outline = judge_polygon(Polygon { outline: polygon.outline }, piece) else fail :bad_outline(piece)
+  whole = if polygon.holes.is_empty() {
+    outline
+  } else {
+    judge_polygon(polygon, piece) else fail :bad_hole(piece)
+  }
+
+  proof insides.two_directions_show_solid(polygon)
+  whole.cut_at_pinches()
+}
+
+// Returns the polygon's upward sweep if it's sound, and otherwise none. A sweep can't see an edge
+// that's parallel to its line. Of three sweeps, one sees any two edges.
+fn judge_polygon(polygon: Polygon, piece: Size) -> Swept? {
+  claim if result is some(swept) {
+    swept.is_of(polygon, piece, geometry.up)
       and is_shown_sound(polygon, piece, geometry.up)
       and is_shown_sound(polygon, piece, geometry.right)
   }
 
-  _ = try swept_walls(polygon, piece, geometry.right)
-  _ = try swept_walls(polygon, piece, Direction { x: 1, y: 1 })
-  swept_walls(polygon, piece, geometry.up)
+  if judge_along(polygon, piece, geometry.right) is none { return none }
+  if judge_along(polygon, piece, Direction { x: 1, y: 1 }) is none { return none }
+  judge_along(polygon, piece, geometry.up)
 }
 
-// Each hole is swept by itself, and then with the other rings. Where the sides of two rings cross,
-// one is a hole's, and that hole has to be pinched there. So the outline needn't be cut first.
-fn swept_walls(polygon: Polygon, piece: Size, direction: Direction) -> List<Wall>? {
-  claim if result is some(walls) {
-    stand_for(walls, polygon, piece, direction) and is_shown_sound(polygon, piece, direction)
+// Judges each hole by itself, and then all the rings together, as one direction sees them.
+fn judge_along(polygon: Polygon, piece: Size, direction: Direction) -> Swept? {
+  claim if result is some(swept) {
+    swept.is_of(polygon, piece, direction) and is_shown_sound(polygon, piece, direction)
   }
 
   var walls = ring_walls(polygon.outline, piece, direction)
   for at, hole in polygon.holes {
-    invariant are_of_piece(walls, piece, direction)
-    invariant count_as_rings(walls, piece, polygon.outline, polygon.holes[..at], direction)
-    invariant if at == 0 { walls == ring_walls(polygon.outline, piece, direction) }
+    invariant have_holes(walls, polygon, at, piece, direction)
 
-    // Each hole takes its own inside away from the piece.
-    invariant if winds_once(polygon.outline, piece, direction) {
-      keeps_out_of(walls, piece, polygon.outline, polygon.holes[..at], direction)
-    }
-
-    spec before = walls
-    added = try cut_at_pinches(ring_walls(hole, piece, direction), direction)
+    added = try judge_hole(hole, piece, direction)
+    proof one_more_hole(walls, added, polygon, at, piece, direction)
     walls.append(added.map(wall => wall.flipped()))
-    proof swept_is_wound(ring_walls(hole, piece, direction), piece, hole, direction)
-    proof counts_add_up(before, added, walls, piece, direction)
-    proof if winds_once(polygon.outline, piece, direction) {
-      a_hole_is_kept_out(before, added, walls, piece, polygon.outline, polygon.holes, at, direction)
-    }
   }
 
-  spec all = walls
-  swept = try cut_at_pinches(walls, direction)
-  proof if polygon.holes.is_empty() { swept_is_wound(all, piece, polygon.outline, direction) }
-  proof if winds_once(polygon.outline, piece, direction) {
-    swept_is_solid(all, piece, polygon, direction)
-  }
-
-  swept
+  proof a_sweep_shows_sound(walls, polygon, piece, direction)
+  judge_walls(walls, direction)
 }
 
-// Sweeps the walls of one ring or piece, and returns none if they clash or enclose nothing.
-//
-// Two rings or pieces can cross without sharing any area, at a point where they're pinched. A later
-// sweep can only follow that if the walls end there. So they're cut wherever they touch each other.
-fn cut_at_pinches(take walls: List<Wall>, direction: Direction) -> List<Wall>? {
+// Returns the hole's walls if it's a sound ring by itself, and otherwise none. Where the sides of
+// two rings cross, one is a hole's, and that hole has to be pinched there. So only holes are cut
+// before the rings are swept together.
+fn judge_hole(hole: [Point], piece: Size, direction: Direction) -> List<Wall>? {
+  claim if result is some(walls) { are_of_sound_ring(walls, hole, piece, direction) }
+
+  swept = try judge_walls(ring_walls(hole, piece, direction), direction)
+  proof swept_is_wound(ring_walls(hole, piece, direction), piece, hole, direction)
+  swept.cut_at_pinches()
+}
+
+// Every verdict on a ring or a polygon is made here. Returns none if its walls enclose nothing, or
+// if two of them cross or are out of turn.
+fn judge_walls(take walls: List<Wall>, direction: Direction) -> Swept? {
   proved require all_face(walls, direction)
-  claim if result is some(parts) {
+  claim if result is some(swept) {
     can_be_swept(old walls)
-      and all_face(parts, direction)
-      and are_alike(parts, old walls, direction)
+      and swept.direction == direction
+      and are_alike(swept.walls, old walls, direction)
   }
 
   if walls.is_empty() { return none }
   touches = sweep(edit walls) catch _ { return none }
+  Swept { walls, touches, direction }
+}
+
+// Walls that have passed a sweep, and the corners that it found partway along them.
+type Swept { walls: List<Wall>, touches: List<Touch>, direction: Direction }
+  claim all_face(@walls, @direction)
+
+// Two rings or pieces can cross without sharing any area, at a point where they're pinched. A later
+// sweep can only follow that if the walls end there. So they're cut wherever they touch each other.
+fn Swept.cut_at_pinches(take self) -> List<Wall> {
+  claim all_face(result, old @direction) and are_alike(result, old @walls, old @direction)
+
+  var walls = take @walls
 
   // A wall keeps the part to the left of a cut, so the cuts go from right to left. Several touches
   // can be at one corner.
-  for Touch { wall, corner } in reverse touches {
-    if walls[wall].edge.runs_through(corner, direction) { cut(edit walls, wall, corner, direction) }
+  for Touch { wall, corner } in reverse @touches {
+    if walls[wall].edge.runs_through(corner, @direction) {
+      cut(edit walls, wall, corner, @direction)
+    }
   }
 
   walls

@@ -77,6 +77,13 @@ test "a hole has to be a polygon with the piece all around it" {
   expect check([with_hole(with_hole(block(0, 0, 9, 9), block(1, 1)), hole)]) fails :bad_hole(0)
 }
 
+test "a hole can't hide an area that its outline winds around twice" {
+  looped = Polygon.of([(0, 0), (9, 0), (0, 9), (0, 0), (4, 1), (1, 4)])
+  piece = looped.with_hole([(0, 0), (4, 1), (1, 4)])
+  expect judge_polygon(piece, 0) is not none
+  expect check([piece]) fails :bad_outline(0)
+}
+
 test "a slit may lead nowhere, but only in an outline" {
   cracked = Polygon.of([(1, 1), (8, 1), (8, 8), (1, 8), (1, 1), (4, 4)])
   expect check([cracked]) succeeds
@@ -119,7 +126,7 @@ test "a scribble is accepted just when it winds once around all that it encloses
     // A ring that doubles back has a slit or a spike, and tests/layouts.tests tries those.
     if any_pair(sides, lie_along) { continue }
     is_polygon = not any_pair(sides, cross) and windings(sides) is [-1, 0] | [0, 1]
-    expect (sound_walls(Polygon { outline: ring }, 0) is not none) == is_polygon
+    expect (judge_polygon(Polygon { outline: ring }, 0) is not none) == is_polygon
   }
 }
 

@@ -42,6 +42,69 @@ spec fn is_shown_sound(polygon: Polygon, piece: Size, direction: Direction) -> B
     }
 }
 
+spec fn Swept.is_of(self, polygon: Polygon, piece: Size, direction: Direction) -> Bool {
+  @direction == direction and stand_for(@walls, polygon, piece, direction)
+}
+
+// Whether these are the walls of one ring, and they wind once around all that it encloses.
+spec fn are_of_sound_ring(walls: [Wall], ring: [Point], piece: Size, direction: Direction) -> Bool {
+  are_of_piece(walls, piece, direction)
+    and count_as_rings(walls, piece, ring, [], direction)
+    and is_wound(walls, piece, ring, direction)
+}
+
+// Whether these are the walls of the outline and the first few holes, and each of those holes takes
+// its own inside away from the piece.
+spec fn have_holes(
+  walls: [Wall],
+  polygon: Polygon,
+  count: Int,
+  piece: Size,
+  direction: Direction,
+) -> Bool {
+  require 0 <= count <= polygon.holes.size
+
+  (outline, holes) = (polygon.outline, polygon.holes[..count])
+  are_of_piece(walls, piece, direction)
+    and count_as_rings(walls, piece, outline, holes, direction)
+    and (if count == 0 and ring_walls(outline, piece, direction) returns own { walls == own })
+    and if winds_once(outline, piece, direction) {
+      keeps_out_of(walls, piece, outline, holes, direction)
+    }
+}
+
+proof fn one_more_hole(
+  walls: [Wall],
+  added: [Wall],
+  polygon: Polygon,
+  at: Int,
+  piece: Size,
+  direction: Direction,
+) {
+  require 0 <= at < polygon.holes.size, have_holes(walls, polygon, at, piece, direction)
+  require are_of_sound_ring(added, polygon.holes[at], piece, direction)
+
+  spec after = walls + added.map(wall => wall.flipped())
+  claim have_holes(after, polygon, at + 1, piece, direction)
+
+  counts_add_up(walls, added, after, piece, direction)
+  if winds_once(polygon.outline, piece, direction) {
+    a_hole_is_kept_out(walls, added, after, piece, polygon.outline, polygon.holes, at, direction)
+  }
+}
+
+proof fn a_sweep_shows_sound(walls: [Wall], polygon: Polygon, piece: Size, direction: Direction) {
+  require have_holes(walls, polygon, polygon.holes.size, piece, direction)
+  claim if can_be_swept(walls) { is_shown_sound(polygon, piece, direction) }
+
+  if can_be_swept(walls) {
+    if polygon.holes.is_empty() { swept_is_wound(walls, piece, polygon.outline, direction) }
+    if winds_once(polygon.outline, piece, direction) {
+      swept_is_solid(walls, piece, polygon, direction)
+    }
+  }
+}
+
 proof fn a_hole_is_kept_out(
   before: [Wall],
   added: [Wall],
