@@ -237,6 +237,11 @@ pub spec fn enters(pieces: [Polygon], moving: Size, still: Size, direction: Dire
     and passes_through(pieces[moving], pieces[still], direction)
 }
 
+// `touching_is_allowed` and `a_tight_slot_is_allowed` check the definitions. `only_insides_block`
+// says that a strike is the same as a slide through an inside, so it would still hold if both were
+// defined to include a touch. These show, from the corners alone, that common touches aren't
+// strikes.
+
 // Pieces on the two sides of a line along the slide don't block each other, even if both touch it.
 pub proof fn touching_is_allowed(left: [Point], right: [Point], line: Point, direction: Direction) {
   require every corner in left { turned_x(corner, direction) <= turned_x(line, direction) }

@@ -1,7 +1,8 @@
 // Finds an order and directions in which flat pieces can be slid out of an assembly, singly or in
 // groups, and shows what blocks the rest.
 //
-// A piece is known by its position in the list that you pass.
+// A piece is known by its position in the list that you pass. What the calls promise is spelled out
+// at the end of this file.
 
 pub module
 
@@ -47,24 +48,7 @@ pub const right: Direction = geometry.right
 // them that lets any part of it go, so list them in the order that you prefer.
 pub fn take_apart(pieces: [Polygon], directions: [Direction]) -> Plan fails LayoutError {
   claim terminates
-
-  // Pieces that overlap get no plan.
-  claim if succeeds { insides.are_apart(pieces) }
-
-  // Below, a strike is just a slide through another piece's inside. So touching never blocks.
-  claim if succeeds { insides.strikes_are_real(pieces) }
-
-  // The groups form a tree, and each piece ends in exactly one of its leaves.
-  claim if succeeds { result.is_tree_of(pieces.size) }
-  claim if succeeds {
-    every piece in 0..pieces.size { result.times_in_leaves(piece) == 1 }
-  }
-
-  // No part slides through a piece of its subassembly, or in a direction that isn't allowed.
-  claim if succeeds { result.is_clear(pieces, directions) }
-
-  // No part of a locked group can leave, and it lists just the strikes among its pieces.
-  claim if succeeds { result.is_stuck(pieces, directions) }
+  claim if succeeds { keeps_plan_promises(result, pieces, directions) }
 
   layout.check(pieces)
   plan.build(pieces, directions)
@@ -76,6 +60,7 @@ pub fn take_apart(pieces: [Polygon], directions: [Direction]) -> Plan fails Layo
 pub fn take_apart_with_base(pieces: [Polygon], directions: [Direction], base: Int) -> Plan
     fails LayoutError | BadBase {
   claim terminates
+  claim if succeeds { keeps_plan_promises(result, pieces, directions) }
 
   // A base that isn't one of the pieces gets no plan, and no other is called bad.
   claim if succeeds { 0 <= base < pieces.size }
@@ -83,20 +68,6 @@ pub fn take_apart_with_base(pieces: [Polygon], directions: [Direction], base: In
 
   // Every piece that can go without the base does, in the first direction that lets any.
   claim if succeeds { result.keeps_base(pieces, directions, Size(base)) }
-
-  // These are the claims of `take_apart`.
-  claim if succeeds {
-    insides.are_apart(pieces) and insides.strikes_are_real(pieces)
-  }
-
-  claim if succeeds { result.is_tree_of(pieces.size) }
-  claim if succeeds {
-    every piece in 0..pieces.size { result.times_in_leaves(piece) == 1 }
-  }
-
-  claim if succeeds {
-    result.is_clear(pieces, directions) and result.is_stuck(pieces, directions)
-  }
 
   layout.check(pieces)
   if not (0 <= base < pieces.size) { fail BadBase { base } }
@@ -108,25 +79,12 @@ pub fn take_apart_with_base(pieces: [Polygon], directions: [Direction], base: In
 pub fn explode(pieces: [Polygon], directions: [Direction], gap: Gap) -> Diagram
     fails LayoutError | DiagramTooLarge {
   claim terminates
+  claim if succeeds { keeps_diagram_promises(result, pieces, gap) }
 
-  // It has the same plan, with a move for each slide, and is of these pieces.
+  // It has the plan of `take_apart`.
   claim if succeeds {
     take_apart(pieces, directions) returns same and result.plan.groups == same.groups
   }
-
-  claim if succeeds { diagram.has_each_slide(result.moves, result.plan) }
-  claim if succeeds { diagram.pieces_of(result) == pieces }
-
-  // No piece ever passes through the inside of any other.
-  claim if succeeds { diagram.never_collide(pieces, result.moves) }
-
-  // Any two leaves end at least the gap apart.
-  claim if succeeds {
-    diagram.leaves_end_clear(result.plan, pieces, result.moves, gap)
-  }
-
-  // No piece ever leaves the frame.
-  claim if succeeds { diagram.is_framed(result.frame, result.moves, pieces) }
 
   found = take_apart(pieces, directions)
   proof plan.clear_parts_miss(found, pieces, directions)
@@ -137,25 +95,17 @@ pub fn explode(pieces: [Polygon], directions: [Direction], gap: Gap) -> Diagram
 pub fn explode_with_base(pieces: [Polygon], directions: [Direction], gap: Gap, base: Int) -> Diagram
     fails LayoutError | BadBase | DiagramTooLarge {
   claim terminates
+  claim if succeeds { keeps_diagram_promises(result, pieces, gap) }
 
-  // A base that isn't one of the pieces gets no diagram, and no other is called bad.
-  claim if succeeds { 0 <= base < pieces.size }
-  claim if fails BadBase(_) { not (0 <= base < pieces.size) }
-
-  // These are the claims of `explode`, for the plan with this base.
+  // It has the plan of `take_apart_with_base`.
   claim if succeeds {
     take_apart_with_base(pieces, directions, base) returns same
       and result.plan.groups == same.groups
   }
 
-  claim if succeeds { diagram.has_each_slide(result.moves, result.plan) }
-  claim if succeeds { diagram.pieces_of(result) == pieces }
-  claim if succeeds { diagram.never_collide(pieces, result.moves) }
-  claim if succeeds {
-    diagram.leaves_end_clear(result.plan, pieces, result.moves, gap)
-  }
-
-  claim if succeeds { diagram.is_framed(result.frame, result.moves, pieces) }
+  // A base that isn't one of the pieces gets no diagram, and no other is called bad.
+  claim if succeeds { 0 <= base < pieces.size }
+  claim if fails BadBase(_) { not (0 <= base < pieces.size) }
 
   found = take_apart_with_base(pieces, directions, base)
   proof plan.clear_parts_miss(found, pieces, directions)
@@ -165,11 +115,7 @@ pub fn explode_with_base(pieces: [Polygon], directions: [Direction], gap: Gap, b
 // Lists which pieces would strike which others, if each slid alone and endlessly in this direction.
 // The list is ordered by piece, and then by obstacle.
 pub fn strikes(pieces: [Polygon], direction: Direction) -> List<Strike> fails LayoutError {
-  claim if succeeds { insides.are_apart(pieces) }
-
-  // Below, a strike is just a slide through another piece's inside. So touching never blocks.
-  claim if succeeds { insides.strikes_are_real(pieces) }
-
+  claim if succeeds { keeps_piece_promises(pieces) }
   claim if succeeds {
     every strike: Strike {
       result.has(strike)
@@ -188,4 +134,39 @@ pub fn strikes(pieces: [Polygon], direction: Direction) -> List<Strike> fails La
   }
 
   blocking.strikes(pieces, everything, direction)
+}
+
+// The promises that the calls share. proved.stet has those that take several calls to state.
+
+// What's promised of the pieces, by every call that accepts them.
+spec fn keeps_piece_promises(pieces: [Polygon]) -> Bool {
+  // No two of them overlap.
+  insides.are_apart(pieces)
+    // A strike is just a slide through another piece's inside. So touching never blocks.
+    and insides.strikes_are_real(pieces)
+}
+
+// What's promised of every plan, with a base or without.
+spec fn keeps_plan_promises(found: Plan, pieces: [Polygon], directions: [Direction]) -> Bool {
+  keeps_piece_promises(pieces)
+    // The groups form a tree, and each piece ends in exactly one of its leaves.
+    and found.is_tree_of(pieces.size)
+    and (every piece in 0..pieces.size { found.times_in_leaves(piece) == 1 })
+    // No part slides through a piece of its subassembly, or in a direction that isn't allowed.
+    and found.is_clear(pieces, directions)
+    // No part of a locked group can leave, and it lists just the strikes among its pieces.
+    and found.is_stuck(pieces, directions)
+}
+
+// What's promised of every diagram, with a base or without.
+spec fn keeps_diagram_promises(drawn: Diagram, pieces: [Polygon], gap: Gap) -> Bool {
+  // It's of these pieces, and has a move for each of its plan's slides.
+  diagram.pieces_of(drawn) == pieces
+    and diagram.has_each_slide(drawn.moves, drawn.plan)
+    // No piece ever passes through the inside of any other.
+    and diagram.never_collide(pieces, drawn.moves)
+    // Any two leaves end at least the gap apart.
+    and diagram.leaves_end_clear(drawn.plan, pieces, drawn.moves, gap)
+    // No piece ever leaves the frame.
+    and diagram.is_framed(drawn.frame, drawn.moves, pieces)
 }
