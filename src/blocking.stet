@@ -121,7 +121,7 @@ fn Profile.of(outline: [Point], direction: Direction) -> Profile {
   edges = geometry.edges_of(outline, direction)
   var shadow = Extent {}, depth = Extent {}
   for at, edge in edges {
-    invariant every done in edges[..at] { is_within(done, shadow, depth, direction) }
+    invariant every done in edges[..at] { fits_extents(done, shadow, depth, direction) }
 
     shadow.include(edge.low)
     shadow.include(edge.high)

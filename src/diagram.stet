@@ -140,10 +140,10 @@ pub fn build(pieces: [Polygon], take plan: Plan, gap: Gap) -> Diagram fails Diag
   moves = slides.map(slide => Move { slide, shift: placements[slide.group].shifts[slide.turn] })
   frame: Rectangle? = if placements.is_empty() { none } else { frame_of(placements[0].room) }
 
-  spec layout = Layout { pieces, plan, bounds, placements, moves, gap }
-  proof layout.fits(frame)
-  proof layout.spreads_leaves()
-  proof layout.has_no_collisions()
+  spec worksheet = Worksheet { pieces, plan, bounds, placements, moves, gap }
+  proof worksheet.fits(frame)
+  proof worksheet.spreads_leaves()
+  proof worksheet.has_no_collisions()
   Diagram { plan, moves, frame, pieces }
 }
 

@@ -104,8 +104,9 @@ pub fn edges_of(ring: [Point], direction: Direction) -> List<Edge> {
   edges
 }
 
-// Whether this edge is strictly ahead of the other on some line that crosses both. The gap between
-// two edges changes linearly, so it's enough to look at each end of the shadow that they share.
+// Whether this edge is strictly ahead of the other on some line that crosses both. The distance
+// between two edges changes linearly, so it's enough to look at each end of the shadow that they
+// share.
 pub fn Edge.is_ahead_of(self, other: Edge) -> Bool {
   @low < other.high
     and other.low < @high

@@ -98,12 +98,16 @@ pub spec fn Mix.of(self, a: Point, b: Point) -> Spot {
 pub spec data Region { first: Limit, second: Limit, third: Limit }
 
 pub spec fn Region.has(self, spot: Spot) -> Bool {
-  spot.scale > 0 and @first.room(spot) > 0 and @second.room(spot) > 0 and @third.room(spot) > 0
+  spot.scale > 0
+    and @first.margin(spot) > 0
+    and @second.margin(spot) > 0
+    and @third.margin(spot) > 0
 }
 
 pub spec data Limit { x: Int, y: Int, constant: Int }
 
-pub spec fn Limit.room(self, spot: Spot) -> Int {
+// How far a point is on the allowed side of the limit, times a positive number.
+pub spec fn Limit.margin(self, spot: Spot) -> Int {
   @x * spot.x + @y * spot.y + @constant * spot.scale
 }
 

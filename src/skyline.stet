@@ -81,8 +81,8 @@ fn add(edit spans: List<Span>, span: Span) {
     other.high <= span.high and (other.edge == span.edge or other.is_from(old spans))
   }
 
-  claim every other in old spans { other.is_within(spans) }
-  claim span.is_within(spans)
+  claim every other in old spans { other.is_covered_by(spans) }
+  claim span.is_covered_by(spans)
 
   if edit spans.last() is some(last) and last.high == span.low and last.edge == span.edge {
     last.high = span.high
@@ -173,8 +173,8 @@ spec fn is_further_out(side: Side, mark: Mark, face: Face) -> Bool {
   mark.x * denominator <= numerator < (mark.x + 1) * denominator
     and mark.side.width() > 0
     and match face {
-      :front => geometry.gap(mark.line, side, mark.side) > 0
-      :back => geometry.gap(mark.line, mark.side, side) > 0
+      :front => geometry.elevation(mark.line, side, mark.side) > 0
+      :back => geometry.elevation(mark.line, mark.side, side) > 0
     }
 }
 

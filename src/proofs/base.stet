@@ -10,7 +10,7 @@ proof fn held_members_stay(
   group: [Size],
   direction: Direction,
 ) {
-  require blocking.are_obstacles(obstacles, pieces, group, direction), group.size <= 1 << 48
+  require blocking.are_obstacles(obstacles, pieces, group, direction)
   require every piece in held { ordering.stays_with(piece, base, group, obstacles) }
   claim meaning.are_held(pieces, held, base, group, direction)
 

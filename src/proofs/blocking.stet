@@ -6,7 +6,7 @@ spec fn Profile.is_in_order(self) -> Bool {
   skyline.are_in_order(@front) and skyline.are_in_order(@back)
 }
 
-spec fn is_within(edge: Edge, shadow: Extent, depth: Extent, direction: Direction) -> Bool {
+spec fn fits_extents(edge: Edge, shadow: Extent, depth: Extent, direction: Direction) -> Bool {
   shadow.low <= edge.low
     and edge.high <= shadow.high
     and depth.low <= meaning.turned_y(edge.left, direction) <= depth.high
@@ -23,7 +23,7 @@ spec fn Profile.is_made_of(self, edges: [Edge], outline: [Point], direction: Dir
   geometry.are_sides(edges, outline, direction)
     and skyline.is_skyline(@front, edges, :front, direction)
     and skyline.is_skyline(@back, edges, :back, direction)
-    and every edge in edges { is_within(edge, @shadow, @depth, direction) }
+    and every edge in edges { fits_extents(edge, @shadow, @depth, direction) }
 }
 
 spec fn hits(moving: Profile, still: Profile) -> Bool {

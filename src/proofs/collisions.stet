@@ -6,12 +6,12 @@ part of diagram
 // A time partway through the move at `at`, which has gone `progress / scale` of its way.
 spec data Instant { at: Int, progress: Int, scale: Int }
 
-spec fn Layout.has_instant(self, now: Instant) -> Bool {
+spec fn Worksheet.has_instant(self, now: Instant) -> Bool {
   0 <= now.at < @moves.size and 0 <= now.progress <= now.scale and now.scale > 0
 }
 
 // How far a piece has gone within a group by then, times the scale.
-spec fn Layout.motion(self, group: Int, piece: Size, now: Instant) -> Vector {
+spec fn Worksheet.motion(self, group: Int, piece: Size, now: Instant) -> Vector {
   opaque
 
   @travel(group, piece, now.at)
@@ -20,12 +20,12 @@ spec fn Layout.motion(self, group: Int, piece: Size, now: Instant) -> Vector {
 }
 
 // How much of its shift a part has made, out of the scale.
-spec fn Layout.share(self, group: Int, turn: Int, now: Instant) -> Int {
+spec fn Worksheet.share(self, group: Int, turn: Int, now: Instant) -> Int {
   if @has_left(group, turn, now.at) { return now.scale }
   if @is_moving(group, turn, now.at) { now.progress } else { 0 }
 }
 
-spec fn Layout.is_in(self, piece: Size, spot: Spot, now: Instant) -> Bool {
+spec fn Worksheet.is_in(self, piece: Size, spot: Spot, now: Instant) -> Bool {
   piece < @pieces.size and spot.scale == now.scale and is_inside(@pieces[piece], spot)
 }
 
@@ -35,8 +35,8 @@ spec fn is_strictly_in(area: Area, point: Vector) -> Bool {
   area.left < point.x < area.right and area.bottom < point.y < area.top
 }
 
-proof fn Layout.motions_add_up(self, group: Size, turn: Size, piece: Size, now: Instant) {
-  require @is_sound(), @has_instant(now), turn < parts_at(@plan, group).size
+proof fn Worksheet.motions_add_up(self, group: Size, turn: Size, piece: Size, now: Instant) {
+  require @is_consistent(), @has_instant(now), turn < parts_at(@plan, group).size
 
   spec part = parts_at(@plan, group)[turn]
 
@@ -68,8 +68,8 @@ proof fn inside_is_within(piece: Polygon, area: Area, spot: Spot) {
 }
 
 // What's in a room before a move and after it is there all along.
-proof fn Layout.moves_within_room(self, group: Size, piece: Size, spot: Spot, now: Instant) {
-  require @is_sound(), @has_instant(now), holds(@plan, group, piece), @is_in(piece, spot, now)
+proof fn Worksheet.moves_within_room(self, group: Size, piece: Size, spot: Spot, now: Instant) {
+  require @is_consistent(), @has_instant(now), holds(@plan, group, piece), @is_in(piece, spot, now)
   claim is_strictly_in(
     @room(group).times(now.scale),
     vector_to(spot).plus(@motion(group, piece, now)),
@@ -104,8 +104,8 @@ proof fn stays_above(spare: Int, change: Int, now: Instant) {
   claim spare * now.scale + change * now.progress >= 0
 }
 
-proof fn Layout.a_shift_is_steps(self, group: Size, turn: Size) {
-  require @is_sound(), turn < parts_at(@plan, group).size
+proof fn Worksheet.a_shift_is_steps(self, group: Size, turn: Size) {
+  require @is_consistent(), turn < parts_at(@plan, group).size
   claim any steps: Int {
     steps >= 0 and @shift(group, turn) == @step(group).times(steps)
   }
@@ -153,7 +153,7 @@ proof fn steps_miss(
 }
 
 // Whether two pieces have no point in common at an instant, as far as the moves within a group go.
-spec fn Layout.miss(
+spec fn Worksheet.miss(
   self,
   group: Size,
   a: Size,
@@ -165,11 +165,11 @@ spec fn Layout.miss(
   vector_to(ours).plus(@motion(group, a, now)) != vector_to(theirs).plus(@motion(group, b, now))
 }
 
-spec fn Layout.is_safe(self) -> Bool {
-  @is_sound() and @gap >= 0 and insides.are_apart(@pieces) and tree.parts_miss(@plan, @pieces)
+spec fn Worksheet.is_safe(self) -> Bool {
+  @is_consistent() and @gap >= 0 and insides.are_apart(@pieces) and tree.parts_miss(@plan, @pieces)
 }
 
-proof fn Layout.two_parts_miss(
+proof fn Worksheet.two_parts_miss(
   self,
   group: Size,
   turn: Size,
@@ -233,7 +233,7 @@ proof fn Layout.two_parts_miss(
   }
 }
 
-proof fn Layout.members_miss(
+proof fn Worksheet.members_miss(
   self,
   group: Size,
   a: Size,
@@ -268,8 +268,8 @@ proof fn Layout.members_miss(
   }
 }
 
-proof fn Layout.a_leaf_is_still(self, group: Size, piece: Size, now: Instant) {
-  require @is_sound(),
+proof fn Worksheet.a_leaf_is_still(self, group: Size, piece: Size, now: Instant) {
+  require @is_consistent(),
     @has_instant(now),
     holds(@plan, group, piece),
     parts_at(@plan, group).is_empty()
@@ -278,7 +278,7 @@ proof fn Layout.a_leaf_is_still(self, group: Size, piece: Size, now: Instant) {
   @a_leaf_is_rigid(group, piece, now.at + 1)
 }
 
-proof fn Layout.has_no_collisions(self) {
+proof fn Worksheet.has_no_collisions(self) {
   require @is_safe()
   claim never_collide(@pieces, @moves)
 

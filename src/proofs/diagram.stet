@@ -78,7 +78,7 @@ proof fn later_groups_stay_opened(
 }
 
 // All that `build` works out.
-spec data Layout {
+spec data Worksheet {
   pieces: List<Polygon>,
   plan: Plan,
   bounds: List<Room>,
@@ -87,7 +87,8 @@ spec data Layout {
   gap: Int,
 }
 
-spec fn Layout.is_sound(self) -> Bool {
+// Whether the rooms, the shifts and the moves are those of the pieces and their plan.
+spec fn Worksheet.is_consistent(self) -> Bool {
   opaque
 
   tree.is_tree(@plan, @pieces.size)
@@ -104,17 +105,17 @@ spec fn Layout.is_sound(self) -> Bool {
     }
 }
 
-spec fn Layout.room(self, group: Int) -> Area {
+spec fn Worksheet.room(self, group: Int) -> Area {
   if @placements.get(group) is some(placement) { placement.room.area() } else { nowhere() }
 }
 
-spec fn Layout.start(self, piece: Size) -> Area {
+spec fn Worksheet.start(self, piece: Size) -> Area {
   if @bounds.get(piece) is some(room) { room.area() } else { nowhere() }
 }
 
 spec fn nowhere() -> Area { Area { left: 0, bottom: 0, right: 0, top: 0 } }
 
-spec fn Layout.shift(self, group: Int, turn: Int) -> Vector {
+spec fn Worksheet.shift(self, group: Int, turn: Int) -> Vector {
   if @placements.get(group) is some(placement) and placement.shifts.get(turn) is some(shift) {
     shift.vector()
   } else {
@@ -124,12 +125,12 @@ spec fn Layout.shift(self, group: Int, turn: Int) -> Vector {
 
 // How far the first few moves take a piece, leaving out those of the groups before `from`. For a
 // group that holds the piece, that's how far it has gone within the group.
-spec fn Layout.travel(self, from: Int, piece: Size, count: Int) -> Vector {
+spec fn Worksheet.travel(self, from: Int, piece: Size, count: Int) -> Vector {
   if not (0 < count <= @moves.size) { return zero() }
   @travel(from, piece, count - 1).plus(@stride(from, piece, count - 1))
 }
 
-spec fn Layout.stride(self, from: Int, piece: Size, at: Int) -> Vector {
+spec fn Worksheet.stride(self, from: Int, piece: Size, at: Int) -> Vector {
   if @moves.get(at) is some(move) and move.slide.group >= from {
     shift_of(piece, move)
   } else {
@@ -138,24 +139,24 @@ spec fn Layout.stride(self, from: Int, piece: Size, at: Int) -> Vector {
 }
 
 // Whether a part's turn has passed, after some moves.
-spec fn Layout.has_left(self, group: Int, turn: Int, count: Int) -> Bool {
+spec fn Worksheet.has_left(self, group: Int, turn: Int, count: Int) -> Bool {
   some(next) = @moves.get(count) else return true
   group < next.slide.group or (group == next.slide.group and turn < next.slide.turn)
 }
 
-spec fn Layout.is_moving(self, group: Int, turn: Int, at: Int) -> Bool {
+spec fn Worksheet.is_moving(self, group: Int, turn: Int, at: Int) -> Bool {
   @moves.get(at) is some(move) and move.slide.group == group and move.slide.turn == turn
 }
 
-proof fn Layout.travel_is_offset(self, piece: Size, count: Int) {
+proof fn Worksheet.travel_is_offset(self, piece: Size, count: Int) {
   decreases count
   claim @travel(0, piece, count) == offset_of(piece, @moves, count)
 
   if count > 0 { @travel_is_offset(piece, count - 1) }
 }
 
-proof fn Layout.a_move_is_of_a_part(self, at: Int, piece: Size) {
-  require @is_sound(), 0 <= at < @moves.size
+proof fn Worksheet.a_move_is_of_a_part(self, at: Int, piece: Size) {
+  require @is_consistent(), 0 <= at < @moves.size
 
   spec slide = @moves[at].slide
   claim slide.turn + 1 < parts_at(@plan, slide.group).size
@@ -166,8 +167,8 @@ proof fn Layout.a_move_is_of_a_part(self, at: Int, piece: Size) {
   tree.a_part_is_within(@plan, @pieces.size, slide.group, slide.turn)
 }
 
-proof fn Layout.a_leaf_is_rigid(self, group: Int, piece: Size, count: Int) {
-  require @is_sound(), holds(@plan, group, piece), parts_at(@plan, group).is_empty()
+proof fn Worksheet.a_leaf_is_rigid(self, group: Int, piece: Size, count: Int) {
+  require @is_consistent(), holds(@plan, group, piece), parts_at(@plan, group).is_empty()
   decreases count
   claim @travel(group, piece, count) == zero()
 
@@ -182,8 +183,8 @@ proof fn Layout.a_leaf_is_rigid(self, group: Int, piece: Size, count: Int) {
 }
 
 // A group isn't opened until the earlier ones have been.
-proof fn Layout.later_groups_wait(self, group: Int, piece: Size, count: Int) {
-  require @is_sound(), 0 <= count < @moves.size, @moves[count].slide.group < group
+proof fn Worksheet.later_groups_wait(self, group: Int, piece: Size, count: Int) {
+  require @is_consistent(), 0 <= count < @moves.size, @moves[count].slide.group < group
   decreases count
   claim @travel(group, piece, count) == zero()
 
@@ -191,8 +192,8 @@ proof fn Layout.later_groups_wait(self, group: Int, piece: Size, count: Int) {
 }
 
 // A move within a group that takes a piece is that of the piece's part, or one within that part.
-proof fn Layout.strides_add_up(self, group: Int, piece: Size, at: Int) {
-  require @is_sound(), holds(@plan, group, piece), 0 <= at < @moves.size
+proof fn Worksheet.strides_add_up(self, group: Int, piece: Size, at: Int) {
+  require @is_consistent(), holds(@plan, group, piece), 0 <= at < @moves.size
 
   spec turn = turn_of(@plan, group, piece)
 
@@ -210,8 +211,8 @@ proof fn Layout.strides_add_up(self, group: Int, piece: Size, at: Int) {
 }
 
 // Each part has a move, apart from the last, whose shift is zero.
-proof fn Layout.no_shift_is_skipped(self, group: Size, turn: Size, count: Int) {
-  require @is_sound(), turn < parts_at(@plan, group).size, 0 <= count <= @moves.size
+proof fn Worksheet.no_shift_is_skipped(self, group: Size, turn: Size, count: Int) {
+  require @is_consistent(), turn < parts_at(@plan, group).size, 0 <= count <= @moves.size
   claim @shift(group, turn) == zero()
     or @has_left(group, turn, count)
       == (count > 0 and (@has_left(group, turn, count - 1) or @is_moving(group, turn, count - 1)))
@@ -229,8 +230,8 @@ proof fn Layout.no_shift_is_skipped(self, group: Size, turn: Size, count: Int) {
   }
 }
 
-proof fn Layout.travels_add_up(self, group: Size, piece: Size, count: Int) {
-  require @is_sound(), holds(@plan, group, piece), 0 <= count <= @moves.size
+proof fn Worksheet.travels_add_up(self, group: Size, piece: Size, count: Int) {
+  require @is_consistent(), holds(@plan, group, piece), 0 <= count <= @moves.size
 
   spec turn = turn_of(@plan, group, piece)
 
@@ -248,13 +249,13 @@ proof fn Layout.travels_add_up(self, group: Size, piece: Size, count: Int) {
   }
 }
 
-proof fn Layout.a_room_holds_its_parts(self, group: Size, turn: Size) {
-  require @is_sound(), turn < parts_at(@plan, group).size
+proof fn Worksheet.a_room_holds_its_parts(self, group: Size, turn: Size) {
+  require @is_consistent(), turn < parts_at(@plan, group).size
   claim @room(group).holds(@room(parts_at(@plan, group)[turn]).plus(@shift(group, turn)))
 }
 
-proof fn Layout.stays_in_room(self, group: Size, piece: Size, count: Int) {
-  require @is_sound(), holds(@plan, group, piece), 0 <= count <= @moves.size
+proof fn Worksheet.stays_in_room(self, group: Size, piece: Size, count: Int) {
+  require @is_consistent(), holds(@plan, group, piece), 0 <= count <= @moves.size
   decreases @plan.groups.size - group
   claim @room(group).holds(@start(piece).plus(@travel(group, piece, count)))
 
@@ -274,15 +275,15 @@ proof fn Layout.stays_in_room(self, group: Size, piece: Size, count: Int) {
   }
 }
 
-proof fn Layout.the_root_holds(self, piece: Size) {
-  require @is_sound(), piece < @pieces.size
+proof fn Worksheet.the_root_holds(self, piece: Size) {
+  require @is_consistent(), piece < @pieces.size
   claim holds(@plan, 0, piece) and holds_piece(@start(piece), @pieces[piece])
 
   prove @plan.groups[0].pieces[piece] == piece
 }
 
-proof fn Layout.fits(self, frame: Rectangle?) {
-  require @is_sound(), (frame is none) == @placements.is_empty()
+proof fn Worksheet.fits(self, frame: Rectangle?) {
+  require @is_consistent(), (frame is none) == @placements.is_empty()
   require if frame is some(Rectangle { left, bottom, right, top }) {
     @room(0) == Area { left, bottom, right, top }
   }

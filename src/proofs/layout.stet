@@ -68,7 +68,7 @@ spec fn are_alike(ours: [Wall], theirs: [Wall], direction: Direction) -> Bool {
 }
 
 // Whether a point is in a piece, as far as its walls can tell.
-spec fn is_within(walls: [Wall], piece: Size, spot: Spot) -> Bool {
+spec fn is_walled_in(walls: [Wall], piece: Size, spot: Spot) -> Bool {
   count_walls(walls, piece, :behind, spot, geometry.up) % 2 == 1
 }
 
@@ -76,7 +76,9 @@ spec fn are_disjoint(walls: [Wall]) -> Bool {
   every spot: Spot {
     every a: Size {
       every b: Size {
-        if spot.scale > 0 and is_within(walls, a, spot) and is_within(walls, b, spot) { a == b }
+        if spot.scale > 0 and is_walled_in(walls, a, spot) and is_walled_in(walls, b, spot) {
+          a == b
+        }
       }
     }
   }
@@ -266,7 +268,9 @@ proof fn swept_is_disjoint(walls: [Wall]) {
   prove every spot: Spot {
     every a: Size {
       every b: Size {
-        if spot.scale > 0 and is_within(walls, a, spot) and is_within(walls, b, spot) { a == b }
+        if spot.scale > 0 and is_walled_in(walls, a, spot) and is_walled_in(walls, b, spot) {
+          a == b
+        }
       }
     }
   } by {
@@ -293,12 +297,14 @@ spec fn are_walls_of(walls: [Wall], pieces: [Polygon]) -> Bool {
 }
 
 proof fn disjoint_walls_are_apart(walls: [Wall], pieces: [Polygon]) {
-  require are_walls_of(walls, pieces), are_disjoint(walls), pieces.size <= 1 << 48
+  require are_walls_of(walls, pieces), are_disjoint(walls)
   claim insides.are_apart(pieces)
 
   prove every spot: Spot {
     every piece in 0..pieces.size {
-      if insides.is_inside(pieces[piece], spot) { spot.scale > 0 and is_within(walls, piece, spot) }
+      if insides.is_inside(pieces[piece], spot) {
+        spot.scale > 0 and is_walled_in(walls, piece, spot)
+      }
     }
   } by {
     evens_add_up(pieces[piece].holes, spot)

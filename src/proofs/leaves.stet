@@ -3,7 +3,7 @@
 
 part of diagram
 
-spec fn Layout.step(self, group: Int) -> Vector {
+spec fn Worksheet.step(self, group: Int) -> Vector {
   if @plan.groups.get(group)?.outcome is some(:separated(separation)) {
     spacing.vector_of(spacing.step_of(separation.direction))
   } else {
@@ -12,14 +12,14 @@ spec fn Layout.step(self, group: Int) -> Vector {
 }
 
 // A part's room where it ends up, within its group.
-spec fn Layout.end(self, group: Int, turn: Int) -> Area {
+spec fn Worksheet.end(self, group: Int, turn: Int) -> Area {
   require 0 <= turn < parts_at(@plan, group).size
 
   @room(parts_at(@plan, group)[turn]).plus(@shift(group, turn))
 }
 
-proof fn Layout.parts_stay_clear(self, group: Size, turn: Size, later: Size) {
-  require @is_sound(), turn < later < parts_at(@plan, group).size
+proof fn Worksheet.parts_stay_clear(self, group: Size, turn: Size, later: Size) {
+  require @is_consistent(), turn < later < parts_at(@plan, group).size
   claim stays_clear(@end(group, turn), @end(group, later), @step(group), @gap)
   claim are_clear(@end(group, turn), @end(group, later), @gap)
 
@@ -33,17 +33,17 @@ proof fn Layout.parts_stay_clear(self, group: Size, turn: Size, later: Size) {
   )
 }
 
-spec fn Layout.is_leaf_within(self, leaf: Size, group: Size) -> Bool {
+spec fn Worksheet.is_leaf_within(self, leaf: Size, group: Size) -> Bool {
   group <= leaf < @plan.groups.size and parts_at(@plan, leaf).is_empty() and every piece: Size {
     if holds(@plan, leaf, piece) { holds(@plan, group, piece) }
   }
 }
 
 // The turn of the part that a leaf is in.
-spec fn Layout.turn_of_leaf(self, leaf: Size, group: Size) -> Int {
+spec fn Worksheet.turn_of_leaf(self, leaf: Size, group: Size) -> Int {
   opaque
 
-  require @is_sound(), @is_leaf_within(leaf, group), group < leaf
+  require @is_consistent(), @is_leaf_within(leaf, group), group < leaf
   claim 0 <= result < parts_at(@plan, group).size
       and group < parts_at(@plan, group)[result]
       and @is_leaf_within(leaf, parts_at(@plan, group)[result]) by {
@@ -54,13 +54,13 @@ spec fn Layout.turn_of_leaf(self, leaf: Size, group: Size) -> Int {
   turn_of(@plan, group, @plan.groups[leaf].pieces.first() else 0)
 }
 
-proof fn Layout.a_group_has_a_piece(self, group: Size) {
-  require @is_sound(), group < @plan.groups.size
+proof fn Worksheet.a_group_has_a_piece(self, group: Size) {
+  require @is_consistent(), group < @plan.groups.size
   claim @plan.groups[group].pieces.size > 0 and holds(@plan, group, @plan.groups[group].pieces[0])
 }
 
-proof fn Layout.a_leaf_is_in_one_part(self, leaf: Size, group: Size, piece: Size) {
-  require @is_sound(), @is_leaf_within(leaf, group), group < leaf, holds(@plan, leaf, piece)
+proof fn Worksheet.a_leaf_is_in_one_part(self, leaf: Size, group: Size, piece: Size) {
+  require @is_consistent(), @is_leaf_within(leaf, group), group < leaf, holds(@plan, leaf, piece)
 
   spec (parts, turn) = (parts_at(@plan, group), turn_of(@plan, group, piece))
   claim 0 <= turn < parts.size and group < parts[turn] and @is_leaf_within(leaf, parts[turn])
@@ -72,8 +72,8 @@ proof fn Layout.a_leaf_is_in_one_part(self, leaf: Size, group: Size, piece: Size
 }
 
 // A leaf has no other leaf within it.
-proof fn Layout.is_above_both(self, group: Size, first: Size, second: Size) {
-  require @is_sound(),
+proof fn Worksheet.is_above_both(self, group: Size, first: Size, second: Size) {
+  require @is_consistent(),
     first != second,
     @is_leaf_within(first, group),
     @is_leaf_within(second, group)
@@ -83,12 +83,12 @@ proof fn Layout.is_above_both(self, group: Size, first: Size, second: Size) {
 }
 
 // A piece's bounds in the finished diagram, leaving out the moves of the groups before `from`.
-spec fn Layout.finish(self, from: Size, piece: Size) -> Area {
+spec fn Worksheet.finish(self, from: Size, piece: Size) -> Area {
   @start(piece).plus(@travel(from, piece, @moves.size))
 }
 
-proof fn Layout.finishes_with_its_part(self, group: Size, turn: Size, piece: Size) {
-  require @is_sound(), turn < parts_at(@plan, group).size
+proof fn Worksheet.finishes_with_its_part(self, group: Size, turn: Size, piece: Size) {
+  require @is_consistent(), turn < parts_at(@plan, group).size
 
   spec part = parts_at(@plan, group)[turn]
 
@@ -103,7 +103,7 @@ proof fn Layout.finishes_with_its_part(self, group: Size, turn: Size, piece: Siz
   @stays_in_room(part, piece, @moves.size)
 }
 
-spec fn Layout.divides(self, way: Way, group: Size, first: Size, second: Size) -> Bool {
+spec fn Worksheet.divides(self, way: Way, group: Size, first: Size, second: Size) -> Bool {
   every a: Size {
     every b: Size {
       if holds(@plan, first, a) and holds(@plan, second, b) {
@@ -113,8 +113,8 @@ spec fn Layout.divides(self, way: Way, group: Size, first: Size, second: Size) -
   }
 }
 
-proof fn Layout.leaves_divide(self, group: Size, first: Size, second: Size) {
-  require @is_sound(),
+proof fn Worksheet.leaves_divide(self, group: Size, first: Size, second: Size) {
+  require @is_consistent(),
     first != second,
     @is_leaf_within(first, group),
     @is_leaf_within(second, group)
@@ -153,8 +153,8 @@ proof fn Layout.leaves_divide(self, group: Size, first: Size, second: Size) {
   }
 }
 
-proof fn Layout.two_leaves_end_clear(self, first: Size, second: Size) {
-  require @is_sound(), first < second < @plan.groups.size
+proof fn Worksheet.two_leaves_end_clear(self, first: Size, second: Size) {
+  require @is_consistent(), first < second < @plan.groups.size
   require @plan.groups[first].outcome is not :separated(_),
     @plan.groups[second].outcome is not :separated(_)
 
@@ -181,8 +181,8 @@ proof fn Layout.two_leaves_end_clear(self, first: Size, second: Size) {
   }
 }
 
-proof fn Layout.spreads_leaves(self) {
-  require @is_sound()
+proof fn Worksheet.spreads_leaves(self) {
+  require @is_consistent()
   claim leaves_end_clear(@plan, @pieces, @moves, @gap)
 
   prove every second in 0..@plan.groups.size {

@@ -40,16 +40,17 @@ spec fn magnitude(n: Int) -> Int { max(n, -n) }
 // A weight that's enough to keep any of the region's points in it, when they're nudged this way.
 spec fn Region.safe_weight(self, toward: Spot) -> Int {
   1
-    + magnitude(@first.room(toward))
-    + magnitude(@second.room(toward))
-    + magnitude(@third.room(toward))
+    + magnitude(@first.margin(toward))
+    + magnitude(@second.margin(toward))
+    + magnitude(@third.margin(toward))
 }
 
 proof fn stays_within(limit: Limit, spot: Spot, weight: Int, toward: Spot) {
-  require limit.room(spot) > 0, weight > magnitude(limit.room(toward))
-  claim limit.room(spot.nudged(weight, toward)) > 0
+  require limit.margin(spot) > 0, weight > magnitude(limit.margin(toward))
+  claim limit.margin(spot.nudged(weight, toward)) > 0
 
-  prove limit.room(spot.nudged(weight, toward)) == weight * limit.room(spot) + limit.room(toward)
+  prove limit.margin(spot.nudged(weight, toward))
+    == weight * limit.margin(spot) + limit.margin(toward)
 }
 
 proof fn stays_in(region: Region, spot: Spot, weight: Int, toward: Spot) {
@@ -106,7 +107,7 @@ proof fn nudging_is_linear(
     == weight * spot.across(direction) + toward.across(direction)
 }
 
-pub proof fn there_is_room_between(
+pub proof fn there_is_a_spot_between(
   lower: Side,
   upper: Side,
   spot: Spot,
@@ -116,7 +117,7 @@ pub proof fn there_is_room_between(
   require region.has(spot), spot.is_off_grid(direction)
   require spot.is_in_shadow(lower, direction), spot.is_in_shadow(upper, direction)
   require spot.place_of(lower, direction) == :through or spot.place_of(upper, direction) == :through
-  require geometry.gap(spot.line(direction), upper, lower) > 0
+  require geometry.elevation(spot.line(direction), upper, lower) > 0
 
   spec near = step_between(lower, upper, spot, region, direction)
   claim region.has(near) and near.is_off_grid(direction)
@@ -124,7 +125,7 @@ pub proof fn there_is_room_between(
   claim near.place_of(lower, direction) == :behind and near.place_of(upper, direction) == :ahead
 
   (over_lower, over_upper) = (spot.rise(lower, direction), spot.rise(upper, direction))
-  prove geometry.gap(spot.line(direction), upper, lower)
+  prove geometry.elevation(spot.line(direction), upper, lower)
     == upper.width() * over_lower - lower.width() * over_upper
   prove (over_lower == 0 and over_upper < 0) or (over_lower > 0 and over_upper == 0)
 

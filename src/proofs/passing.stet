@@ -66,9 +66,9 @@ pub proof fn beyond_is_above(upper: Side, lower: Side, spot: Spot, direction: Di
   (over_lower, over_upper) = (spot.rise(lower, direction), spot.rise(upper, direction))
   prove spot.is_in_shadow(upper, direction) and spot.is_in_shadow(lower, direction)
   prove upper.width() > 0 and lower.width() > 0
-  prove geometry.gap(spot.line(direction), upper, lower)
+  prove geometry.elevation(spot.line(direction), upper, lower)
     == upper.width() * over_lower - lower.width() * over_upper
-  geometry.a_gap_is_above(spot.line(direction), upper, lower)
+  geometry.a_positive_elevation_is_above(spot.line(direction), upper, lower)
 }
 
 proof fn stays_behind(side: Side, trip: Trip, direction: Direction) {

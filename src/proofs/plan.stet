@@ -8,7 +8,7 @@ proof fn tangled_is_locked(
   group: [Size],
   direction: Direction,
 ) {
-  require blocking.are_obstacles(obstacles, pieces, group, direction), group.size <= 1 << 48
+  require blocking.are_obstacles(obstacles, pieces, group, direction)
   claim if ordering.is_tangled(obstacles) { meaning.is_locked(pieces, group, direction) }
 
   if ordering.is_tangled(obstacles) {

@@ -26,7 +26,7 @@ spec fn Span.is_from(self, spans: [Span]) -> Bool {
   any span in spans { span.edge == @edge }
 }
 
-spec fn Span.is_within(self, spans: [Span]) -> Bool {
+spec fn Span.is_covered_by(self, spans: [Span]) -> Bool {
   any span in spans {
     span.edge == @edge and span.low <= @low and @high <= span.high
   }
@@ -69,26 +69,28 @@ proof fn is_further_on_the_line(
 
   match face {
     :front => {
-      gap_is_a_lead(inner, outer, mark.x, mark.line, direction)
-      geometry.gaps_add_up(mark.line, outer.side(direction), inner.side(direction), mark.side)
+      elevation_is_a_lead(inner, outer, mark.x, mark.line, direction)
+      geometry.elevations_add_up(mark.line, outer.side(direction), inner.side(direction), mark.side)
     }
     :back => {
-      gap_is_a_lead(outer, inner, mark.x, mark.line, direction)
-      geometry.gaps_add_up(mark.line, mark.side, inner.side(direction), outer.side(direction))
+      elevation_is_a_lead(outer, inner, mark.x, mark.line, direction)
+      geometry.elevations_add_up(mark.line, mark.side, inner.side(direction), outer.side(direction))
     }
   }
 }
 
-proof fn gap_is_a_lead(front: Edge, back: Edge, x: Int, line: Line, direction: Direction) {
+proof fn elevation_is_a_lead(front: Edge, back: Edge, x: Int, line: Line, direction: Direction) {
   require front.faces(direction), front.low <= x < front.high
   require back.faces(direction), back.low <= x < back.high
   require x * line.denominator <= line.numerator < (x + 1) * line.denominator
 
   spec (upper, lower) = (front.side(direction), back.side(direction))
-  claim if geometry.gap(line, upper, lower) > 0 { front.is_ahead_of(back) }
+  claim if geometry.elevation(line, upper, lower) > 0 { front.is_ahead_of(back) }
 
   geometry.ahead_means_above(front, back, direction)
-  if geometry.gap(line, upper, lower) > 0 { geometry.a_gap_is_above(line, upper, lower) }
+  if geometry.elevation(line, upper, lower) > 0 {
+    geometry.a_positive_elevation_is_above(line, upper, lower)
+  }
 }
 
 // If one edge is ahead of another, so are the spans that hide them.
@@ -124,7 +126,7 @@ pub proof fn hidden_edges_decide_nothing(
       prove every b in backs {
         if b.reaches(next, :back, direction) { a.is_ahead_of(b) }
       } by {
-        gap_is_a_lead(a.edge, b.edge, x, line, direction)
+        elevation_is_a_lead(a.edge, b.edge, x, line, direction)
       }
     }
   }

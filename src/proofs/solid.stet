@@ -215,8 +215,8 @@ proof fn pair_is_filled(
   place_of_wall(exit, spot, direction)
   is_crossed_off_grid(entry, spot, direction)
   prove precedes(entry, exit) and entry.is_entry and not exit.is_entry
-  geometry.gap_shows_lead(spot.line(direction), exit.edge, entry.edge, direction)
-  insides.there_is_room_between(lower, upper, spot, region, direction)
+  geometry.elevation_shows_lead(spot.line(direction), exit.edge, entry.edge, direction)
+  insides.there_is_a_spot_between(lower, upper, spot, region, direction)
 
   near = insides.step_between(lower, upper, spot, region, direction)
   place_of_wall(entry, near, direction)

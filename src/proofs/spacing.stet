@@ -115,7 +115,7 @@ spec fn trouble(room: Room, other: Room, gap: Int) -> Area {
 
 // Whether a point is strictly inside an area, once it has gone `lead` steps and some more from the
 // origin.
-spec fn is_within(area: Area, x: Int, y: Int, lead: Int, steps: Fraction) -> Bool {
+spec fn is_in_area(area: Area, x: Int, y: Int, lead: Int, steps: Fraction) -> Bool {
   is_between(area.left, area.right, x, lead, steps)
     and is_between(area.bottom, area.top, y, lead, steps)
 }
@@ -163,9 +163,10 @@ proof fn passing_is_staying_clear(
   side_passes_trouble(swapped(ours), swapped(theirs), lead, pace.swapped(), gap)
   prove trouble(swapped(ours), swapped(theirs), gap) == swapped_area(area)
   prove every more: Fraction {
-    is_clear_after(moving, still, way, more, gap) == not is_within(area, pace.x, pace.y, lead, more)
+    is_clear_after(moving, still, way, more, gap)
+      == not is_in_area(area, pace.x, pace.y, lead, more)
   } by {
-    clear_is_not_within(room, steps, other, other_steps, step, pace, gap, more)
+    clear_is_not_in_area(room, steps, other, other_steps, step, pace, gap, more)
   }
 
   if will_leave_by_side(area, pace.x, pace.y, lead) {
@@ -173,7 +174,7 @@ proof fn passing_is_staying_clear(
     prove not is_clear_after(moving, still, way, more, gap)
   } else if will_leave_by_side(swapped_area(area), pace.y, pace.x, lead) {
     more = just_before_leaving(swapped_area(area), pace.y, pace.x, lead)
-    prove is_within(area, pace.x, pace.y, lead, more)
+    prove is_in_area(area, pace.x, pace.y, lead, more)
     prove not is_clear_after(moving, still, way, more, gap)
   } else {
     prove every more: Fraction {
@@ -181,12 +182,12 @@ proof fn passing_is_staying_clear(
         is_clear_after(moving, still, way, more, gap)
       }
     } by {
-      what_is_within_leaves(area, pace.x, pace.y, lead, more)
+      what_is_in_area_leaves(area, pace.x, pace.y, lead, more)
     }
   }
 }
 
-proof fn clear_is_not_within(
+proof fn clear_is_not_in_area(
   room: Room,
   steps: Int,
   other: Room,
@@ -203,7 +204,7 @@ proof fn clear_is_not_within(
     (room.area().plus(way.times(steps)), other.area().plus(way.times(other_steps)))
   spec area = trouble(mirrored(room, step), mirrored(other, step), gap)
   claim is_clear_after(moving, still, way, more, gap)
-    == not is_within(area, pace.x, pace.y, steps - other_steps, more)
+    == not is_in_area(area, pace.x, pace.y, steps - other_steps, more)
 
   clear_is_out_of_trouble(room, steps, other, other_steps, way, gap, more)
 }
@@ -220,7 +221,7 @@ proof fn clear_is_out_of_trouble(
   spec (moving, still) =
     (room.area().plus(step.times(steps)), other.area().plus(step.times(other_steps)))
   claim is_clear_after(moving, still, step, more, gap)
-    == not is_within(trouble(room, other, gap), step.x, step.y, steps - other_steps, more)
+    == not is_in_area(trouble(room, other, gap), step.x, step.y, steps - other_steps, more)
 }
 
 spec fn just_before_leaving(area: Area, x: Int, y: Int, lead: Int) -> Fraction {
@@ -231,23 +232,23 @@ spec fn just_before_leaving(area: Area, x: Int, y: Int, lead: Int) -> Fraction {
     y >= 0,
     will_leave_by_side(area, x, y, lead)
   claim result.numerator >= 0 and result.denominator > 0
-  claim is_within(area, x, y, lead, result) by { leaving_is_within(area, x, y, lead, result) }
+  claim is_in_area(area, x, y, lead, result) by { leaving_is_in_area(area, x, y, lead, result) }
 
   Fraction { numerator: (area.right - lead * x) * (y + 2) - 1, denominator: x * (y + 2) }
 }
 
-proof fn leaving_is_within(area: Area, x: Int, y: Int, lead: Int, steps: Fraction) {
+proof fn leaving_is_in_area(area: Area, x: Int, y: Int, lead: Int, steps: Fraction) {
   require area.left < area.right,
     area.bottom < area.top,
     y >= 0,
     will_leave_by_side(area, x, y, lead)
   require steps.numerator == (area.right - lead * x) * (y + 2) - 1, steps.denominator == x * (y + 2)
-  claim is_within(area, x, y, lead, steps)
+  claim is_in_area(area, x, y, lead, steps)
 }
 
-proof fn what_is_within_leaves(area: Area, x: Int, y: Int, lead: Int, steps: Fraction) {
+proof fn what_is_in_area_leaves(area: Area, x: Int, y: Int, lead: Int, steps: Fraction) {
   require x >= 0, y >= 0, x + y > 0, steps.numerator >= 0, steps.denominator > 0
-  claim if is_within(area, x, y, lead, steps) {
+  claim if is_in_area(area, x, y, lead, steps) {
     will_leave_by_side(area, x, y, lead) or will_leave_by_side(swapped_area(area), y, x, lead)
   }
 }

@@ -58,9 +58,9 @@ spec fn Limit.unturned(self, direction: Direction) -> Limit {
   }
 }
 
-proof fn unturning_keeps_room(limit: Limit, direction: Direction) {
+proof fn unturning_keeps_margin(limit: Limit, direction: Direction) {
   claim every spot: Spot {
-    limit.unturned(direction).room(spot) == limit.room(spot.turned(direction))
+    limit.unturned(direction).margin(spot) == limit.margin(spot.turned(direction))
   }
 }
 
@@ -99,9 +99,9 @@ proof fn inside_is_near(
     third: region.third.unturned(direction),
   }
 
-  unturning_keeps_room(region.first, direction)
-  unturning_keeps_room(region.second, direction)
-  unturning_keeps_room(region.third, direction)
+  unturning_keeps_margin(region.first, direction)
+  unturning_keeps_margin(region.second, direction)
+  unturning_keeps_margin(region.third, direction)
   prove reaches(polygon, unturned)
 }
 
@@ -148,11 +148,11 @@ proof fn crossing_is_over(line: Line, upper: Side, lower: Side) {
   claim over(lower).has(crossing(line, upper))
 
   (region, spot) = (over(lower), crossing(line, upper))
-  prove region.first.room(spot)
+  prove region.first.margin(spot)
     == upper.width() * (line.numerator - lower.left_x * line.denominator)
-  prove region.second.room(spot)
+  prove region.second.margin(spot)
     == upper.width() * (lower.right_x * line.denominator - line.numerator)
-  prove region.third.room(spot) == geometry.gap(line, upper, lower)
+  prove region.third.margin(spot) == geometry.elevation(line, upper, lower)
 }
 
 // Coordinates are limited, so a shift that's this many times smaller than 1 / scale crosses
@@ -182,13 +182,13 @@ proof fn side_goes_on_below(spot: Spot, side: Side) {
   (region, below) = (just_right_and_below(spot), crossing(line, side))
   weight = fineness() + 1 + magnitude(side.right_y - side.left_y)
   prove side.width() > 0
-  mul_monotonic(1, over(side).first.room(spot), weight)
-  mul_monotonic(1, over(side).second.room(spot), weight)
-  mul_monotonic(1, over(side).third.room(spot), weight)
-  prove region.first.room(below) == spot.scale * side.width()
-  prove region.second.room(below) == spot.scale * side.width() * (weight - fineness())
-  prove region.third.room(below)
-    == spot.scale * (weight * over(side).third.room(spot) - (side.right_y - side.left_y))
+  mul_monotonic(1, over(side).first.margin(spot), weight)
+  mul_monotonic(1, over(side).second.margin(spot), weight)
+  mul_monotonic(1, over(side).third.margin(spot), weight)
+  prove region.first.margin(below) == spot.scale * side.width()
+  prove region.second.margin(below) == spot.scale * side.width() * (weight - fineness())
+  prove region.third.margin(below)
+    == spot.scale * (weight * over(side).third.margin(spot) - (side.right_y - side.left_y))
 }
 
 proof fn sides_lead_inside(
@@ -269,7 +269,7 @@ proof fn source_reaches_target(
   claim passes_through(moving, still, direction)
 
   square = direction.x * direction.x + direction.y * direction.y
-  shift = region.first.room(turned)
+  shift = region.first.margin(turned)
   prove square > 0 and target.scale > 0
   shift_is_slight(target.turned(direction), turned)
   mul_monotonic(1, square, source.scale)
@@ -278,7 +278,7 @@ proof fn source_reaches_target(
 
   trip = Trip {
     start: source.shifted(square * target.scale, 0, direction),
-    distance: region.third.room(turned),
+    distance: region.third.margin(turned),
   }
 
   prove trip.end(direction) == target.shifted(square * source.scale, shift, direction)
@@ -286,7 +286,7 @@ proof fn source_reaches_target(
 
 proof fn shift_is_slight(target: Spot, source: Spot) {
   spec region = just_right_and_below(target)
-  claim region.second.room(source) == source.scale - fineness() * region.first.room(source)
+  claim region.second.margin(source) == source.scale - fineness() * region.first.margin(source)
 }
 
 // The point, moved to the right across a slide. With no shift, it's only given a finer scale.

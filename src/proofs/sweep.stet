@@ -6,8 +6,8 @@ part of layout
 spec fn precedes_on(line: Line, a: Wall, b: Wall, direction: Direction) -> Bool {
   opaque
 
-  gap = geometry.gap(line, b.edge.side(direction), a.edge.side(direction))
-  gap > 0 or (gap == 0 and (b.is_entry or not a.is_entry))
+  elevation = geometry.elevation(line, b.edge.side(direction), a.edge.side(direction))
+  elevation > 0 or (elevation == 0 and (b.is_entry or not a.is_entry))
 }
 
 // Walls that don't cross are in the same order on every line that crosses both.
@@ -15,7 +15,7 @@ proof fn one_line_decides(line: Line, a: Wall, b: Wall, direction: Direction) {
   require a.is_crossed(line, direction), b.is_crossed(line, direction), not do_cross(a, b)
   claim precedes(a, b) == precedes_on(line, a, b, direction)
 
-  geometry.gap_shows_lead(line, b.edge, a.edge, direction)
+  geometry.elevation_shows_lead(line, b.edge, a.edge, direction)
 }
 
 spec fn Wall.is_crossed(self, line: Line, direction: Direction) -> Bool {
@@ -39,7 +39,7 @@ proof fn stacked_on_a_line(
   one_line_decides(line, b, c, direction)
   if first < last - 1 {
     stacked_on_a_line(walls, crossed, line, direction, first, last - 1)
-    geometry.gaps_add_up(
+    geometry.elevations_add_up(
       line,
       c.edge.side(direction),
       b.edge.side(direction),
