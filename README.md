@@ -216,5 +216,5 @@ The parts and their order come from the `graph` library. That the order is clear
 - That a group with no base to keep is separated in the first direction that works, and that the parts which leave are as small as they can be. Random assemblies are compared with another model, which sweeps triangles and tries every way to divide a group.
 - That groups, their pieces and strikes are listed in order, and that no strike, or piece from `standing`, is listed twice by mistake.
 - That a base doesn't change what ends up locked, that a group whose base has to move is separated as if it had none, and that bad pieces are reported before a bad base.
-- That the work grows as described above. tests/work.tests counts it at two sizes, for combs, racks, shelves and pinched pieces in random positions, for holes that cross, for the diagram of a pile, and for a rack with a base.
+- That the work grows as described above. test/work.tests counts it at two sizes, for combs, racks, shelves and pinched pieces in random positions, for holes that cross, for the diagram of a pile, and for a rack with a base.
 - That the moves, the rooms and the frame are no larger than they need to be. Random assemblies are compared with a model that tries every two parts, with frames that touch each limit, and with steps and gaps up to the largest.

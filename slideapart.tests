@@ -1,7 +1,7 @@
 import sim
 import tasks
 
-import ./tests/shapes { block, cup, frame }
+import ./test/helpers/shapes { block, cup, frame }
 
 fn leaves(found: Plan) -> List<List<Size>> { found.leaves().map(group => group.pieces).sorted() }
 

@@ -1,7 +1,7 @@
 import random
 
-import ../tests/mosaic
-import ../tests/shapes { block, cup }
+import ../test/models/mosaic
+import ../test/helpers/shapes { block, cup }
 import ./geometry { Polygon, down, left, right, up }
 
 fn struck(pieces: [Polygon], direction: Direction) -> List<List<Size>> {

@@ -1,4 +1,4 @@
-import ../tests/shapes { block, cup }
+import ../test/helpers/shapes { block, cup }
 import ./geometry { Polygon, right, up }
 
 // Each span's two ends, and how far along the slide its edge starts.

@@ -5,8 +5,8 @@ import random
 import runtime
 
 import ../slideapart { Direction, Point, Polygon, right, up }
-import ./mosaic
-import ./shapes {
+import ./models/mosaic
+import ./helpers/shapes {
   comb, laced_plate, lapped_combs, mapped, meshed_combs, rack, shelves, threaded_row,
 }
 

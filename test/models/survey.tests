@@ -3,7 +3,7 @@
 // Where no sides cross, the corners cut them into stretches, and each region borders on one. So the
 // model probes just beside the middle of every stretch, on both sides. It's for small coordinates.
 
-import ../src/geometry { Point, Polygon }
+import ../../src/geometry { Point, Polygon }
 
 // A probe is in units of 1 / fineness. With coordinates up to 12, no side comes between a probe and
 // its stretch.

@@ -4,10 +4,10 @@
 import random
 
 import ../slideapart { Diagram, DiagramTooLarge, Direction, Point, Polygon, max_coordinate }
-import ./calls { diagram_of, plan_of }
-import ./draftsman { Bounds }
-import ./mosaic { Piece }
-import ./shapes { mapped }
+import ./helpers/calls { diagram_of, plan_of }
+import ./models/draftsman { Bounds }
+import ./models/mosaic { Piece }
+import ./helpers/shapes { mapped }
 
 data Case { pieces: List<Piece>, directions: List<Direction>, gap: Int, base: Size? }
 

@@ -4,10 +4,10 @@
 import random
 
 import ../slideapart { LayoutError, Point, Polygon }
-import ./calls { diagram_of }
-import ./mosaic
-import ./shapes { mapped, threaded }
-import ./survey
+import ./helpers/calls { diagram_of }
+import ./models/mosaic
+import ./helpers/shapes { mapped, threaded }
+import ./models/survey
 
 // Checks that the pieces are refused just when the model finds a fault, and for one that it finds.
 fn checked_refusal(pieces: [Polygon]) -> LayoutError? {

@@ -6,7 +6,7 @@
 import graph
 import random
 
-import ../src/geometry { Direction, Point, Polygon }
+import ../../src/geometry { Direction, Point, Polygon }
 
 // The corners run counterclockwise.
 pub type Triangle = [Point; 3]

@@ -4,7 +4,7 @@ import ../slideapart {
   Diagram, DiagramTooLarge, Direction, Point, Polygon, Rectangle, Shift, down, explode, left,
   max_coordinate, right, up,
 }
-import ./shapes { box, cabinet, cup, mapped }
+import ./helpers/shapes { box, cabinet, cup, mapped }
 
 const most = max_coordinate
 const slant = Direction { x: 1, y: 1 }

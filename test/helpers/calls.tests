@@ -1,6 +1,6 @@
 // The package's calls, for tests that run both with a base and without.
 
-import ../slideapart { Diagram, Direction, Plan, Polygon }
+import ../../slideapart { Diagram, Direction, Plan, Polygon }
 
 pub fn plan_of(pieces: [Polygon], directions: [Direction], base: Size?) -> Plan {
   piece = base else return slideapart.take_apart(pieces, directions)

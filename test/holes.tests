@@ -3,7 +3,7 @@
 import ../slideapart {
   Group, LayoutError, Point, Polygon, Rectangle, Strike, explode_with_base, right, take_apart, up,
 }
-import ./shapes { box, mapped }
+import ./helpers/shapes { box, mapped }
 
 // Each has a corner at (0, 0), which is also halfway along its long side.
 const level_bow = Polygon.of([(-4, 0), (4, 0), (4, -1), (0, 0), (-4, -1)])

@@ -4,8 +4,8 @@
 import random
 
 import ../slideapart { Direction, Plan, Point, Polygon, Strike }
-import ./calls { plan_of }
-import ./mosaic { Piece }
+import ./helpers/calls { plan_of }
+import ./models/mosaic { Piece }
 
 data Case { pieces: List<Piece>, directions: List<Direction>, base: Size?, plan: Plan }
 

@@ -5,7 +5,7 @@ import ../slideapart {
   down, explode, explode_with_base, left, max_coordinate, right, take_apart, take_apart_with_base,
   up,
 }
-import ./shapes { block, box, cabinet, cup }
+import ./helpers/shapes { block, box, cabinet, cup }
 
 fn slides(plan: Plan) -> List<(List<Size>, Direction, List<Size>)> {
   plan.disassembly().map(slide => (slide.pieces, slide.direction, plan.standing(slide)))

@@ -3,7 +3,7 @@
 
 import big { Integer }
 
-import ../slideapart { Direction, Plan, Polygon }
+import ../../slideapart { Direction, Plan, Polygon }
 
 pub data Bounds { left: i128, bottom: i128, right: i128, top: i128 }
 
