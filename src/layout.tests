@@ -123,7 +123,7 @@ test "a scribble is accepted just when it winds once around all that it encloses
       .filled_by(ring.size, at => (ring[at], ring[(at + 1) % ring.size]))
       .filter(((a, b)) => a != b)
 
-    // A ring that doubles back has a slit or a spike, and test/layouts.tests tries those.
+    // A ring that doubles back has a slit or a spike, and test/small_polygons.tests tries those.
     if any_pair(sides, lie_along) { continue }
     is_polygon = not any_pair(sides, cross) and windings(sides) is [-1, 0] | [0, 1]
     expect (judge_polygon(Polygon { outline: ring }, 0) is not none) == is_polygon
