@@ -27,7 +27,7 @@ test "a block leaves a cup that it fits exactly, but only through the opening" {
     == [[1], [0]]
 }
 
-test "it agrees with a model that sweeps triangles" (seed: u32) {
+test "the obstacles of each piece are those of a model that sweeps triangles" (seed: u32) {
   var rng = random.new(seed)
   pieces = mosaic.pieces(edit rng, 4, 8)
   direction = mosaic.direction(edit rng)

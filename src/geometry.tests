@@ -28,7 +28,7 @@ test "edges that meet at one end are told apart by the other" {
   expect edge((0, 1), (9, 0)).is_ahead_of(edge((5, 0), (9, 0)))
 }
 
-test "a gap of less than a unit is seen at the largest coordinates" {
+test "edges less than a unit apart are told apart at the largest coordinates" {
   far = max_coordinate
   direction = Direction { x: -far, y: far }
   diagonal = edge((-far, -far), (far, far), direction)

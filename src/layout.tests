@@ -55,7 +55,7 @@ test "a level and an upright side can't cross, even where the outline winds only
   expect check([pinwheel]) fails :bad_outline(0)
 }
 
-test "nor can sides cross in any two of the directions that are swept" {
+test "an outline's sides can't cross, even if each is parallel to one of the sweeps" {
   pinwheel = [(2, 3), (1, 2), (2, 1), (3, 0), (3, 1), (1, 1), (2, 0)]
   outline = each(
     pinwheel.map(((x, y)) => Point { x: x + y, y }),

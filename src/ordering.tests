@@ -20,7 +20,7 @@ test "the parts that leave a base are the same as without it, and in the same or
   expect parts(group, obstacles, base: 11) == [[14], [12, 13], [10, 11]]
 }
 
-test "the checks refuse a wrong order, and a graph that only leads one way" {
+test "the checks on the turns refuse a wrong order, and a graph that only leads one way" {
   expect is_clear([1, 0], [[1], []]) and not is_clear([0, 1], [[1], []])
   expect is_strongly_connected([[1], [2], [0]])
   expect not is_strongly_connected([[1], [2], [1]]) and not is_strongly_connected([[], [0]])

@@ -17,11 +17,11 @@ test "a room passes another that's less than the gap to one side of its path" {
   expect spaced(rooms, 0, 1, 3) == [(0, 9), (0, 0)]
 }
 
-test "a corner that's heading straight for another passes it" {
+test "a room whose corner is heading straight for another's passes that room" {
   expect spaced([box(0, 0, 1, 1), box(5, 5, 6, 6)], 1, 1, 0) == [(6, 6), (0, 0)]
 }
 
-test "a corner that only brushes another stays" {
+test "a room whose corner would only brush another's stays where it is" {
   expect spaced([box(0, 0, 1, 1), box(5, 3, 6, 4)], 1, 1, 0) == [(0, 0), (0, 0)]
   expect spaced([box(0, 0, 1, 1), box(3, 5, 4, 6)], 1, 1, 0) == [(0, 0), (0, 0)]
 }

@@ -116,19 +116,19 @@ test "a cup drops away from a box that's the base" {
   expect shifts(explode_with_base(filled_cup(), [up, down], gap: 1, base: 0).moves) == [([1], 0, 3)]
 }
 
-test "the cabinet's case stays anyway, so naming it changes nothing" {
+test "the cabinet's case stays anyway, so making it the base changes nothing" {
   expect explode_with_base(cabinet(), [up, right], gap: 1, base: 0)
     == explode(cabinet(), [up, right], gap: 1)
 }
 
-test "the cabinet comes off its key" {
+test "the cabinet comes off a key that's the base" {
   diagram = explode_with_base(cabinet(), [up, right, down, left], gap: 1, base: 2)
   expect shifts(diagram.moves) == [([0], 0, -9), ([3, 4], 0, -1), ([1], -5, 0)]
   expect diagram.plan.locked_groups().map(group => group.pieces) == [[3, 4]]
   expect diagram.frame == Rectangle { left: -4, bottom: -9, right: 8, top: 8 }
 }
 
-test "the cabinet comes off its pin, and the ring that's locked to it stays too" {
+test "the cabinet comes off a pin that's the base, and the ring that's locked to it stays too" {
   diagram = explode_with_base(cabinet(), [up, right, down], gap: 1, base: 4)
   expect shifts(diagram.moves) == [([1, 2], 0, 5), ([2], 5, 0), ([0], 0, -8)]
   expect diagram.plan.locked_groups().map(group => group.pieces) == [[3, 4]]
@@ -140,7 +140,7 @@ test "one box as its own base has no moves" {
   expect explode_with_base([block(0, 0)], [up], gap: 1, base: 0).moves == []
 }
 
-test "a base that has to move does so in the diagram too" {
+test "a base that has to move is shifted in the diagram" {
   diagram = explode_with_base(filled_cup(), [up], gap: 1, base: 1)
   expect shifts(diagram.moves) == [([1], 0, 3)] and diagram.plan.locked_groups() == []
 }

@@ -28,7 +28,7 @@ test "two holes may cross at a point, in either order and running either way rou
   expect take_apart([piece], [up]).groups == one_leaf
 }
 
-test "a piece that lies in such a hole is locked in it" {
+test "a piece that lies in one of two crossing holes is locked in it" {
   outcome: slideapart.Outcome = :locked([
     Strike { piece: 0, obstacle: 1, direction: up },
     Strike { piece: 1, obstacle: 0, direction: up },
@@ -39,14 +39,14 @@ test "a piece that lies in such a hole is locked in it" {
     == [Group { pieces: [0, 1], outcome }]
 }
 
-test "one that's too large for it overlaps" {
+test "a piece that's too large for one of two crossing holes overlaps their plate" {
   expect take_apart(
     [plate(), Polygon.of([(0, 0), (4, 0), (4, -2)])],
     [up, right],
   ) fails LayoutError.overlap(0, 1)
 }
 
-test "a diagram hands such a piece back with just the corners that it was given" {
+test "a diagram hands back a plate with crossing holes, with just the corners that it was given" {
   diagram = explode_with_base([plate(), box(-2, 9, 2, 11)], [up], gap: 1, base: 0)
   expect diagram.moves.map(move => (move.slide.pieces, move.shift.x, move.shift.y)) == [([1], 0, 1)]
   expect diagram.frame == Rectangle { left: -9, bottom: -9, right: 9, top: 12 }
@@ -64,7 +64,7 @@ test "a slit may pass through a hole's pinch" {
     == one_leaf
 }
 
-test "but not through its inside" {
+test "a slit may not pass through a hole's inside" {
   expect take_apart(
     [Polygon { ..slit_square, holes: [box(0, -4, 1, 4).outline] }],
     [up],

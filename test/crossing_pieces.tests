@@ -12,7 +12,7 @@ test "pieces whose sides cross where both are pinched don't overlap, however the
   expect checked_refusal(pieces) is none
 }
 
-test "nor do several that cross one side of a piece" {
+test "several pinched pieces may cross one side of another, however they're turned" {
   (a, b, c, d) = (each(-2..=2), each(-2..=2), each(-2..=2), each(-2..=2))
   if a * d == b * c { return }
 
@@ -25,7 +25,7 @@ test "nor do several that cross one side of a piece" {
     is none
 }
 
-test "an overlap is still found beyond several such crossings" {
+test "an overlap is still found beyond several pairs of pieces that cross at a pinch" {
   // With a lean of 1, one of the two sides that cross is upright.
   lean = each(1, 2)
   pairs = [0, 20, 40].flat_map(shift => {

@@ -11,12 +11,14 @@ import ./helpers/wander { wander_from_square }
 import ./models/mosaic
 import ./models/survey
 
-test "if each ring is sound, extra corners along its sides change no answer" (seed: u32) {
+test "extra corners along the sides of sound rings change no answer for a random layout" (
+  seed: u32,
+) {
   var rng = random.new(seed)
   wander_from_square(seed, (pieces, _) => expect_extra_corners_to_change_nothing(edit rng, pieces))
 }
 
-test "nor do they in a star" (seed: u32) {
+test "extra corners change no answer where sound rings all meet at one point" (seed: u32) {
   var rng = random.new(seed)
   wander_from_star(seed, (pieces, _) => expect_extra_corners_to_change_nothing(edit rng, pieces))
 }

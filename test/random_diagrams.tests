@@ -59,7 +59,7 @@ fn frame_of(diagram: Diagram) -> Bounds {
   Bounds { left: frame.left, bottom: frame.bottom, right: frame.right, top: frame.top }
 }
 
-test "the moves and the frame are the model's" (seed: u32) {
+test "a random diagram's moves and frame are the model's" (seed: u32) {
   var rng = random.new(seed)
   case = Case.of(edit rng, has_base: each(false, true))
   expect expect_to_match_model(case.polygons(), case.directions, case.gap, case.base)
@@ -108,7 +108,7 @@ test "huge pieces, steps and gaps get the model's diagram, unless it doesn't fit
   _ = expect_stretched_to_match_model(seed, has_base: each(false, true))
 }
 
-test "the huge diagrams often fit, and often don't" {
+test "the randomly stretched diagrams often fit the limits, and often don't" {
   has_base = each(false, true)
   fitting =
     List.filled_by(40, seed => expect_stretched_to_match_model(seed, has_base)).count(fits => fits)

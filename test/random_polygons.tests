@@ -12,7 +12,7 @@ test "a layout that's changed at random is judged as the model judges it" (seed:
   wander_from_square(seed, (_, _) => {})
 }
 
-test "so is one that starts as two pieces that cross at a pinch" (seed: u32) {
+test "two pieces that cross at a pinch, changed at random, get the model's verdict" (seed: u32) {
   var rng = random.new(seed)
   lean = rng.between(1, 2)
   side = 3 + 4 * lean

@@ -9,7 +9,7 @@ test "holes and pieces that meet at a point are judged as the model judges them"
   wander_from_star(seed, (_, _) => {})
 }
 
-test "the stars often have rings whose sides cross, both allowed and refused" {
+test "the random rings that meet at one point often cross there, both allowed and refused" {
   var seen = Map<Text, Int>()
   for seed in 0..30 {
     wander_from_star(seed, (pieces, refusal) => {

@@ -38,15 +38,15 @@ test "a comb isn't checked all over again at the tip of each tooth" {
   expect_to_scale(up, count => [comb(0, List.filled_by(count, at => at + 1))])
 }
 
-test "nor are shelves at the end of each shelf" {
+test "shelves aren't checked all over again at the end of each shelf" {
   expect_to_scale(right, count => shelves(List.filled_by(count, at => at + 1)))
 }
 
-test "nor is the whole assembly at each point where two pinched pieces cross" {
+test "an assembly isn't checked all over again at each point where two pinched pieces cross" {
   expect_to_scale(up, count => threaded_row(count / 8))
 }
 
-test "nor is a piece at each point where its holes cross" {
+test "a piece isn't checked all over again at each point where its holes cross" {
   expect_to_scale(up, count => [laced_plate(count / 4)])
 }
 
