@@ -1,7 +1,7 @@
 import random
 
 import ../test/models/mosaic
-import ../test/helpers/shapes { block, frame }
+import ../test/helpers/shapes { block, frame, mapped, pinwheel }
 
 fn with_hole(polygon: Polygon, hole: Polygon) -> Polygon {
   Polygon { ..polygon, holes: polygon.holes + [hole.outline] }
@@ -51,17 +51,15 @@ test "an outline needs an area, and can't cross itself" {
 }
 
 test "a level and an upright side can't cross, even where the outline winds only once" {
-  pinwheel = Polygon.of([(2, 3), (1, 2), (2, 1), (3, 0), (3, 1), (1, 1), (2, 0)])
-  expect check([pinwheel]) fails :bad_outline(0)
+  expect check([pinwheel()]) fails :bad_outline(0)
 }
 
 test "an outline's sides can't cross, even if each is parallel to one of the sweeps" {
-  pinwheel = [(2, 3), (1, 2), (2, 1), (3, 0), (3, 1), (1, 1), (2, 0)]
-  outline = each(
-    pinwheel.map(((x, y)) => Point { x: x + y, y }),
-    pinwheel.map(((x, y)) => Point { x, y: x + y }),
+  sheared = each(
+    mapped([pinwheel()], p => Point { x: p.x + p.y, y: p.y }),
+    mapped([pinwheel()], p => Point { x: p.x, y: p.x + p.y }),
   )
-  expect check([Polygon { outline }]) fails :bad_outline(0)
+  expect check(sheared) fails :bad_outline(0)
 }
 
 test "a hole has to be a polygon with the piece all around it" {

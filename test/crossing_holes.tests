@@ -3,7 +3,7 @@
 import ../slideapart {
   Group, LayoutError, Point, Polygon, Rectangle, Strike, explode_with_base, right, take_apart, up,
 }
-import ./helpers/shapes { box, mapped }
+import ./helpers/shapes { box, mapped, pinwheel }
 
 // Each has a corner at (0, 0), which is also halfway along its long side.
 const level_bow = Polygon.of([(-4, 0), (4, 0), (4, -1), (0, 0), (-4, -1)])
@@ -77,7 +77,6 @@ test "holes that cross may not share any area" {
 }
 
 test "a ring's own sides may not cross, even at one of its corners" {
-  pinwheel = Polygon.of([(2, 3), (1, 2), (2, 1), (3, 0), (3, 1), (1, 1), (2, 0)])
-  expect take_apart([pinwheel], [up]) fails LayoutError.bad_outline(0)
-  expect take_apart([square_with([pinwheel])], [up]) fails LayoutError.bad_hole(0)
+  expect take_apart([pinwheel()], [up]) fails LayoutError.bad_outline(0)
+  expect take_apart([square_with([pinwheel()])], [up]) fails LayoutError.bad_hole(0)
 }

@@ -1,13 +1,11 @@
 // Takes apart and explodes assemblies that are large in different ways, and prints how long each
 // took.
 
-import slideapart { Coordinate, Direction, Gap, Polygon, down, right, up }
+import slideapart { Coordinate, Direction, Gap, Polygon, Rectangle, down, right, up }
+
+import ./helpers/shapes { block, comb, lapped_combs, rack, rising, shelves, threaded_row }
 
 type Corner = (Coordinate, Coordinate)
-
-fn block(x: Int, y: Int, width: Int, height: Int) -> Polygon {
-  Polygon.of([(x, y), (x + width, y), (x + width, y + height), (x, y + height)])
-}
 
 fn wall(side: Size) -> List<Polygon> {
   List.filled_by(side * side, at => block(4 * (at % side) + 2 * (at / side % 2), at / side, 4, 1))
@@ -25,47 +23,6 @@ fn zipper(teeth: Size) -> List<Polygon> {
   ]
 }
 
-// Teeth that stand on the line y = 0 from x = start. Each is 1 wide, and has a gap to its right.
-fn teeth(start: Int, count: Size, height: fn(Int) -> Int) -> List<Corner> {
-  var corners = List<Corner>()
-  for at in 0..count {
-    (x, y) = (start + 2 * at, height(at))
-    corners.extend([corner(x, 0), corner(x, y), corner(x + 1, y), corner(x + 1, 0)])
-  }
-
-  corners + [corner(start + 2 * count, 0)]
-}
-
-fn comb(start: Int, count: Size, height: fn(Int) -> Int) -> Polygon {
-  Polygon.of(teeth(start, count, height) + [corner(start + 2 * count, -1), corner(start, -1)])
-}
-
-// Two combs end to end. The first has a tail under the second.
-fn lapped_combs(count: Size) -> List<Polygon> {
-  end = 2 * count
-  tail = [corner(end, -1), corner(2 * end, -1), corner(2 * end, -2), corner(0, -2)]
-  [Polygon.of(teeth(0, count, _ => 3) + tail), comb(end, count, _ => 3)]
-}
-
-// Boards that end at different places, and have nothing in their way to the right.
-fn shelves(count: Size) -> List<Polygon> { List.filled_by(count, at => block(0, at, at + 1, 1)) }
-
-// A row of pairs of pieces whose sides cross, at a point where both are pinched.
-fn threaded(pairs: Size) -> List<Polygon> {
-  var pieces = List<Polygon>()
-  for at in 0..pairs {
-    hole = leaning(at, [(1, 2), (2, 1), (3, 0), (3, 1)])
-    pieces.push(Polygon.of(leaning(at, [(4, 0), (0, 4), (0, 0)])).with_hole(hole))
-    pieces.push(Polygon.of(leaning(at, [(3, 4), (2, 3), (3, 1), (1, 2), (2, 1), (3, 0)])))
-  }
-
-  pieces
-}
-
-fn leaning(place: Int, corners: [Corner]) -> List<Corner> {
-  corners.map(((x, y)) => corner(x + 2 * y + 20 * place, y))
-}
-
 // A plate whose holes all cross each other at one point, where each is pinched.
 fn starburst(holes: Size) -> Polygon {
   x = 4 * holes
@@ -75,10 +32,6 @@ fn starburst(holes: Size) -> Polygon {
   })
 
   Polygon { ..block(-2 * x, -2 * x, 4 * x, 4 * x), holes: bows }
-}
-
-fn rack(pegs: Size) -> List<Polygon> {
-  [comb(0, pegs, _ => 3)] + List.filled_by(pegs, at => block(2 * at + 1, 0, 1, 3))
 }
 
 fn corner(x: Coordinate, y: Coordinate) -> Corner { (x, y) }
@@ -92,27 +45,59 @@ fn nest(depth: Size) -> List<Polygon> {
   })
 }
 
-data WrongPlan { title: Text }
+data WrongAnswer { title: Text }
 
-fn run(title: Str, pieces: [Polygon], directions: [Direction], leaves: Size) {
-  start = Clock.monotonic()
-  plan = slideapart.take_apart(pieces, directions)
-  slides = plan.assembly()
-  Console.print("{title}: {(Clock.monotonic() - start).ms()} ms")
-  if plan.leaves().size != leaves or slides.size != leaves - 1 { fail WrongPlan { title } }
+WrongAnswer is Shown {
+  fn text(self) -> Text { "the answer is wrong for {@title}" }
 }
 
-data WrongDiagram { title: Text }
+fn timed<T: Owned, E>(title: Str, work: fn() -> T fails E) -> T fails E {
+  start = Clock.monotonic()
+  answer = work()
+  Console.print("{title}: {(Clock.monotonic() - start).ms()} ms")
+  answer
+}
+
+fn run(title: Str, pieces: [Polygon], directions: [Direction], leaves: Size) {
+  (plan, slides) = timed(title, () => {
+    found = slideapart.take_apart(pieces, directions)
+    steps = found.assembly()
+    (found, steps)
+  })
+
+  if plan.leaves().size != leaves or slides.size != leaves - 1 { fail WrongAnswer { title } }
+}
+
+fn plan_all() {
+  short_teeth = List.filled(50_000, 3)
+  run("a wall of 90,000 bricks", wall(300), [up, right], 90_000)
+  run("a stack of 5,000 plates", stack(5_000), [up], 5_000)
+  run("two pieces of 200,000 corners, which part", zipper(100_000), [right, up], 2)
+  run(
+    "two pieces of 200,000 corners, locked",
+    zipper(100_000),
+    [right, Direction { x: 1, y: 1 }],
+    1,
+  )
+  run("two combs of 200,000 corners, end to end", lapped_combs(short_teeth), [right], 2)
+  run("a rack of 50,000 pegs", rack(short_teeth), [up, right], 50_001)
+  run("a comb of 200,000 corners, with long teeth", [comb(0, rising(50_000))], [up], 1)
+  run("50,000 shelves", shelves(rising(50_000)), [right], 50_000)
+  run("16,000 pairs that cross at a pinch", threaded_row(16_000), [up], 16_000)
+  run("a plate with 40,000 holes that cross at one point", [starburst(40_000)], [up], 1)
+  run("300 nested cups", nest(300), [up, right], 300)
+}
 
 // Each of these assemblies comes wholly apart. Returns the height of the frame.
 fn explode(title: Str, pieces: [Polygon], directions: [Direction], gap: Gap) -> Int {
-  start = Clock.monotonic()
-  diagram = slideapart.explode(pieces, directions, gap)
-  (moves, placed) = (diagram.assembly(), diagram.placed())
-  Console.print("the diagram of {title}: {(Clock.monotonic() - start).ms()} ms")
-  if moves.size != pieces.size - 1 or placed.size != pieces.size { fail WrongDiagram { title } }
-  frame = diagram.frame else fail WrongDiagram { title }
-  frame.top - frame.bottom
+  (frame, moves, placed) = timed("the diagram of {title}", () => {
+    diagram = slideapart.explode(pieces, directions, gap)
+    (diagram.frame, diagram.assembly(), diagram.placed())
+  })
+
+  if moves.size != pieces.size - 1 or placed.size != pieces.size { fail WrongAnswer { title } }
+  Rectangle { top, bottom, .. } = frame else fail WrongAnswer { title }
+  top - bottom
 }
 
 fn explode_all() {
@@ -124,18 +109,17 @@ fn explode_all() {
 
   // With this gap every brick is in line with every other, so they end up in one column.
   title = "the wall, upward, with a wide gap"
-  if explode(title, bricks, [up], wide) != 90_000 + 89_999 * wide { fail WrongDiagram { title } }
+  if explode(title, bricks, [up], wide) != 90_000 + 89_999 * wide { fail WrongAnswer { title } }
 }
 
 // With up and down allowed, the wall comes wholly apart, and its base stays where it is.
 fn explode_around(title: Str, bricks: [Polygon], directions: [Direction], base: Size) {
-  start = Clock.monotonic()
-  diagram = slideapart.explode_with_base(bricks, directions, gap: 1, base: base)
-  placed = diagram.placed()
-  Console.print("the diagram of the wall, {title}: {(Clock.monotonic() - start).ms()} ms")
-  if diagram.moves.size != bricks.size - 1 or placed[base] != bricks[base] {
-    fail WrongDiagram { title }
-  }
+  (move_count, placed) = timed("the diagram of the wall, {title}", () => {
+    diagram = slideapart.explode_with_base(bricks, directions, gap: 1, base: base)
+    (diagram.moves.size, diagram.placed())
+  })
+
+  if move_count != bricks.size - 1 or placed[base] != bricks[base] { fail WrongAnswer { title } }
 }
 
 // Clockwise from up.
@@ -164,17 +148,7 @@ fn explode_around_bases() {
 }
 
 fn main() {
-  run("a wall of 90,000 bricks", wall(300), [up, right], 90_000)
-  run("a stack of 5,000 plates", stack(5_000), [up], 5_000)
-  run("two pieces of 200,000 corners, which part", zipper(100_000), [right, up], 2)
-  run("the same two, locked", zipper(100_000), [right, Direction { x: 1, y: 1 }], 1)
-  run("two combs of 200,000 corners, end to end", lapped_combs(50_000), [right], 2)
-  run("a rack of 50,000 pegs", rack(50_000), [up, right], 50_001)
-  run("a comb of 200,000 corners, with long teeth", [comb(0, 50_000, at => at + 1)], [up], 1)
-  run("50,000 shelves", shelves(50_000), [right], 50_000)
-  run("16,000 pairs that cross at a pinch", threaded(16_000), [up], 16_000)
-  run("a plate with 40,000 holes that cross at one point", [starburst(40_000)], [up], 1)
-  run("300 nested cups", nest(300), [up, right], 300)
+  plan_all()
   explode_all()
   explode_around_bases()
 }

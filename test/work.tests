@@ -7,12 +7,16 @@ import runtime
 import ../slideapart { Direction, Point, Polygon, right, up }
 import ./models/mosaic
 import ./helpers/shapes {
-  comb, laced_plate, lapped_combs, mapped, meshed_combs, rack, shelves, threaded_row,
+  comb, laced_plate, lapped_combs, mapped, meshed_combs, rack, rising, shelves, threaded_row,
 }
 
 fn work(pieces: [Polygon], direction: Direction) -> Int {
+  steps_of(() => { _ = slideapart.take_apart(pieces, [direction]) })
+}
+
+fn steps_of<E>(call: fn() fails E) -> Int fails E {
   before = steps_so_far()
-  _ = slideapart.take_apart(pieces, [direction])
+  call()
   steps_so_far() - before
 }
 
@@ -35,11 +39,11 @@ test "a rack isn't searched from its start for each peg" {
 }
 
 test "a comb isn't checked all over again at the tip of each tooth" {
-  expect_to_scale(up, count => [comb(0, List.filled_by(count, at => at + 1))])
+  expect_to_scale(up, count => [comb(0, rising(count))])
 }
 
 test "shelves aren't checked all over again at the end of each shelf" {
-  expect_to_scale(right, count => shelves(List.filled_by(count, at => at + 1)))
+  expect_to_scale(right, count => shelves(rising(count)))
 }
 
 test "an assembly isn't checked all over again at each point where two pinched pieces cross" {
@@ -57,9 +61,7 @@ test "a diagram doesn't compare every two parts, even if the gap puts them all i
 
 fn diagram_work(count: Size, direction: Direction, gap: Int) -> Int {
   pieces = shelves(List.filled(count, 1))
-  before = steps_so_far()
-  _ = slideapart.explode(pieces, [direction], gap).placed()
-  steps_so_far() - before
+  steps_of(() => { _ = slideapart.explode(pieces, [direction], gap).placed() })
 }
 
 test "finding what a base holds back doesn't compare every two pieces" {
@@ -70,9 +72,9 @@ test "finding what a base holds back doesn't compare every two pieces" {
 // The base is the rack's first peg.
 fn based_work(count: Size, direction: Direction) -> Int {
   pieces = rack(List.filled(count, 3))
-  before = steps_so_far()
-  _ = slideapart.take_apart_with_base(pieces, [direction], base: 1)
-  steps_so_far() - before
+  steps_of(() => {
+    _ = slideapart.take_apart_with_base(pieces, [direction], base: 1)
+  })
 }
 
 type Kind = lapped | meshed | rack | shelves | threaded

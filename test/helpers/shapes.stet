@@ -1,4 +1,5 @@
-// Shapes that several tests use.
+// Shapes that several tests use. This isn't a .tests file, since the script large.stet couldn't
+// import one.
 
 import ../../src/geometry { Coordinate, Point, Polygon }
 
@@ -58,9 +59,17 @@ pub fn meshed_combs(heights: [Int]) -> List<Polygon> {
   [comb(0, heights), Polygon { outline: lid }]
 }
 
+// The heights 1, 2, 3 and so on.
+pub fn rising(count: Size) -> List<Int> { List.filled_by(count, at => at + 1) }
+
 // Level boards, one on another, that end at different places.
 pub fn shelves(lengths: [Int]) -> List<Polygon> {
   List.filled_by(lengths.size, at => block(0, at, lengths[at], 1))
+}
+
+// A ring that winds once around all that it encloses, though its level and upright sides cross.
+pub fn pinwheel() -> Polygon {
+  Polygon.of([(2, 3), (1, 2), (2, 1), (3, 0), (3, 1), (1, 1), (2, 0)])
 }
 
 // Two pieces that don't overlap, though their sides cross at (3, 1). Each is pinched to a point
