@@ -1,10 +1,10 @@
 // Plans and diagrams with a base, which were worked out by hand.
 
 import ../slideapart {
-  BadBase, DiagramTooLarge, Direction, Group, LayoutError, Move, Plan, Polygon, Rectangle, Shift,
-  down, explode, explode_with_base, left, max_coordinate, right, take_apart, take_apart_with_base,
-  up,
+  BadBase, DiagramTooLarge, Direction, Group, LayoutError, Plan, Polygon, Rectangle, Shift, down,
+  explode, explode_with_base, left, max_coordinate, right, take_apart, take_apart_with_base, up,
 }
+import ./helpers/calls { shifts }
 import ./helpers/shapes { block, box, cabinet, cup }
 
 fn slides(plan: Plan) -> List<(List<Size>, Direction, List<Size>)> {
@@ -87,10 +87,6 @@ test "a program that names no base has no new failure to handle" {
 }
 
 const unmoved = Shift { x: 0, y: 0 }
-
-fn shifts(moves: [Move]) -> List<(List<Size>, Int, Int)> {
-  moves.map(move => (move.slide.pieces, move.shift.x, move.shift.y))
-}
 
 test "a chassis stays on the bench only if it's the base" {
   diagram = explode_with_base(chassis(), [right, up], gap: 1, base: 0)

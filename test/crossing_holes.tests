@@ -3,6 +3,7 @@
 import ../slideapart {
   Group, LayoutError, Point, Polygon, Rectangle, Strike, explode_with_base, right, take_apart, up,
 }
+import ./helpers/calls { shifts }
 import ./helpers/shapes { box, mapped, pinwheel }
 
 // Each has a corner at (0, 0), which is also halfway along its long side.
@@ -48,7 +49,7 @@ test "a piece that's too large for one of two crossing holes overlaps their plat
 
 test "a diagram hands back a plate with crossing holes, with just the corners that it was given" {
   diagram = explode_with_base([plate(), box(-2, 9, 2, 11)], [up], gap: 1, base: 0)
-  expect diagram.moves.map(move => (move.slide.pieces, move.shift.x, move.shift.y)) == [([1], 0, 1)]
+  expect shifts(diagram.moves) == [([1], 0, 1)]
   expect diagram.frame == Rectangle { left: -9, bottom: -9, right: 9, top: 12 }
   expect diagram.placed()[0] == plate()
 }

@@ -6,24 +6,18 @@ import random
 import ../slideapart { Diagram, DiagramTooLarge, Direction, Point, Polygon, max_coordinate }
 import ./helpers/calls { diagram_of, plan_of }
 import ./models/draftsman { Bounds }
-import ./models/mosaic { Piece }
+import ./models/mosaic { Piece, cell_width }
+import ./helpers/cases { Case, max_side, max_stretch }
 import ./helpers/shapes { mapped }
 
-data Case { pieces: List<Piece>, directions: List<Direction>, gap: Int, base: Size? }
-
-// A mosaic's cells are 8 wide, so gaps near 0 and 8 make for ties.
-fn Case.of(edit rng: random.Rng, has_base: Bool) -> Case {
+// A case that has some pieces, and a gap. Gaps near 0 and a cell's width make for ties.
+fn case_and_gap(edit rng: random.Rng, has_base: Bool) -> (Case, Int) {
+  gaps = [0, 0, 1, 2, cell_width - 1, cell_width, cell_width + 1, 50]
   loop {
-    pieces = mosaic.pieces(edit rng, rng.between(3, 5), rng.between(4, 14))
-    directions = List.filled_by(rng.between(1, 5), _ => mosaic.direction(edit rng))
-    gap = rng.choice([0, 0, 1, 2, 7, 8, 9, 50]) else panic("there are some")
-    if pieces.is_empty() { continue }
-    base: Size? = if has_base { rng.below(pieces.size) } else { none }
-    return Case { pieces, directions, gap, base }
+    case = Case.random(edit rng, rng.between(3, max_side), rng.between(4, 14), has_base)
+    if not case.pieces.is_empty() { return (case, rng.choice(gaps) else panic("there are some")) }
   }
 }
-
-fn Case.polygons(self) -> List<Polygon> { @pieces.map(piece => piece.polygon) }
 
 // Returns whether the frame fits.
 fn expect_to_match_model(
@@ -61,16 +55,16 @@ fn frame_of(diagram: Diagram) -> Bounds {
 
 test "a random diagram's moves and frame are the model's" (seed: u32) {
   var rng = random.new(seed)
-  case = Case.of(edit rng, has_base: each(false, true))
-  expect expect_to_match_model(case.polygons(), case.directions, case.gap, case.base)
+  (case, gap) = case_and_gap(edit rng, has_base: each(false, true))
+  expect expect_to_match_model(case.polygons(), case.directions, gap, case.base)
 }
 
 test "a frame that touches any of the limits fits, and one that's a unit further doesn't" (
   seed: u32,
 ) {
   var rng = random.new(seed)
-  case = Case.of(edit rng, has_base: each(false, true))
-  frame = frame_of(diagram_of(case.polygons(), case.directions, case.gap, case.base))
+  (case, gap) = case_and_gap(edit rng, has_base: each(false, true))
+  frame = frame_of(case.diagram(gap))
   start = draftsman.bounds_of(case.polygons())
   for (x, y, outer, inner) in [
     (1, 0, frame.right, start.right),
@@ -81,7 +75,7 @@ test "a frame that touches any of the limits fits, and one that's a unit further
     for excess in 0..=Int(outer > inner) {
       by = max_coordinate - Int(outer) + excess
       pushed = mapped(case.polygons(), p => Point { x: p.x + x * by, y: p.y + y * by })
-      expect expect_to_match_model(pushed, case.directions, case.gap, case.base) == (excess == 0)
+      expect expect_to_match_model(pushed, case.directions, gap, case.base) == (excess == 0)
     }
   }
 }
@@ -89,13 +83,12 @@ test "a frame that touches any of the limits fits, and one that's a unit further
 // Stretches x and y by different amounts, which gives the directions large terms too.
 fn expect_stretched_to_match_model(seed: Int, has_base: Bool) -> Bool {
   var rng = random.new(seed)
-  case = Case.of(edit rng, has_base)
-  (wide, high) = (large(edit rng, max_coordinate / 21), large(edit rng, max_coordinate / 21))
+  (case, gap) = case_and_gap(edit rng, has_base)
+  (wide, high) = (large(edit rng, max_stretch), large(edit rng, max_stretch))
   expect_to_match_model(
-    // A mosaic's coordinates are from -1 to 41.
-    mapped(case.polygons(), p => Point { x: (p.x - 20) * wide, y: (p.y - 20) * high }),
+    case.stretched(wide, high),
     case.directions.map(d => Direction { x: d.x * wide, y: d.y * high }),
-    if rng.chance(0.5) { case.gap } else { large(edit rng, max_coordinate) },
+    if rng.chance(0.5) { gap } else { large(edit rng, max_coordinate) },
     case.base,
   )
 }
@@ -132,8 +125,8 @@ fn play(edit pieces: List<Piece>, move: slideapart.Move, frame: Bounds) {
 
 test "playing the moves, and then the assembly, bumps nothing and stays in the frame" (seed: u32) {
   var rng = random.new(seed)
-  case = Case.of(edit rng, has_base: each(false, true))
-  diagram = diagram_of(case.polygons(), case.directions, case.gap, case.base)
+  (case, gap) = case_and_gap(edit rng, has_base: each(false, true))
+  diagram = case.diagram(gap)
   var pieces = copy case.pieces
   for count, move in diagram.moves {
     expect diagram.placed_after(count) == pieces.map(piece => piece.polygon)
@@ -151,14 +144,14 @@ test "playing the moves, and then the assembly, bumps nothing and stays in the f
 
 test "any two leaves end at least the gap apart" (seed: u32) {
   var rng = random.new(seed)
-  case = Case.of(edit rng, has_base: each(false, true))
-  diagram = diagram_of(case.polygons(), case.directions, case.gap, case.base)
+  (case, gap) = case_and_gap(edit rng, has_base: each(false, true))
+  diagram = case.diagram(gap)
   placed = diagram.placed()
   leaves = diagram.plan.leaves().map(leaf => draftsman.bounds_of(leaf.pieces.map(at => placed[at])))
   for at, a in leaves {
     for b in leaves[..at] {
       spaces = [b.left - a.right, a.left - b.right, b.bottom - a.top, a.bottom - b.top]
-      expect spaces.any(space => space >= case.gap)
+      expect spaces.any(space => space >= gap)
     }
   }
 }

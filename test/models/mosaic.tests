@@ -8,12 +8,19 @@ import random
 
 import ../../src/geometry { Direction, Point, Polygon }
 
+// The width of a cell, and the most that one of its corners is nudged out of line.
+pub const cell_width = 8
+pub const max_nudge = 1
+
+// The largest x or y of a direction.
+pub const max_term = 9
+
 // The corners run counterclockwise.
 pub type Triangle = [Point; 3]
 
 pub data Piece { triangles: List<Triangle>, polygon: Polygon }
 
-// Returns up to `most` pieces. They cover a square of the given side, apart from some gaps.
+// Returns up to `most` pieces. They cover a square of `side` cells each way, apart from some gaps.
 pub fn pieces(edit rng: random.Rng, side: Size, most: Size) -> List<Piece> {
   triangles = mesh(edit rng, side)
   var neighbors = List<(Int, Int)>()
@@ -46,7 +53,7 @@ pub fn pieces(edit rng: random.Rng, side: Size, most: Size) -> List<Piece> {
 
 // Short directions are often parallel to an edge, or line up two corners.
 pub fn direction(edit rng: random.Rng) -> Direction {
-  reach = if rng.chance(0.7) { 1 } else { 9 }
+  reach = if rng.chance(0.7) { 1 } else { max_term }
   loop {
     (x, y) = (rng.between(-reach, reach), rng.between(-reach, reach))
     if x != 0 or y != 0 { return Direction { x, y } }
@@ -109,13 +116,13 @@ fn separates(x: Int, y: Int, near: [Point], far: [Point]) -> Bool {
 
 // Two triangles for each cell of a grid, whose corners may be nudged out of line.
 fn mesh(edit rng: random.Rng, side: Size) -> List<Triangle> {
-  nudge = Int(rng.chance(0.3))
+  nudge = if rng.chance(0.3) { max_nudge } else { 0 }
   var corners = Map<(Int, Int), Point>(), triangles = List<Triangle>()
   for x in 0..=side {
     for y in 0..=side {
       corners[(x, y)] = Point {
-        x: 8 * x + rng.between(-nudge, nudge),
-        y: 8 * y + rng.between(-nudge, nudge),
+        x: cell_width * x + rng.between(-nudge, nudge),
+        y: cell_width * y + rng.between(-nudge, nudge),
       }
     }
   }
