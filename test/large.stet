@@ -73,12 +73,7 @@ fn plan_all() {
   run("a wall of 90,000 bricks", wall(300), [up, right], 90_000)
   run("a stack of 5,000 plates", stack(5_000), [up], 5_000)
   run("two pieces of 200,000 corners, which part", zipper(100_000), [right, up], 2)
-  run(
-    "two pieces of 200,000 corners, locked",
-    zipper(100_000),
-    [right, Direction { x: 1, y: 1 }],
-    1,
-  )
+  run("two locked pieces of 200,000 corners", zipper(100_000), [right, Direction { x: 1, y: 1 }], 1)
   run("two combs of 200,000 corners, end to end", lapped_combs(short_teeth), [right], 2)
   run("a rack of 50,000 pegs", rack(short_teeth), [up, right], 50_001)
   run("a comb of 200,000 corners, with long teeth", [comb(0, rising(50_000))], [up], 1)
