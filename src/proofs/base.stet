@@ -12,6 +12,10 @@ proof fn held_members_stay(
 ) {
   require blocking.are_obstacles(obstacles, pieces, group, direction)
   require every piece in held { ordering.stays_with(piece, base, group, obstacles) }
+
+  // `moves` has to fit in a real list, as every real group does. The prover only asks for this in a
+  // program that imports the package, where a lemma's lists may be of any size.
+  require group.size <= Size.max_items()
   claim meaning.are_held(pieces, held, base, group, direction)
 
   prove every going: List<Size> {

@@ -298,6 +298,10 @@ spec fn are_walls_of(walls: [Wall], pieces: [Polygon]) -> Bool {
 
 proof fn disjoint_walls_are_apart(walls: [Wall], pieces: [Polygon]) {
   require are_walls_of(walls, pieces), are_disjoint(walls)
+
+  // Each piece's number has to fit in a Size, as it does in any real list. The prover only asks for
+  // this in a program that imports the package, where a lemma's lists may be of any size.
+  require pieces.size <= Size.max_items()
   claim insides.are_apart(pieces)
 
   prove every spot: Spot {

@@ -9,6 +9,10 @@ proof fn tangled_is_locked(
   direction: Direction,
 ) {
   require blocking.are_obstacles(obstacles, pieces, group, direction)
+
+  // `moves` has to fit in a real list, as every real group does. The prover only asks for this in a
+  // program that imports the package, where a lemma's lists may be of any size.
+  require group.size <= Size.max_items()
   claim if ordering.is_tangled(obstacles) { meaning.is_locked(pieces, group, direction) }
 
   if ordering.is_tangled(obstacles) {
