@@ -167,6 +167,7 @@ fn place(bounds: [Room], plan: Plan, gap: Gap) -> List<Placement> fails DiagramT
     plan.groups.map(group => Placement { room: around_all(bounds, group.pieces), shifts: [] })
 
   for at, group in reverse plan.groups {
+    // Each group's room holds its pieces as they arrive.
     invariant every other, members in plan.groups {
       holds_all(placements[other].room, bounds, members.pieces)
     }

@@ -34,6 +34,7 @@ pub fn check(pieces: [Polygon]) fails LayoutError {
 
   var walls = List<Wall>()
   for piece, polygon in pieces {
+    // The walls are those of the pieces so far.
     invariant all_face(walls, geometry.up) and are_walls_of(walls, pieces[..piece])
 
     walls.append(check_piece(polygon, piece))
@@ -98,6 +99,7 @@ fn judge_along(polygon: Polygon, piece: Size, direction: Direction) -> Swept? {
 
   var walls = ring_walls(polygon.outline, piece, direction)
   for at, hole in polygon.holes {
+    // Each hole so far has taken its own inside away from the piece.
     invariant have_holes(walls, polygon, at, piece, direction)
 
     added = try judge_hole(hole, piece, direction)

@@ -186,6 +186,8 @@ fn reached_from(start: Size, edges: [List<Size>]) -> List<Bool> {
   is_reached[start] = true
   while waiting.pop() is some(from) {
     decreases waiting.size + is_reached.count(reached => not reached)
+
+    // Only nodes that the start leads to are marked.
     invariant are_on_side_of(start, is_reached, edges) and is_reached[start]
 
     for to in edges[from] {

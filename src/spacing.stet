@@ -70,6 +70,8 @@ fn count_steps(rooms: [Room], pace: Pace, gap: Gap) -> List<Int> fails DiagramTo
   var counts = List.filled(rooms.size, 0)
   for turn, room in reverse rooms {
     invariant every other in rooms { sides.expects(other) and tops.expects(swapped(other)) }
+
+    // The later parts have their counts.
     invariant every done in turn..rooms.size { is_fewest(done, counts, rooms, pace, gap) }
     invariant every mover: Room {
       every steps: i128 {
